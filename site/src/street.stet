@@ -40,12 +40,16 @@ pub fn Street.after(self, vowel: Vowel) -> Street {
 
   // No vowel is ever lost or gained.
   claim every other: Vowel { result.headcount(other) == @headcount(other) }
+  claim never panics
+
+  // With nobody waiting, each striker would walk straight back to its own place.
+  if @pickets.is_empty() { return self }
 
   var letters = @letters, pickets = @pickets
   for at, letter in @letters {
     if letter == vowel {
-      pickets.push(vowel)
       letters[at] = pickets.remove(0)
+      pickets.push(vowel)
     }
   }
 

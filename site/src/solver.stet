@@ -1,0 +1,121 @@
+// Checks a way of restoring a street, and finds the shortest one.
+import ./street { Street, Vowel, vowels }
+
+// Whether each of `calls` is legal in its turn, and together they leave the signs reading `goal`.
+pub fn restores(street: Street, calls: [Vowel], goal: [Char]) -> Bool {
+  vowel = calls.first() else return street.letters == goal
+  street.can_call(vowel) and restores(street.after(vowel), calls[1..], goal)
+}
+
+// Whether any `budget` or fewer legal walkouts would restore the street.
+pub spec fn is_restorable(street: Street, goal: [Char], budget: Int) -> Bool {
+  if budget < 0 { return false }
+  street.letters == goal or any vowel in vowels {
+    street.can_call(vowel) and is_restorable(street.after(vowel), goal, budget - 1)
+  }
+}
+
+// So when the solver says that a street isn't restorable, no player can show it wrong.
+pub proof fn no_way_is_missed(street: Street, calls: [Vowel], goal: [Char], budget: Int) {
+  require restores(street, calls, goal) and calls.size <= budget
+  claim is_restorable(street, goal, budget)
+
+  if calls.size > 0 {
+    no_way_is_missed(street.after(calls[0]), calls[1..], goal, budget - 1)
+  }
+}
+
+// The fewest walkouts that restore the street, or none if that takes more than `budget`.
+pub fn shortest_way(street: Street, goal: [Char], budget: Size) -> List<Vowel>? {
+  proved require street.letters.size == goal.size
+  claim match result {
+    some(way) => way.size <= budget
+      and restores(street, way, goal)
+      and not is_restorable(street, goal, way.size - 1)
+    none => not is_restorable(street, goal, budget)
+  }
+
+  for length in 0..=budget {
+    invariant not is_restorable(street, goal, length - 1)
+
+    if way_within(street, goal, length) is some(way) {
+      proof no_way_is_missed(street, way, goal, max(way.size, length - 1))
+      return way
+    }
+  }
+
+  none
+}
+
+fn way_within(street: Street, goal: [Char], budget: Size) -> List<Vowel>? {
+  proved require street.letters.size == goal.size
+  claim match result {
+    some(way) => way.size <= budget and restores(street, way, goal)
+    none => not is_restorable(street, goal, budget)
+  }
+
+  if street.letters == goal { return [] }
+  if budget == 0 or budget < stray_count(street, goal) {
+    proof each_stray_takes_a_walkout(street, goal, budget)
+    return none
+  }
+
+  for at, vowel in vowels {
+    invariant every tried in vowels[..at] {
+      not (street.can_call(tried) and is_restorable(street.after(tried), goal, budget - 1))
+    }
+
+    if street.can_call(vowel) and way_within(street.after(vowel), goal, budget - 1) is some(rest) {
+      return [vowel] + rest
+    }
+  }
+
+  none
+}
+
+// How many of the five vowels have a copy in a wrong place.
+pub fn stray_count(street: Street, goal: [Char]) -> Int {
+  proved require street.letters.size == goal.size
+
+  Int(is_stray('A', street, goal))
+    + Int(is_stray('E', street, goal))
+    + Int(is_stray('I', street, goal))
+    + Int(is_stray('O', street, goal))
+    + Int(is_stray('U', street, goal))
+}
+
+fn is_stray(vowel: Vowel, street: Street, goal: [Char]) -> Bool {
+  proved require street.letters.size == goal.size
+  claim result == any at, letter in street.letters { letter == vowel and goal[at] != vowel }
+
+  for at, letter in street.letters {
+    if letter == vowel and goal[at] != vowel { return true }
+  }
+
+  false
+}
+
+// A vowel stays in its wrong place until it's called, which lets the search give up early.
+proof fn each_stray_takes_a_walkout(street: Street, goal: [Char], budget: Int) {
+  require street.letters.size == goal.size
+  claim if is_restorable(street, goal, budget) { stray_count(street, goal) <= budget }
+
+  if budget < 0 { return }
+  prove every vowel in vowels {
+    if is_restorable(street.after(vowel), goal, budget - 1) { stray_count(street, goal) <= budget }
+  } by {
+    each_stray_takes_a_walkout(street.after(vowel), goal, budget - 1)
+    other_strays_stay(street, goal, vowel)
+  }
+}
+
+proof fn other_strays_stay(street: Street, goal: [Char], called: Vowel) {
+  require street.letters.size == goal.size
+  claim stray_count(street.after(called), goal) >= stray_count(street, goal) - 1
+
+  prove every vowel in vowels {
+    if vowel != called and is_stray(vowel, street, goal) {
+      is_stray(vowel, street.after(called), goal)
+    }
+  }
+}
