@@ -1,0 +1,79 @@
+// One attempt at a puzzle: the walkouts so far, the score, and advice on what to do next.
+import ./puzzle { Puzzle }
+import ./solver { restores, shortest_way }
+import ./street { Street, Vowel, is_vowel }
+
+// A hint looks at least this many walkouts ahead before it suggests going back.
+const hint_reach = 5
+
+pub type Stars = Int where 1 <= it <= 3
+pub type Advice = go_on(way: List<Vowel>) | take_back(walkouts: Int)
+
+// `streets` has the street at the start, and then after each of `calls`.
+pub type Game {
+  pub readonly puzzle: Puzzle,
+  pub readonly calls: List<Vowel>,
+  streets: List<Street>,
+}
+  claim @streets.size == @calls.size + 1 and @streets[0] == @puzzle.start
+  claim every turn, vowel in @calls {
+    @streets[turn].can_call(vowel) and @streets[turn + 1] == @streets[turn].after(vowel)
+  }
+  claim every street in @streets { has_same_letters(street, @puzzle.start) }
+
+// Whether the consonants are where they began, and there's as many of each vowel.
+spec fn has_same_letters(street: Street, start: Street) -> Bool {
+  street.letters.size == start.letters.size
+    and (every at, letter in start.letters {
+      if is_vowel(letter) { is_vowel(street.letters[at]) } else { street.letters[at] == letter }
+    })
+    and (every vowel: Vowel { street.headcount(vowel) == start.headcount(vowel) })
+}
+
+pub fn Game.new(puzzle: Puzzle) -> Game { Game { puzzle, calls: [], streets: [puzzle.start] } }
+
+pub fn Game.street(self) -> Street { @streets[@calls.size] }
+
+pub fn Game.is_won(self) -> Bool { @street().letters == @puzzle.goal }
+
+pub fn Game.can_call(self, vowel: Vowel) -> Bool { not @is_won() and @street().can_call(vowel) }
+
+// Returns false, and changes nothing, if the walkout isn't allowed.
+pub fn Game.call(edit self, vowel: Vowel) -> Bool {
+  claim result == (old self).can_call(vowel)
+  claim if result { @calls == old @calls + [vowel] } else { identical(self, old self) }
+
+  if not @can_call(vowel) { return false }
+  @streets.push(@street().after(vowel))
+  @calls.push(vowel)
+  true
+}
+
+// Takes back the last walkout, and returns its vowel.
+pub fn Game.undo(edit self) -> Vowel? {
+  vowel = try @calls.pop()
+  _ = @streets.pop()
+  vowel
+}
+
+pub fn Game.advice(self) -> Advice {
+  claim if result is :go_on(way) { restores(@street(), way, @puzzle.goal) }
+
+  par = @puzzle.par()
+  if shortest_way(@street(), @puzzle.goal, max(par - @calls.size, hint_reach)) is some(way) {
+    return :go_on(way)
+  }
+
+  // Go back to the last street from which par could still be made.
+  for turn in reverse 1..min(@calls.size, par) {
+    if shortest_way(@streets[turn], @puzzle.goal, par - turn) is not none {
+      return :take_back(@calls.size - turn)
+    }
+  }
+
+  :take_back(@calls.size)
+}
+
+pub fn stars(walkouts: Size, par: Size, had_hint: Bool) -> Stars {
+  if walkouts <= par and not had_hint { 3 } else if walkouts <= par + 2 { 2 } else { 1 }
+}

@@ -1,0 +1,32 @@
+import ./solver { is_restorable, restores, shortest_way }
+import ./street { Street, Vowel }
+
+// A scramble that may be offered. Only this file can build one, and the page can play and share
+// nothing else, so these claims hold for built-in streets, typed phrases and links alike.
+pub type Puzzle {
+  pub readonly start: Street,
+  pub readonly goal: List<Char>,
+  pub readonly solution: List<Vowel>,
+}
+  claim @start.letters.size == @goal.size and @start.letters != @goal
+  claim restores(@start, @solution, @goal)
+  claim not is_restorable(@start, @goal, @solution.size - 1)
+
+// Returns none if nothing is wrong with the street, or if `max_par` walkouts can't restore it.
+pub fn Puzzle.checked(start: Street, goal: [Char], max_par: Size) -> Puzzle? {
+  claim if start.letters.size == goal.size
+      and start.letters != goal
+      and is_restorable(start, goal, max_par) {
+    result is not none
+  }
+
+  claim if result is some(puzzle) {
+    puzzle.start == start and puzzle.goal == goal and puzzle.par() <= max_par
+  }
+
+  if start.letters.size != goal.size or start.letters == goal { return none }
+  Puzzle { start, goal, solution: try shortest_way(start, goal, max_par) }
+}
+
+// The fewest walkouts that restore the street.
+pub fn Puzzle.par(self) -> Size { @solution.size }
