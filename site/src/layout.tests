@@ -1,0 +1,42 @@
+import ./lettering { board_width }
+import ./street { is_vowel }
+import ./wording { letters_of, tidy }
+
+fn spots(signs: [Text], is_narrow: Bool) -> List<Spot> {
+  Layout(letters_of(signs), 3, is_narrow).glyphs().map(glyph => glyph.spot)
+}
+
+test "a letter's spot doesn't depend on which vowels are around it" {
+  expect spots(["BIRD SEED", "WINE"], false) == spots(["BARD SAID", "WANU"], false)
+}
+
+test "a long sign breaks at the space that leaves it largest" {
+  heights = spots(["TO BE OR NOT TO BE"], false).map(spot => spot.y)
+  expect heights.count(y => y == heights[0]) == "TO BE OR".size
+}
+
+test "every vowel has a glyph of its own, on its sign's board" (
+  first: Text,
+  second: Text,
+  is_narrow: Bool,
+) {
+  letters = letters_of([tidy("{first}A"), tidy("E{second}"), "\u{600}O ❤️ U"])
+  layout = Layout(letters, 3, is_narrow)
+  expect layout.glyphs().count(glyph => is_vowel(letters[glyph.at])) == letters.count(is_vowel)
+  for lot in layout.lots {
+    middle = lot.x + lot_width / 2.0
+    expect lot.glyphs.all(glyph => (glyph.spot.x - middle).abs() < board_width / 2.0)
+  }
+}
+
+test "the line stays in order and in the picture, however many join it" {
+  (pickets, strikers) = (each(1..=8), each(1, 3, 80))
+  layout = Layout(letters_of(["HATS"]), pickets, each(false, true))
+  places = List.filled_by(
+    pickets + strikers,
+    place => layout.place_in_line(F64(place), strikers: strikers).x,
+  )
+  for place in 1..places.size {
+    expect 0.0 < places[place - 1] < places[place] < layout.width
+  }
+}
