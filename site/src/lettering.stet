@@ -5,7 +5,7 @@ import ./street { is_vowel }
 
 pub const board_width = 252.0
 const board_height = 92.0
-const vowel_width = 46.0
+const vowel_width = 48.0
 const line_height = 62.0
 const max_scale = 1.15
 

@@ -1,0 +1,47 @@
+// The whole picture of a street.
+import ./backdrop { Backdrop, PicketPost, Sky }
+import ./cast { at_rest }
+import ./figure { Figure }
+import ./layout { Layout }
+import ./shop { Shop }
+import ./street { Street }
+import ./wording { signs_of }
+
+const paints = 5
+
+var window_size = Window.size()
+
+task follow_window {
+  loop {
+    await Window.wait_for(["resize"])
+    @window_size = Window.size()
+  }
+}
+
+pub view Scene(street: Street, goal: [Char]) {
+  live layout = Layout(goal, street.pickets.size, @window_size.0 < @window_size.1)
+  live signs = signs_of(street.letters)
+  live goals = signs_of(goal)
+
+  <svg
+    class="scene"
+    viewBox="0 0 {@layout.width} {@layout.height}"
+    preserveAspectRatio="xMidYMax meet"
+    role="img"
+    aria-label="The street"
+  >
+    <Sky width={@layout.width}/>
+    <Backdrop layout={@layout}/>
+    for lot in @layout.lots {
+      <Shop
+        lot={lot}
+        goal={@goals[lot.number]}
+        paint={(goal.size + lot.number) % paints}
+        is_open={@signs[lot.number] == @goals[lot.number]}
+        has_upstairs={not @layout.is_narrow}
+      />
+    }
+    <PicketPost layout={@layout}/>
+    for actor in at_rest(street, goal, @layout) { <Figure actor={actor}/> }
+  </svg>
+}
