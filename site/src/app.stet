@@ -1,8 +1,13 @@
+import ./dock { Dock }
+import ./keys
+import ./play
 import ./scene { Scene }
-import ./town
 
 view Page() {
-  puzzle = town.streets[0].puzzle()
-
-  <main><Scene street={puzzle.start} goal={puzzle.goal}/></main>
+  <div class="page" on.keydown={keys.press(event)}>
+    <main>
+      <div class="stage"><Scene street={play.game.street()} goal={play.game.puzzle.goal}/></div>
+      <Dock/>
+    </main>
+  </div>
 }

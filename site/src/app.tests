@@ -1,9 +1,47 @@
-import test_tabs { css, open_tab }
+import test_tabs { css, open_tab, wait }
+import ./reading { call_out, pickets, signs }
 
 with test_tabs
 
-test "the first street offers BUTS and HOTS" {
+test "two walkouts turn BUTS and HOTS into BATS and HATS" {
   tab = open_tab("/")
-  expect tab.texts(css(".consonant")).join("") == "BTSHTS"
-  expect tab.texts(css(".figure .letter")) == ["U", "O", "A", "A"]
+  expect (signs(tab), pickets(tab)) == ("BUTS/HOTS", "AA")
+  expect tab.texts(css(".call small")) == ["×0", "×0", "×0", "×1", "×1"]
+  call_out(tab, "O")
+  expect (signs(tab), pickets(tab)) == ("BUTS/HATS", "AO")
+  expect tab.texts(css(".call small")) == ["×1", "×0", "×0", "×0", "×1"]
+  expect tab.texts(css("#score")) == ["1 walkout · par 2"]
+  call_out(tab, "U")
+  expect (signs(tab), pickets(tab)) == ("BATS/HATS", "OU")
+  expect tab.texts(css(".trail li")) == ["O", "U"]
+  expect tab.has_text(css(".notice"), "Back to work")
+}
+
+test "a vowel can be called from its sign, but not from the picket line" {
+  tab = open_tab("/")
+  tab.click(css(".figure.vowel-U .letter"))
+  wait(3s)
+  tab.click(css(".figure.vowel-A:not(.working) .letter"))
+  wait(3s)
+  expect (signs(tab), pickets(tab)) == ("BATS/HOTS", "AU")
+}
+
+test "a key for a vowel that's on no sign costs nothing" {
+  tab = open_tab("/")
+  expect tab.is_disabled("Call out E")
+  for key in ["e", "u", "o", "a"] { tab.press(key) }
+  expect tab.texts(css(".trail li")) == ["U", "O"]
+}
+
+test "Undo takes back one walkout, even the winning one, and Start over takes back all" {
+  tab = open_tab("/")
+  expect tab.is_disabled("Undo") and tab.is_disabled("Start over")
+  call_out(tab, "UO")
+  tab.click("Undo")
+  wait(3s)
+  expect (signs(tab), pickets(tab)) == ("BATS/HOTS", "AU")
+  call_out(tab, "A")
+  tab.click("Start over")
+  expect (signs(tab), pickets(tab)) == ("BUTS/HOTS", "AA")
+  expect tab.texts(css("#score")) == ["0 walkouts · par 2"]
 }

@@ -9,6 +9,8 @@ pub data Pose { spot: Spot, on_foot: F64 = 0.0, tilt: F64 = 0.0 }
 // A vowel on a sign has its position among the letters as its id, and pickets count down from -1.
 pub data Actor { key id: Int, vowel: Vowel, pose: Pose }
 
+pub fn Actor.is_on_sign(self) -> Bool { @pose.on_foot == 0.0 }
+
 // The signs' vowels in reading order, and then the pickets from the front.
 pub fn at_rest(street: Street, goal: [Char], layout: Layout) -> List<Actor> {
   var actors = List<Actor>()

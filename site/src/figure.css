@@ -1,3 +1,4 @@
+.working { cursor: pointer; }
 .tile { fill: var(--vowel); stroke: var(--ink); stroke-width: 2.5; }
 .letter { font: 700 40px var(--font-sign); fill: var(--ink); text-anchor: middle; }
 

@@ -2,14 +2,17 @@
 import ./cast { Actor }
 import ./street { Vowel }
 
-pub view Figure(actor: Actor) {
+pub view Figure(actor: Actor, ...g) {
   pose = actor.pose
 
   <g
     class="figure vowel-{actor.vowel}"
+    class.working={actor.is_on_sign()}
     class.misplaced={pose.tilt != 0.0}
     transform="translate({pose.spot.x} {pose.spot.y}) scale({pose.spot.scale}) rotate({pose.tilt})"
     style.--beat="{actor.id * 730 % 4000}ms"
+    role="presentation"
+    ...
   >
     if pose.on_foot > 0.0 {
       <g transform="scale({pose.on_foot})">

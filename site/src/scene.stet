@@ -3,6 +3,7 @@ import ./backdrop { Backdrop, PicketPost, Sky }
 import ./cast { at_rest }
 import ./figure { Figure }
 import ./layout { Layout }
+import ./play
 import ./shop { Shop }
 import ./street { Street }
 import ./wording { signs_of }
@@ -42,6 +43,8 @@ pub view Scene(street: Street, goal: [Char]) {
       />
     }
     <PicketPost layout={@layout}/>
-    for actor in at_rest(street, goal, @layout) { <Figure actor={actor}/> }
+    for actor in at_rest(street, goal, @layout) {
+      <Figure actor={actor} on.click={if actor.is_on_sign() { play.call_out(actor.vowel) }}/>
+    }
   </svg>
 }

@@ -1,0 +1,61 @@
+// The controls under the street.
+import icons { Icon }
+import ./play
+import ./street { Vowel, vowels }
+
+// Only the latest walkouts are listed, so that the dock keeps its size.
+const trail_length = 10
+
+pub view Dock() {
+  <section class="dock" aria-label="Controls" tabindex="-1">
+    <p class="notice" role="status">
+      if play.game.is_won() { "Back to work!" }
+    </p>
+    <Score/>
+    <div class="calls">
+      for vowel in vowels { <CallButton vowel={vowel}/> }
+    </div>
+    <Tools/>
+  </section>
+}
+
+view Score() {
+  calls = play.game.calls
+
+  <div class="score">
+    <p id="score">
+      <strong>{calls.size.with_noun("walkout", "walkouts")}</strong>
+      " · par {play.game.puzzle.par()}"
+    </p>
+    <ol class="trail" aria-label="Latest walkouts">
+      for turn, vowel in calls if turn >= calls.size - trail_length key turn {
+        <li class="vowel-{vowel}">"{vowel}"</li>
+      }
+    </ol>
+  </div>
+}
+
+view CallButton(vowel: Vowel) {
+  <button
+    class="plain call vowel-{vowel}"
+    aria-label="Call out {vowel}"
+    aria-disabled={not play.game.can_call(vowel)}
+    on.click={play.call_out(vowel)}
+  >
+    "{vowel}"
+    <small>"×{play.game.street().letters.count(letter => letter == vowel)}"</small>
+  </button>
+}
+
+view Tools() {
+  is_fresh = play.game.calls.is_empty()
+
+  <div class="tools">
+    <button class="ghost" disabled={is_fresh} on.click={play.undo()}>
+      <Icon name={icons.undo_2}/>"Undo"
+    </button>
+    <button class="ghost" disabled={is_fresh} on.click={play.start_over()}>
+      <Icon name={icons.rotate_ccw}/>"Start over"
+    </button>
+  </div>
+}
