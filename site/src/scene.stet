@@ -1,6 +1,8 @@
 // The whole picture of a street.
 import ./backdrop { Backdrop, PicketPost, Sky }
 import ./cast { at_rest }
+import ./customer { Customer }
+import ./remarks { describe }
 import ./figure { Figure }
 import ./layout { Layout }
 import ./play
@@ -29,18 +31,21 @@ pub view Scene(street: Street, goal: [Char]) {
     viewBox="0 0 {@layout.width} {@layout.height}"
     preserveAspectRatio="xMidYMax meet"
     role="img"
-    aria-label="The street"
+    aria-label={describe(street, goal, false)}
   >
     <Sky width={@layout.width}/>
     <Backdrop layout={@layout}/>
     for lot in @layout.lots {
+      (sign, wanted) = (@signs[lot.number], @goals[lot.number])
+      paint = (goal.size + lot.number) % paints
       <Shop
         lot={lot}
-        goal={@goals[lot.number]}
-        paint={(goal.size + lot.number) % paints}
-        is_open={@signs[lot.number] == @goals[lot.number]}
+        goal={wanted}
+        paint={paint}
+        is_open={sign == wanted}
         has_upstairs={not @layout.is_narrow}
       />
+      <Customer lot={lot} sign={sign} goal={wanted} look={paint} is_secret={false}/>
     }
     <PicketPost layout={@layout}/>
     for actor in at_rest(street, goal, @layout) {
