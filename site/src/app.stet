@@ -6,7 +6,7 @@ import ./scene { Scene }
 view Page() {
   <div class="page" on.keydown={keys.press(event)}>
     <main>
-      <div class="stage"><Scene street={play.game.street()} goal={play.game.puzzle.goal}/></div>
+      <div class="stage"><Scene street={play.settled_street} goal={play.game.puzzle.goal}/></div>
       <Dock/>
     </main>
   </div>

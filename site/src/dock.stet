@@ -9,7 +9,7 @@ const trail_length = 10
 pub view Dock() {
   <section class="dock" aria-label="Controls" tabindex="-1">
     <p class="notice" role="status">
-      if play.game.is_won() { "Back to work!" }
+      if play.is_celebrating { "Back to work!" }
     </p>
     <Score/>
     <div class="calls">

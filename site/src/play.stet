@@ -1,12 +1,52 @@
-// The game that's being played.
+// The game that's being played. A move changes the game at once, and its march only shows it.
 import ./game { Game }
+import ./march { March }
 import ./street { Vowel }
 import ./town
 
+const rewind_speed = -2.5
+
 pub var game = Game(town.streets[0].puzzle())
+pub var march: March? = none
+pub var march_time = 0.0
 
-pub fn call_out(vowel: Vowel) { _ = @game.call(vowel) }
+// Customers don't react to a walkout until everyone has landed.
+pub live settled_street = @march?.before else @game.street()
+pub live is_celebrating = @game.is_won() and @march is none
 
-pub fn undo() { _ = @game.undo() }
+pub fn call_out(vowel: Vowel) {
+  before = @game.street()
+  if @game.call(vowel) { act_out(March { before, vowel }, 1.0) }
+}
 
-pub fn start_over() { @game = Game(@game.puzzle) }
+pub fn undo() {
+  vowel = @game.undo() else return
+  act_out(March { before: @game.street(), vowel }, rewind_speed)
+}
+
+pub fn start_over() {
+  act_out.stop()
+  @march = none
+  @game = Game(@game.puzzle)
+}
+
+action act_out(next: March, speed: F64) {
+  restart if running
+
+  // A march that's undone halfway turns round where it is.
+  if @march != next {
+    @march_time = if speed > 0.0 { 0.0 } else { next.duration() }
+  }
+
+  @march = next
+  if not Window.matches_media("(prefers-reduced-motion: reduce)") {
+    var last_frame = await Window.next_frame()
+    while 0.0 <= @march_time <= next.duration() {
+      now = await Window.next_frame()
+      @march_time += speed * (now - last_frame) / 1000.0
+      last_frame = now
+    }
+  }
+
+  @march = none
+}

@@ -25,6 +25,10 @@ pub view Scene(street: Street, goal: [Char]) {
   live layout = Layout(goal, street.pickets.size, @window_size.0 < @window_size.1)
   live signs = signs_of(street.letters)
   live goals = signs_of(goal)
+  live actors = match play.march {
+    some(march) => march.actors(play.march_time, goal, @layout)
+    none => at_rest(street, goal, @layout)
+  }
 
   <svg
     class="scene"
@@ -48,7 +52,7 @@ pub view Scene(street: Street, goal: [Char]) {
       <Customer lot={lot} sign={sign} goal={wanted} look={paint} is_secret={false}/>
     }
     <PicketPost layout={@layout}/>
-    for actor in at_rest(street, goal, @layout) {
+    for actor in @actors {
       <Figure actor={actor} on.click={if actor.is_on_sign() { play.call_out(actor.vowel) }}/>
     }
   </svg>

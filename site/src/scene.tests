@@ -1,4 +1,5 @@
-import test_tabs { css, open_tab }
+import test_tabs { css, open_tab, wait }
+import ./reading { call_out, on_boards, pickets, signs }
 import ./reading { call_out, on_boards, signs }
 
 with test_tabs
@@ -13,4 +14,31 @@ test "customers, crooked vowels and shop lights all agree on which signs are wro
   expect on_boards(tab, ".open .consonant") == "/HTS"
   expect tab.name_of(css(".scene"))
     == "BUTS should be BATS. HATS is right. Picket line, from the front: A, O."
+}
+
+test "the striker joins the back of the line before its vacancy is filled" {
+  tab = open_tab("/")
+  tab.click("Call out U")
+  wait(700ms)
+  expect (signs(tab), pickets(tab)) == ("BTS/HOTS", "AAU")
+  expect tab.count(css(".pleased")) == 0
+  wait(1s)
+  expect (signs(tab), pickets(tab)) == ("BATS/HOTS", "AU")
+  expect tab.count(css(".pleased")) == 1
+}
+
+test "a march can be interrupted" {
+  tab = open_tab("/")
+  tab.click("Call out U")
+  wait(900ms)
+  tab.click(each("Undo", "Start over"))
+  wait(1s)
+  expect (signs(tab), pickets(tab)) == ("BUTS/HOTS", "AA")
+}
+
+test "with reduced motion, a walkout is shown at once" {
+  tab = open_tab("/")
+  tab.set_reduced_motion(true)
+  tab.click("Call out U")
+  expect (signs(tab), pickets(tab)) == ("BATS/HOTS", "AU")
 }

@@ -13,6 +13,7 @@
 .glint { stroke: #fff; stroke-width: 5; stroke-linecap: round; opacity: 0.25; }
 .ware { font-size: 40px; text-anchor: middle; }
 .consonant { font: 700 45px var(--font-sign); fill: var(--paper); text-anchor: middle; }
+.vacancy { fill: #0004; stroke: #fff8; stroke-width: 2; stroke-dasharray: 5 4; }
 
 /* A shop's lights come on when its sign is right. */
 .glass { fill: light-dark(#8fa9b8, #3d4a6b); transition: fill 0.5s; }

@@ -14,11 +14,14 @@ pub view Shop(lot: Lot, goal: Str, paint: Int, is_open: Bool, has_upstairs: Bool
       <Front wares={wares_for(goal, lot.number)}/>
       <Awning/>
     </g>
-    for glyph in lot.glyphs if not glyph.text.chars.any(is_vowel) {
-      spot = glyph.spot
-      <text class="consonant" y="17" transform="translate({spot.x} {spot.y}) scale({spot.scale})">
-        {glyph.text}
-      </text>
+    for glyph in lot.glyphs {
+      <g transform="translate({glyph.spot.x} {glyph.spot.y}) scale({glyph.spot.scale})">
+        if glyph.text.chars.any(is_vowel) {
+          <rect class="vacancy" x="-16" y="-20" width="32" height="42" rx="8"/>
+        } else {
+          <text class="consonant" y="17">{glyph.text}</text>
+        }
+      </g>
     }
   </g>
 }
