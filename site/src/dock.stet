@@ -41,6 +41,10 @@ view CallButton(vowel: Vowel) {
     aria-label="Call out {vowel}"
     aria-disabled={not play.game.can_call(vowel)}
     on.click={play.call_out(vowel)}
+    on.pointerenter={play.preview(vowel)}
+    on.pointerleave={play.preview(none)}
+    on.focus={play.preview(vowel)}
+    on.blur={play.preview(none)}
   >
     "{vowel}"
     <small>"×{play.game.street().letters.count(letter => letter == vowel)}"</small>

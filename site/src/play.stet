@@ -9,10 +9,13 @@ const rewind_speed = -2.5
 pub var game = Game(town.streets[0].puzzle())
 pub var march: March? = none
 pub var march_time = 0.0
+pub var previewed: Vowel? = none
 
 // Customers don't react to a walkout until everyone has landed.
 pub live settled_street = @march?.before else @game.street()
 pub live is_celebrating = @game.is_won() and @march is none
+
+pub fn preview(vowel: Vowel?) { @previewed = vowel }
 
 pub fn call_out(vowel: Vowel) {
   before = @game.street()
@@ -27,6 +30,7 @@ pub fn undo() {
 pub fn start_over() {
   act_out.stop()
   @march = none
+  @previewed = none
   @game = Game(@game.puzzle)
 }
 
@@ -39,6 +43,7 @@ action act_out(next: March, speed: F64) {
   }
 
   @march = next
+  @previewed = none
   if not Window.matches_media("(prefers-reduced-motion: reduce)") {
     var last_frame = await Window.next_frame()
     while 0.0 <= @march_time <= next.duration() {

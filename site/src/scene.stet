@@ -6,6 +6,7 @@ import ./remarks { describe }
 import ./figure { Figure }
 import ./layout { Layout }
 import ./play
+import ./preview { Preview }
 import ./shop { Shop }
 import ./street { Street }
 import ./wording { signs_of }
@@ -53,7 +54,15 @@ pub view Scene(street: Street, goal: [Char]) {
     }
     <PicketPost layout={@layout}/>
     for actor in @actors {
-      <Figure actor={actor} on.click={if actor.is_on_sign() { play.call_out(actor.vowel) }}/>
+      <Figure
+        actor={actor}
+        on.pointerenter={if actor.is_on_sign() { play.preview(actor.vowel) }}
+        on.pointerleave={play.preview(none)}
+        on.click={if actor.is_on_sign() { play.call_out(actor.vowel) }}
+      />
+    }
+    if play.march is none and play.previewed is some(vowel) and play.game.can_call(vowel) {
+      <Preview street={street} vowel={vowel} layout={@layout}/>
     }
   </svg>
 }

@@ -42,3 +42,14 @@ test "with reduced motion, a walkout is shown at once" {
   tab.click("Call out U")
   expect (signs(tab), pickets(tab)) == ("BATS/HOTS", "AU")
 }
+
+test "pointing at a vowel shows who would fill its places, without calling it" {
+  tab = open_tab("/")
+  call_out(tab, "UAA")
+  expect (signs(tab), pickets(tab)) == ("BUTS/HOTS", "AA")
+  call_out(tab, "OA")
+  tab.hover(each("Call out U", css(".working.vowel-U .letter")))
+  expect tab.texts(css(".tag")) == ["1O"] and tab.texts(css(".ticket")) == ["1"]
+  tab.hover(css("#score"))
+  expect tab.count(css(".tag")) == 0 and signs(tab) == "BUTS/HATS"
+}
