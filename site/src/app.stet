@@ -1,3 +1,6 @@
+import widgets/toasts
+import ./address { FollowAddress }
+import ./masthead { Masthead }
 import ./dock { Dock }
 import ./keys
 import ./play
@@ -5,9 +8,18 @@ import ./scene { Scene }
 
 view Page() {
   <div class="page" on.keydown={keys.press(event)}>
+    <FollowAddress/>
+    <Masthead/>
     <main>
-      <div class="stage"><Scene street={play.settled_street} goal={play.game.puzzle.goal}/></div>
+      <div class="stage">
+        <Scene
+          street={play.settled_street}
+          goal={play.game.puzzle.goal}
+          is_secret={play.round.is_secret}
+        />
+      </div>
       <Dock/>
     </main>
+    <toasts.ToastList/>
   </div>
 }

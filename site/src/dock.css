@@ -38,7 +38,7 @@
 .call small { color: inherit; font: 700 12px var(--font-plain); }
 .call:hover { filter: brightness(1.07); }
 .call:active, .call[aria-disabled="true"] { translate: 0 3px; box-shadow: none; }
-.call[aria-disabled="true"] { opacity: 0.35; cursor: not-allowed; }
+.call[aria-disabled="true"] { opacity: 0.4; cursor: not-allowed; }
 
 .tools { grid-area: tools; display: flex; justify-content: end; gap: 2px; }
 
@@ -56,3 +56,8 @@
   .calls { gap: 8px; }
   .call { flex: 0 1 64px; width: auto; height: 60px; font-size: 30px; }
 }
+
+.result { grid-area: calls; display: flex; justify-content: center; align-items: center; gap: 18px; font-size: 40px; animation: pop 0.35s; }
+.result .primary { height: 48px; padding-inline: 20px; font-size: 17px; }
+
+@keyframes pop { from { scale: 0.7; opacity: 0; } }

@@ -1,6 +1,8 @@
 // The controls under the street.
 import icons { Icon }
+import ./notices { verdict }
 import ./play
+import ./stars { StarRow }
 import ./street { Vowel, vowels }
 
 // Only the latest walkouts are listed, so that the dock keeps its size.
@@ -9,14 +11,29 @@ const trail_length = 10
 pub view Dock() {
   <section class="dock" aria-label="Controls" tabindex="-1">
     <p class="notice" role="status">
-      if play.is_celebrating { "Back to work!" }
+      {if play.is_celebrating { verdict(play.game) } else { play.round.tip }}
     </p>
     <Score/>
-    <div class="calls">
-      for vowel in vowels { <CallButton vowel={vowel}/> }
-    </div>
+    if play.is_celebrating {
+      <Result/>
+    } else {
+      <div class="calls">
+        for vowel in vowels { <CallButton vowel={vowel}/> }
+      </div>
+    }
     <Tools/>
   </section>
+}
+
+view Result() {
+  <div class="result">
+    <StarRow count={play.earned}/>
+    if play.round.next_street() is some(number) {
+      <a class="button primary" href="#street-{number}" autofocus>
+        "Next street"<Icon name={icons.arrow_right}/>
+      </a>
+    }
+  </div>
 }
 
 view Score() {

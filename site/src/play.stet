@@ -1,12 +1,13 @@
 // The game that's being played. A move changes the game at once, and its march only shows it.
-import ./game { Game }
+import ./game { Game, stars }
 import ./march { March }
+import ./round { Round, town_round }
 import ./street { Vowel }
-import ./town
 
 const rewind_speed = -2.5
 
-pub var game = Game(town.streets[0].puzzle())
+pub var round = town_round(1)
+pub var game = Game(@round.puzzle)
 pub var march: March? = none
 pub var march_time = 0.0
 pub var previewed: Vowel? = none
@@ -14,6 +15,12 @@ pub var previewed: Vowel? = none
 // Customers don't react to a walkout until everyone has landed.
 pub live settled_street = @march?.before else @game.street()
 pub live is_celebrating = @game.is_won() and @march is none
+pub live earned = stars(@game.calls.size, @game.puzzle.par(), false)
+
+pub fn start(next: Round) {
+  @round = next
+  start_over()
+}
 
 pub fn preview(vowel: Vowel?) { @previewed = vowel }
 
@@ -31,7 +38,7 @@ pub fn start_over() {
   act_out.stop()
   @march = none
   @previewed = none
-  @game = Game(@game.puzzle)
+  @game = Game(@round.puzzle)
 }
 
 action act_out(next: March, speed: F64) {

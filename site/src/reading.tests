@@ -19,6 +19,7 @@ pub fn pickets(tab: BrowserTab) -> Text {
 
 // Calls each vowel out, and waits for everyone to settle.
 pub fn call_out(tab: BrowserTab, vowels: Str) {
+  tab.set_frame_rate(5)
   for vowel in vowels.chars { tab.click("Call out {vowel}") }
   wait(3s)
 }

@@ -1,5 +1,6 @@
 // The whole picture of a street.
 import ./backdrop { Backdrop, PicketPost, Sky }
+import ./bunting { Bunting }
 import ./cast { at_rest }
 import ./customer { Customer }
 import ./remarks { describe }
@@ -22,7 +23,7 @@ task follow_window {
   }
 }
 
-pub view Scene(street: Street, goal: [Char]) {
+pub view Scene(street: Street, goal: [Char], is_secret: Bool) {
   live layout = Layout(goal, street.pickets.size, @window_size.0 < @window_size.1)
   live signs = signs_of(street.letters)
   live goals = signs_of(goal)
@@ -36,7 +37,7 @@ pub view Scene(street: Street, goal: [Char]) {
     viewBox="0 0 {@layout.width} {@layout.height}"
     preserveAspectRatio="xMidYMax meet"
     role="img"
-    aria-label={describe(street, goal, false)}
+    aria-label={describe(street, goal, is_secret)}
   >
     <Sky width={@layout.width}/>
     <Backdrop layout={@layout}/>
@@ -50,8 +51,9 @@ pub view Scene(street: Street, goal: [Char]) {
         is_open={sign == wanted}
         has_upstairs={not @layout.is_narrow}
       />
-      <Customer lot={lot} sign={sign} goal={wanted} look={paint} is_secret={false}/>
+      <Customer lot={lot} sign={sign} goal={wanted} look={paint} is_secret={is_secret}/>
     }
+    if play.is_celebrating { <Bunting layout={@layout}/> }
     <PicketPost layout={@layout}/>
     for actor in @actors {
       <Figure

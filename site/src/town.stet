@@ -14,7 +14,7 @@ pub const streets: List<TownStreet> = [
     goal: "BATS/HATS",
     garbled: "BUTS/HOTS",
     pickets: "AA",
-    tip: "Call out a vowel. It joins the back of the picket line, and the front picket takes its place.",
+    tip: "Mend the signs! Call a vowel out on strike: it joins the back of the picket line, and the front picket takes its place.",
   },
   TownStreet {
     name: "Cobblers’ Row",

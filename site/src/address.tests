@@ -1,0 +1,49 @@
+import test_tabs { css, open_tab, wait }
+import ./reading { call_out, pickets, signs }
+
+with test_tabs
+
+test "a win at par earns three stars, and leads to the next street" {
+  tab = open_tab("/")
+  call_out(tab, "UO")
+  expect tab.is_visible("Back to work after 2 walkouts! Nobody could do it in fewer.")
+  expect tab.name_of(css(".result .stars")) == "3 of 3 stars"
+  tab.press("enter")
+  expect tab.texts(css("h2")) == ["2. Cobblers’ Row"]
+  expect (signs(tab), pickets(tab)) == ("BOATS/SACKS/COPS", "AEO")
+  expect tab.texts(css("#score")) == ["0 walkouts · par 3"]
+  tab.back()
+  expect signs(tab) == "BUTS/HOTS"
+}
+
+test "a long way round earns one star" {
+  tab = open_tab("/")
+  call_out(tab, "UAAUO")
+  expect tab.is_visible("Back to work after 5 walkouts! It can be done in 2.")
+  expect tab.name_of(css(".result .stars")) == "1 of 3 stars"
+}
+
+test "a march doesn't follow the player to another street" {
+  tab = open_tab("/#street-8")
+  tab.click("Call out A")
+  wait(300ms)
+  tab.visit("/#street-1")
+  expect (signs(tab), pickets(tab)) == ("BUTS/HOTS", "AA")
+}
+
+test "the last street can be played on a phone, and has no next" {
+  tab = open_tab("/#street-12")
+  tab.resize(360, 740)
+  expect not tab.overflows_horizontally(css("html"))
+  call_out(tab, "AIO")
+  expect (signs(tab), pickets(tab)) == ("LEST&FAEND/BANK/DINER/GULFBELLS", "OOO")
+  call_out(tab, "EAEOUE")
+  expect signs(tab) == "LOST&FOUND/BANK/DINER/GOLFBALLS"
+  expect tab.count(css(".result")) == 1 and not tab.is_visible("Next street")
+}
+
+test "an address that names no street says so, and opens the first" {
+  tab = open_tab(each("/#street-0", "/#street-13", "/#nonsense"))
+  expect tab.has_text(css(".toast"), "That link doesn’t lead")
+  expect tab.texts(css("h2")) == ["1. Serif Lane"]
+}
