@@ -2,6 +2,7 @@
 import router
 import widgets/toasts
 import ./play
+import ./progress
 import ./round { round_at }
 
 pub view FollowAddress() {
@@ -23,7 +24,7 @@ pub view FollowAddress() {
       )
     }
 
-    router.replace("#street-1")
+    router.replace("#street-{progress.first_unfinished else 1}")
   }
 
   <title>"{play.round.title} · The Vowels Walk Out"</title>

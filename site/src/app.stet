@@ -3,6 +3,8 @@ import ./address { FollowAddress }
 import ./masthead { Masthead }
 import ./dock { Dock }
 import ./keys
+import ./panels
+import ./street_map { StreetMap }
 import ./play
 import ./scene { Scene }
 
@@ -20,6 +22,7 @@ view Page() {
       </div>
       <Dock/>
     </main>
+    if panels.current == :streets { <StreetMap/> }
     <toasts.ToastList/>
   </div>
 }

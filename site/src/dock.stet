@@ -1,6 +1,7 @@
 // The controls under the street.
 import icons { Icon }
 import ./notices { verdict }
+import ./panels
 import ./play
 import ./stars { StarRow }
 import ./street { Vowel, vowels }
@@ -32,6 +33,8 @@ view Result() {
       <a class="button primary" href="#street-{number}" autofocus>
         "Next street"<Icon name={icons.arrow_right}/>
       </a>
+    } else {
+      <button class="primary" autofocus on.click={panels.open(:streets)}>"More streets"</button>
     }
   </div>
 }

@@ -27,6 +27,11 @@ h2 {
 
 nav { display: flex; justify-content: end; gap: 2px; }
 
+@media (max-width: 1100px) {
+  nav span { display: none; }
+  nav button { padding-inline: 10px; }
+}
+
 @media (max-width: 760px) {
   header { grid-template-columns: auto 1fr; gap: 2px 4px; padding: 7px 8px 4px; }
   h1 { grid-column: span 2; font-size: 19px; text-align: center; }

@@ -1,9 +1,11 @@
+import icons { Icon }
+import ./panels { Panel }
 import ./play
 import ./street { is_vowel }
 
 const title = "THE VOWELS WALK OUT"
 
-pub view Masthead(children: view()) {
+pub view Masthead() {
   <header>
     <h1 aria-label="The Vowels Walk Out">
       for at, letter in title.chars.list() key at {
@@ -11,6 +13,14 @@ pub view Masthead(children: view()) {
       }
     </h1>
     <h2>{play.round.title}</h2>
-    <nav>children()</nav>
+    <nav>
+      <PanelButton panel={:streets} icon={icons.map} label="Streets"/>
+    </nav>
   </header>
+}
+
+view PanelButton(panel: Panel, icon: icons.Drawing, label: Str) {
+  <button class="ghost" aria-label={label} on.click={panels.open(panel)}>
+    <Icon name={icon}/><span>{label}</span>
+  </button>
 }

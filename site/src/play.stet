@@ -1,6 +1,7 @@
 // The game that's being played. A move changes the game at once, and its march only shows it.
 import ./game { Game, stars }
 import ./march { March }
+import ./progress
 import ./round { Round, town_round }
 import ./street { Vowel }
 
@@ -26,7 +27,9 @@ pub fn preview(vowel: Vowel?) { @previewed = vowel }
 
 pub fn call_out(vowel: Vowel) {
   before = @game.street()
-  if @game.call(vowel) { act_out(March { before, vowel }, 1.0) }
+  if not @game.call(vowel) { return }
+  if @game.is_won() { progress.record(@round.venue, @earned) }
+  act_out(March { before, vowel }, 1.0)
 }
 
 pub fn undo() {

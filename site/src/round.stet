@@ -17,7 +17,14 @@ pub fn town_round(number: Int) -> Round {
   }
 }
 
-// The round that's named by what follows the # in an address.
+// What follows the # in the venue's address. A friend's street has its whole puzzle there instead.
+pub fn Venue.fragment(self) -> Text? {
+  match self {
+    :town(number) => "street-{number}"
+    :friend => none
+  }
+}
+
 pub fn round_at(fragment: Str) -> Round? {
   number = try (try fragment.strip_prefix("street-")).to_int()
   if 1 <= number <= town.streets.size { town_round(number) } else { none }

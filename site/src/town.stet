@@ -95,6 +95,8 @@ pub const streets: List<TownStreet> = [
   },
 ]
 
+pub const numbers: List<Int> = List.filled_by(streets.size, index => index + 1)
+
 pub fn TownStreet.puzzle(self) -> Puzzle {
   start = Street { letters: spelled(@garbled), pickets: vowels_of(@pickets) }
   Puzzle.checked(start, spelled(@goal), hardest_par)

@@ -1,0 +1,9 @@
+// Which dialog is open.
+
+pub type Panel = streets
+
+pub var current: Panel? = none
+
+pub fn open(panel: Panel) { @current = panel }
+
+pub fn close() { @current = none }

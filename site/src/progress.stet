@@ -1,0 +1,27 @@
+// The most stars that the player has won on each street, kept in the browser.
+import json { Json }
+import storage
+import ./game { Stars }
+import ./round { Venue }
+import ./town
+
+// A street's key is its address.
+data Progress { stars: Map<Text, Stars> = Map() }
+Progress is Json
+
+live saved = storage.slot("vowels-walk-out", Progress {})
+
+pub live first_unfinished = town.numbers.first_where(number => stars_at(:town(number)) == 0)
+
+pub fn stars_at(venue: Venue) -> Int {
+  if venue.fragment() is some(key) and @saved.value.stars.get(key) is some(stars) {
+    stars
+  } else {
+    0
+  }
+}
+
+pub fn record(venue: Venue, stars: Stars) {
+  key = venue.fragment() else return
+  @saved.change(it => it.stars[key] = max(it.stars.get(key) else stars, stars))
+}

@@ -1,0 +1,39 @@
+// The list of streets to choose from.
+import ./panel_frame { PanelFrame }
+import ./panels
+import ./play
+import ./progress
+import ./round { Venue }
+import ./stars { StarRow }
+import ./town
+
+pub view StreetMap() {
+  won = town.numbers.sum(number => progress.stars_at(:town(number)))
+
+  <PanelFrame title="The streets">
+    <p id="total">"You have {won} of the town’s {town.streets.size * 3} stars."</p>
+    <div class="streets">
+      for index, street in town.streets key index {
+        <StreetLink
+          venue={:town(index + 1)}
+          name="{index + 1}. {street.name}"
+          detail={street.garbled.replace("/", " · ")}
+        />
+      }
+    </div>
+  </PanelFrame>
+}
+
+view StreetLink(venue: Venue, name: Str, detail: Str) {
+  fragment = venue.fragment() else return
+
+  <a
+    href="#{fragment}"
+    aria-current={if play.round.venue == venue { "page" }}
+    on.click={panels.close()}
+  >
+    <strong>{name}</strong>
+    <small>{detail}</small>
+    <StarRow count={progress.stars_at(venue)}/>
+  </a>
+}

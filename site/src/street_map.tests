@@ -1,0 +1,46 @@
+import test_tabs { css, open_tab }
+import ./reading { call_out, signs }
+
+with test_tabs
+
+test "the map keeps the best result on each street, and opens any of them" {
+  tab = open_tab("/#street-2")
+  call_out(tab, "OAE")
+  tab.visit("/#street-1")
+  call_out(tab, "UO")
+  tab.click("Start over")
+  call_out(tab, "UAAUO")
+  tab.reload()
+  tab.click("Streets")
+  expect tab.texts(css("#total")) == ["You have 6 of the town’s 36 stars."]
+  expect [1, 2, 3].map(n => tab.count(css("a[href='#street-{n}'] .earned"))) == [3, 3, 0]
+  tab.click(css("strong", text: "7. Larder Walk"))
+  expect tab.count(css("dialog")) == 0
+  expect signs(tab) == "BRAID/BETTER/JIM/PAIRS"
+}
+
+test "a win counts before its march ends, and the next visit starts at an unfinished street" {
+  tab = open_tab("/")
+  tab.press("u")
+  tab.press("o")
+  tab.close()
+  expect open_tab("/").texts(css("h2")) == ["2. Cobblers’ Row"]
+}
+
+test "two tabs keep each other's stars" {
+  (first, second) = (open_tab("/#street-1"), open_tab("/#street-2"))
+  call_out(first, "U")
+  call_out(second, "OAE")
+  call_out(first, "O")
+  second.click("Streets")
+  expect second.texts(css("#total")) == ["You have 6 of the town’s 36 stars."]
+}
+
+test "keys don't reach the street while the map is open" {
+  tab = open_tab("/")
+  tab.click("Streets")
+  tab.press("u")
+  tab.press("escape")
+  tab.press("o")
+  expect tab.texts(css(".trail li")) == ["O"]
+}
