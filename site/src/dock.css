@@ -36,6 +36,7 @@
   transition: translate 0.1s, box-shadow 0.1s, opacity 0.2s;
 }
 .call small { color: inherit; font: 700 12px var(--font-plain); }
+.call.suggested { animation: volunteer 0.4s ease-in-out infinite alternate; }
 .call:hover { filter: brightness(1.07); }
 .call:active, .call[aria-disabled="true"] { translate: 0 3px; box-shadow: none; }
 .call[aria-disabled="true"] { opacity: 0.4; cursor: not-allowed; }
@@ -61,3 +62,4 @@
 .result .primary { height: 48px; padding-inline: 20px; font-size: 17px; }
 
 @keyframes pop { from { scale: 0.7; opacity: 0; } }
+@keyframes volunteer { from { rotate: -5deg; } to { rotate: 5deg; scale: 1.08; } }

@@ -1,6 +1,6 @@
 // The controls under the street.
 import icons { Icon }
-import ./notices { verdict }
+import ./notices { hint, verdict }
 import ./panels
 import ./play
 import ./stars { StarRow }
@@ -9,11 +9,15 @@ import ./street { Vowel, vowels }
 // Only the latest walkouts are listed, so that the dock keeps its size.
 const trail_length = 10
 
+live notice = if play.is_celebrating {
+  verdict(play.game, play.had_hint)
+} else {
+  play.advice.map(hint) else play.round.tip
+}
+
 pub view Dock() {
   <section class="dock" aria-label="Controls" tabindex="-1">
-    <p class="notice" role="status">
-      {if play.is_celebrating { verdict(play.game) } else { play.round.tip }}
-    </p>
+    <p class="notice" role="status">{@notice}</p>
     <Score/>
     if play.is_celebrating {
       <Result/>
@@ -58,6 +62,7 @@ view Score() {
 view CallButton(vowel: Vowel) {
   <button
     class="plain call vowel-{vowel}"
+    class.suggested={play.suggested == vowel}
     aria-label="Call out {vowel}"
     aria-disabled={not play.game.can_call(vowel)}
     on.click={play.call_out(vowel)}
@@ -80,6 +85,9 @@ view Tools() {
     </button>
     <button class="ghost" disabled={is_fresh} on.click={play.start_over()}>
       <Icon name={icons.rotate_ccw}/>"Start over"
+    </button>
+    <button class="ghost" disabled={play.game.is_won()} on.click={play.ask_for_hint()}>
+      <Icon name={icons.lightbulb}/>"Hint"
     </button>
   </div>
 }

@@ -3,7 +3,7 @@ import widgets/shortcuts { Command, Listener }
 import ./play
 import ./street { Vowel, vowels }
 
-pub type Shortcut = call_out(Vowel) | undo | start_over
+pub type Shortcut = call_out(Vowel) | undo | start_over | hint
 
 pub const commands: List<Command<Shortcut>> = [
   Command { id: :call_out('A'), label: "Call out A", keys: "a" },
@@ -13,6 +13,7 @@ pub const commands: List<Command<Shortcut>> = [
   Command { id: :call_out('U'), label: "Call out U", keys: "u" },
   Command { id: :undo, label: "Undo", keys: "z" },
   Command { id: :start_over, label: "Start over", keys: "r" },
+  Command { id: :hint, label: "Hint", keys: "h" },
 ]
 
 var listener = Listener()
@@ -23,5 +24,6 @@ pub fn press(event: KeyEvent) {
     :call_out(vowel) => play.call_out(vowel)
     :undo => play.undo()
     :start_over => play.start_over()
+    :hint => play.ask_for_hint()
   }
 }

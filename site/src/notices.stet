@@ -1,8 +1,18 @@
 // What the line above the controls says about a game.
-import ./game { Game }
+import ./game { Advice, Game }
 
-pub fn verdict(game: Game) -> Text {
+pub fn verdict(game: Game, had_hint: Bool) -> Text {
   (taken, par) = (game.calls.size, game.puzzle.par())
   measure = if taken == par { "Nobody could do it in fewer." } else { "It can be done in {par}." }
-  "Back to work after {taken.with_noun("walkout", "walkouts")}! {measure}"
+  price = if had_hint and taken == par { " Do it without a hint for the third star." } else { "" }
+  "Back to work after {taken.with_noun("walkout", "walkouts")}! {measure}{price}"
+}
+
+pub fn hint(advice: Advice) -> Text {
+  "The shop steward whispers: " + match advice {
+    :go_on([last]) => "“Call out {last}, and it’s settled.”"
+    :go_on(way) => "“Call out {way[0]}, and you can finish in {way.size - 1} more.”"
+    :take_back(walkouts) =>
+      "“There’s no quick way from here. Undo {walkouts.with_noun("walkout", "walkouts")}.”"
+  }
 }

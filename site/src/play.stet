@@ -1,5 +1,5 @@
 // The game that's being played. A move changes the game at once, and its march only shows it.
-import ./game { Game, stars }
+import ./game { Advice, Game, stars }
 import ./march { March }
 import ./progress
 import ./round { Round, town_round }
@@ -12,11 +12,14 @@ pub var game = Game(@round.puzzle)
 pub var march: March? = none
 pub var march_time = 0.0
 pub var previewed: Vowel? = none
+pub var advice: Advice? = none
+pub var had_hint = false
 
 // Customers don't react to a walkout until everyone has landed.
 pub live settled_street = @march?.before else @game.street()
 pub live is_celebrating = @game.is_won() and @march is none
-pub live earned = stars(@game.calls.size, @game.puzzle.par(), false)
+pub live suggested = if @advice is some(:go_on(way)) { way.first() } else { none }
+pub live earned = stars(@game.calls.size, @game.puzzle.par(), @had_hint)
 
 pub fn start(next: Round) {
   @round = next
@@ -28,12 +31,19 @@ pub fn preview(vowel: Vowel?) { @previewed = vowel }
 pub fn call_out(vowel: Vowel) {
   before = @game.street()
   if not @game.call(vowel) { return }
+  @advice = none
   if @game.is_won() { progress.record(@round.venue, @earned) }
   act_out(March { before, vowel }, 1.0)
 }
 
 pub fn undo() {
   vowel = @game.undo() else return
+  @advice = if @advice is some(:take_back(walkouts)) and walkouts > 1 {
+    :take_back(walkouts - 1)
+  } else {
+    none
+  }
+
   act_out(March { before: @game.street(), vowel }, rewind_speed)
 }
 
@@ -41,7 +51,15 @@ pub fn start_over() {
   act_out.stop()
   @march = none
   @previewed = none
+  @advice = none
+  @had_hint = false
   @game = Game(@round.puzzle)
+}
+
+pub fn ask_for_hint() {
+  if @game.is_won() { return }
+  @advice = @game.advice()
+  @had_hint = true
 }
 
 action act_out(next: March, speed: F64) {

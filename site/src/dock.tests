@@ -1,0 +1,33 @@
+import test_tabs { css, open_tab }
+import ./reading { call_out }
+
+with test_tabs
+
+test "hints lead to a win at par, which earns two stars until it's done without them" {
+  tab = open_tab("/#street-2")
+  tab.click("Hint")
+  expect tab.has_text(css(".notice"), "Call out O, and you can finish in 2 more.")
+  expect tab.name_of(css(".suggested")) == "Call out O"
+  call_out(tab, "OA")
+  expect tab.count(css(".suggested")) == 0
+  tab.press("h")
+  expect tab.has_text(css(".notice"), "Call out E, and it’s settled.")
+  call_out(tab, "E")
+  expect tab.has_text(css(".notice"), "Do it without a hint for the third star.")
+  expect tab.count(css(".earned")) == 2
+  tab.click("Start over")
+  call_out(tab, "OAE")
+  tab.press("h")
+  expect tab.count(css(".earned")) == 3
+}
+
+test "when the player is lost, the hint counts down the walkouts to undo" {
+  tab = open_tab("/#street-12")
+  call_out(tab, "UE")
+  tab.click("Hint")
+  expect tab.has_text(css(".notice"), "Undo 2 walkouts.")
+  tab.click("Undo")
+  expect tab.has_text(css(".notice"), "Undo 1 walkout.")
+  tab.click("Undo")
+  expect tab.has_text(css(".notice"), "Everybody out.")
+}
