@@ -14,16 +14,19 @@ pub view Preview(street: Street, vowel: Vowel, layout: Layout) {
         class="tag vowel-{newcomer}"
         transform="translate({spot.x} {spot.y - 20.0 * spot.scale}) scale({spot.scale.clamp(0.7, 1.0)})"
       >
-        <path d="M0 0l-8 -8h-8q-8 0 -8 -8v-20q0 -8 8 -8h32q8 0 8 8v20q0 8 -8 8h-8Z"/>
-        <text y="-16"><tspan class="turn">"{place + 1}"</tspan>"{newcomer}"</text>
+        <path d="M0 0l-8 -8h-3q-8 0 -8 -8v-20q0 -8 8 -8h22q8 0 8 8v20q0 8 -8 8h-3Z"/>
+        <Turn number={place + 1} x={-24.0} y={-40.0}/>
+        <text y="-16">"{newcomer}"</text>
       </g>
       if place < street.pickets.size {
         picket = layout.place_in_line(F64(place))
-        <g class="ticket" transform="translate({picket.x - 23.0} {picket.y + 20.0})">
-          <circle r="13"/>
-          <text class="turn" y="6">"{place + 1}"</text>
-        </g>
+        <g class="ticket"><Turn number={place + 1} x={picket.x - 29.0} y={picket.y - 24.0}/></g>
       }
     }
   </g>
+}
+
+view Turn(number: Int, x: F64, y: F64) {
+  <circle cx={x} cy={y} r="12"/>
+  <text class="turn" x={x} y={y + 6.0}>"{number}"</text>
 }

@@ -63,7 +63,7 @@ pub const streets: List<TownStreet> = [
     goal: "HOT DOGS/FUN FAIR/BOATS/CHIPS",
     garbled: "HAT DIGS/FAN FEAR/BOUTS/CHOPS",
     pickets: "AOIE",
-    tip: "Reading order finishes one sign, top line first, before it starts on the next.",
+    tip: "Vacancies are filled in reading order, so the front picket always gets the first.",
   },
   TownStreet {
     name: "Vanity Parade",
