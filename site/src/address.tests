@@ -1,3 +1,4 @@
+import codec
 import test_tabs { css, open_tab, wait }
 import ./reading { call_out, pickets, signs }
 
@@ -46,4 +47,19 @@ test "an address that names no street says so, and opens the first" {
   tab = open_tab(each("/#street-0", "/#street-13", "/#nonsense"))
   expect tab.has_text(css(".toast"), "That link doesn’t lead")
   expect tab.texts(css("h2")) == ["1. Serif Lane"]
+}
+
+test "a secret street keeps its wording from everyone until it's restored" {
+  tab = open_tab("/#friend-{codec.base64_url("BATS\nHATS|UO|AOA|secret")}")
+  expect (signs(tab), pickets(tab)) == ("BUTS/HOTS", "AOA")
+  expect tab.texts(css(".wish")) == ["B?TS", "H?TS"]
+  expect tab.name_of(css(".scene")).starts_with("BUTS should be B?TS. HOTS should be H?TS.")
+  call_out(tab, "OUO")
+  expect tab.texts(css(".wish")) == ["BATS", "HATS"]
+}
+
+test "a friend's street that can't be restored isn't offered" {
+  tab = open_tab("/#friend-{codec.base64_url("CATS|U|EO|open")}")
+  expect tab.has_text(css(".toast"), "That link doesn’t lead")
+  expect signs(tab) == "BUTS/HOTS"
 }

@@ -1,4 +1,5 @@
 // A puzzle, with where it came from and the words that go round it.
+import ./challenge { Challenge }
 import ./puzzle { Puzzle }
 import ./town
 
@@ -17,6 +18,18 @@ pub fn town_round(number: Int) -> Round {
   }
 }
 
+fn friend_round(challenge: Challenge) -> Round {
+  opening = if challenge.is_secret { "These signs hide a message." } else { "Mend the signs!" }
+  tip = "{opening} Call a vowel out on strike: every copy joins the back of the picket line, and the front pickets take their places."
+  Round {
+    venue: :friend,
+    title: "A friend’s street",
+    tip,
+    puzzle: challenge.puzzle,
+    is_secret: challenge.is_secret,
+  }
+}
+
 // What follows the # in the venue's address. A friend's street has its whole puzzle there instead.
 pub fn Venue.fragment(self) -> Text? {
   match self {
@@ -26,6 +39,10 @@ pub fn Venue.fragment(self) -> Text? {
 }
 
 pub fn round_at(fragment: Str) -> Round? {
+  if fragment.strip_prefix("friend-") is some(code) {
+    return friend_round(try Challenge.from_code(code))
+  }
+
   number = try (try fragment.strip_prefix("street-")).to_int()
   if 1 <= number <= town.streets.size { town_round(number) } else { none }
 }
