@@ -5,6 +5,7 @@ import ./dock { Dock }
 import ./keys
 import ./panels
 import ./street_map { StreetMap }
+import ./workshop { Workshop }
 import ./play
 import ./scene { Scene }
 
@@ -23,6 +24,7 @@ view Page() {
       <Dock/>
     </main>
     if panels.current == :streets { <StreetMap/> }
+    if panels.current == :workshop { <Workshop/> }
     <toasts.ToastList/>
   </div>
 }

@@ -37,6 +37,8 @@ view Result() {
       <a class="button primary" href="#street-{number}" autofocus>
         "Next street"<Icon name={icons.arrow_right}/>
       </a>
+    } else if play.round.venue == :friend {
+      <button class="primary" autofocus on.click={panels.open(:workshop)}>"Send one back"</button>
     } else {
       <button class="primary" autofocus on.click={panels.open(:streets)}>"More streets"</button>
     }

@@ -15,6 +15,7 @@ pub view Masthead() {
     <h2>{play.round.title}</h2>
     <nav>
       <PanelButton panel={:streets} icon={icons.map} label="Streets"/>
+      <PanelButton panel={:workshop} icon={icons.paintbrush} label="Scramble for a friend"/>
     </nav>
   </header>
 }

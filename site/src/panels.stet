@@ -1,6 +1,6 @@
 // Which dialog is open.
 
-pub type Panel = streets
+pub type Panel = streets | workshop
 
 pub var current: Panel? = none
 

@@ -1,0 +1,66 @@
+import test_tabs { BrowserTab, css, open_tab, role }
+import ./reading { signs }
+
+with test_tabs
+
+fn order_signs(first: Str, third: Str) -> BrowserTab {
+  tab = open_tab("/")
+  tab.click("Scramble for a friend")
+  tab.type("Sign 1", first)
+  tab.type("Sign 3", third)
+  tab.click("Scramble")
+  tab
+}
+
+test "a friend who opens the copied link gets the scramble shown, and restores the phrases" {
+  tab = order_signs("  will you ", "marry me?")
+  expect tab.has_text(css("#outcome"), "restored in 5 walkouts, and no fewer.")
+  shown = tab.texts(css(".offer li")).join("/").replace(" ", "")
+  tab.click("Copy link")
+  expect tab.copied() == tab.value("Link")
+
+  friend = open_tab("/#{tab.value("Link").cut('#').1 else ""}", browser: "friend")
+  friend.set_reduced_motion(true)
+  expect signs(friend) == shown
+  for _ in 0..5 {
+    friend.click("Hint")
+    friend.click(css(".suggested"))
+  }
+
+  expect signs(friend) == "WILLYOU/MARRYME?"
+}
+
+test "a scramble is withdrawn as soon as the form no longer matches it" {
+  tab = order_signs("tea", "cakes")
+  expect tab.is_visible("Copy link")
+  if each(true, false) {
+    tab.type("Sign 3", "buns")
+  } else {
+    tab.type("How much trouble", "grumble")
+  }
+
+  expect not tab.is_visible("Copy link")
+}
+
+test "the secret switch applies to a link that's already made, and trying it keeps the form" {
+  tab = order_signs("hats", "")
+  tab.click("Make my friend guess the wording")
+  link = tab.value("Link")
+  tab.click("Try it")
+  expect tab.texts(css(".wish")) == ["H?TS"]
+  tab.click("Scramble for a friend")
+  expect tab.value("Sign 1") == "hats" and tab.value("Link") == link
+}
+
+test "phrases that can't be scrambled get a reason and no link" {
+  (phrase, reason) = each(
+    (" ", "Write at least one sign."),
+    ("why", "Nobody can walk out. Use an A, E, I, O or U."),
+    (
+      "a letter too long now",
+      "“A LETTER TOO LONG NOW” has 21 characters, and a sign has room for 20.",
+    ),
+  )
+  tab = order_signs("", phrase)
+  expect tab.texts(css("#outcome")) == [reason]
+}
