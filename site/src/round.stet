@@ -1,10 +1,16 @@
 // A puzzle, with where it came from and the words that go round it.
+import random
+import time { Date }
 import ./challenge { Challenge }
 import ./puzzle { Puzzle }
+import ./scrambler { scramble }
 import ./town
+import ./wording { letters_of, max_signs }
+
+const daily_par = 5
 
 // The town's streets are numbered from 1.
-pub type Venue = town(number: Int) | friend
+pub type Venue = town(number: Int) | daily(Date) | friend
 
 pub data Round { venue: Venue, title: Text, tip: Text, puzzle: Puzzle, is_secret: Bool = false }
 
@@ -16,6 +22,19 @@ pub fn town_round(number: Int) -> Round {
     tip: street.tip,
     puzzle: street.puzzle(),
   }
+}
+
+// The date picks some of the town's shops and their scramble, so everyone gets the same street.
+fn daily_round(date: Date) -> Round? {
+  shops = town.streets.flat_map(street => street.goal.split('/').list().map(sign => "{sign}"))
+  var rng = random.new(date.day_number())
+  puzzle = try scramble(
+    letters_of(rng.sample(Set.of(shops).keys(), max_signs)),
+    daily_par,
+    date.day_number(),
+  )
+  tip = "The market has a new dispute every day, and it’s the same one for everybody."
+  Round { venue: :daily(date), title: "Market, {date}", tip, puzzle }
 }
 
 fn friend_round(challenge: Challenge) -> Round {
@@ -34,11 +53,13 @@ fn friend_round(challenge: Challenge) -> Round {
 pub fn Venue.fragment(self) -> Text? {
   match self {
     :town(number) => "street-{number}"
+    :daily(date) => "day-{date}"
     :friend => none
   }
 }
 
 pub fn round_at(fragment: Str) -> Round? {
+  if fragment.strip_prefix("day-") is some(date) { return daily_round(try Date.parse(date)) }
   if fragment.strip_prefix("friend-") is some(code) {
     return friend_round(try Challenge.from_code(code))
   }

@@ -1,4 +1,5 @@
 // The list of streets to choose from.
+import time
 import ./panel_frame { PanelFrame }
 import ./panels
 import ./play
@@ -8,9 +9,12 @@ import ./stars { StarRow }
 import ./town
 
 pub view StreetMap() {
+  var today = time.date(Clock.now() + 1m * Window.utc_offset_minutes())
+
   won = town.numbers.sum(number => progress.stars_at(:town(number)))
 
   <PanelFrame title="The streets">
+    <StreetLink venue={:daily(@today)} name="Today’s market" detail="A new dispute every day"/>
     <p id="total">"You have {won} of the town’s {town.streets.size * 3} stars."</p>
     <div class="streets">
       for index, street in town.streets key index {

@@ -1,4 +1,4 @@
-import test_tabs { css, open_tab }
+import test_tabs { css, open_blank_tab, open_tab }
 import ./reading { call_out, signs }
 
 with test_tabs
@@ -43,4 +43,18 @@ test "keys don't reach the street while the map is open" {
   tab.press("escape")
   tab.press("o")
   expect tab.texts(css(".trail li")) == ["O"]
+}
+
+test "today's market goes by the player's own date" {
+  (early, late) = (open_blank_tab(), open_blank_tab(browser: "far away"))
+  early.set_time_zone("Pacific/Pago_Pago")
+  late.set_time_zone("Pacific/Kiritimati")
+  for tab in [early, late] {
+    tab.visit("/")
+    tab.click("Streets")
+    tab.click(css("strong", text: "Today’s market"))
+    expect tab.texts(css("#score")) == ["0 walkouts · par 5"]
+  }
+
+  expect early.address().starts_with("/#day-") and early.address() < late.address()
 }
