@@ -2,6 +2,7 @@ import widgets/toasts
 import ./address { FollowAddress }
 import ./masthead { Masthead }
 import ./dock { Dock }
+import ./help { Help }
 import ./keys
 import ./panels
 import ./street_map { StreetMap }
@@ -23,8 +24,12 @@ view Page() {
       </div>
       <Dock/>
     </main>
-    if panels.current == :streets { <StreetMap/> }
-    if panels.current == :workshop { <Workshop/> }
+    match panels.current {
+      some(:streets) => <StreetMap/>
+      some(:workshop) => <Workshop/>
+      some(:help) => <Help/>
+      none => {}
+    }
     <toasts.ToastList/>
   </div>
 }

@@ -45,3 +45,19 @@ test "Undo takes back one walkout, even the winning one, and Start over takes ba
   expect (signs(tab), pickets(tab)) == ("BUTS/HOTS", "AA")
   expect tab.texts(css("#score")) == ["0 walkouts · par 2"]
 }
+
+test "reading the rules leaves the game as it was" {
+  tab = open_tab("/")
+  call_out(tab, "O")
+  tab.click("Rules")
+  expect tab.is_visible("How to play")
+  tab.click("Close")
+  expect not tab.is_visible("How to play") and signs(tab) == "BUTS/HATS"
+}
+
+test "random clicking breaks nothing" {
+  set_time_limit(120s)
+  tab = open_tab(each("/", "/#street-8"))
+  tab.set_frame_rate(5)
+  tab.run_random_steps(60)
+}

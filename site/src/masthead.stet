@@ -16,6 +16,7 @@ pub view Masthead() {
     <nav>
       <PanelButton panel={:streets} icon={icons.map} label="Streets"/>
       <PanelButton panel={:workshop} icon={icons.paintbrush} label="Scramble for a friend"/>
+      <PanelButton panel={:help} icon={icons.book_open} label="Rules"/>
     </nav>
   </header>
 }

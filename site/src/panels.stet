@@ -1,6 +1,6 @@
 // Which dialog is open.
 
-pub type Panel = streets | workshop
+pub type Panel = streets | workshop | help
 
 pub var current: Panel? = none
 
