@@ -61,3 +61,11 @@ test "random clicking breaks nothing" {
   tab.set_frame_rate(5)
   tab.run_random_steps(60)
 }
+
+test "sound starts off, and the game plays the same with it on" {
+  tab = open_tab("/")
+  expect tab.attribute("Sound", "aria-pressed") == "false"
+  tab.click("Sound")
+  call_out(tab, "UO")
+  expect tab.attribute("Sound", "aria-pressed") == "true" and signs(tab) == "BATS/HATS"
+}

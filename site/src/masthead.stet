@@ -1,5 +1,6 @@
 import icons { Icon }
 import ./panels { Panel }
+import ./voices
 import ./play
 import ./street { is_vowel }
 
@@ -17,6 +18,14 @@ pub view Masthead() {
       <PanelButton panel={:streets} icon={icons.map} label="Streets"/>
       <PanelButton panel={:workshop} icon={icons.paintbrush} label="Scramble for a friend"/>
       <PanelButton panel={:help} icon={icons.book_open} label="Rules"/>
+      <button
+        class="ghost icon"
+        aria-label="Sound"
+        aria-pressed={voices.is_on}
+        on.click={voices.toggle()}
+      >
+        <Icon name={if voices.is_on { icons.volume_2 } else { icons.volume_x }}/>
+      </button>
     </nav>
   </header>
 }

@@ -4,6 +4,7 @@ import ./march { March }
 import ./progress
 import ./round { Round, town_round }
 import ./street { Vowel }
+import ./voices
 
 const rewind_speed = -2.5
 
@@ -33,7 +34,9 @@ pub fn call_out(vowel: Vowel) {
   if not @game.call(vowel) { return }
   @advice = none
   if @game.is_won() { progress.record(@round.venue, @earned) }
-  act_out(March { before, vowel }, 1.0)
+  walkout = March { before, vowel }
+  act_out(walkout, 1.0)
+  voices.accompany(walkout)
 }
 
 pub fn undo() {
