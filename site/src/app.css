@@ -1,4 +1,4 @@
 .page, main { display: flex; flex-direction: column; }
 .page { min-height: 100dvh; outline: none; }
 main { flex: 1; }
-.stage { position: relative; flex: 1; min-height: min(400px, 70dvh); }
+.stage { position: relative; flex: 1; min-height: min(400px, 50dvh); }

@@ -1,6 +1,9 @@
 // Someone outside a shop, who tells the player what its sign should say.
 import ./layout { Lot }
+import ./lettering { ems_wide }
 import ./remarks { remark, wish }
+
+const bubble_room = 200.0
 
 pub view Customer(lot: Lot, sign: Str, goal: Str, look: Int, is_secret: Bool) {
   said = remark(sign, goal, lot.number)
@@ -14,8 +17,10 @@ pub view Customer(lot: Lot, sign: Str, goal: Str, look: Int, is_secret: Bool) {
       class="bubble"
       d="M22 230H200L232 220L222 244V286q0 14 -14 14H22q-14 0 -14 -14V244q0 -14 14 -14Z"
     />
-    <text class="remark" x="115" y="254" font-size={min(17, 370 / said.char_count())}>{said}</text>
-    <text class="wish" x="115" y="285" font-size={min(26, 280 / goal.char_count())}>
+    <text class="remark" x="115" y="254" font-size={min(17.0, bubble_room / ems_wide(said))}>
+      {said}
+    </text>
+    <text class="wish" x="115" y="285" font-size={min(26.0, bubble_room / ems_wide(goal))}>
       for at, piece in wish(sign, goal, is_secret) key at {
         <tspan class.missing={piece.is_missing}>{piece.text}</tspan>
       }

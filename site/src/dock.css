@@ -44,7 +44,7 @@
 .tools { grid-area: tools; display: flex; justify-content: end; gap: 2px; }
 
 @media (max-width: 1020px) {
-  .dock { position: sticky; bottom: 0; gap: 4px 8px; padding: 6px 12px; }
+  .dock { gap: 4px 8px; padding: 6px 12px; }
   .notice { min-height: 2.6em; font-size: 14px; line-height: 1.3; }
   .score strong { font-size: 16px; }
   .trail { gap: 2px; }
@@ -56,6 +56,13 @@
   .dock { grid-template: "notice notice" auto "calls calls" 68px "score tools" auto / 1fr auto; }
   .calls { gap: 8px; }
   .call { flex: 0 1 64px; width: auto; height: 60px; font-size: 30px; }
+}
+
+@media (max-height: 520px) and (orientation: landscape) {
+  .dock { grid-template: "notice notice notice" auto "score calls tools" 50px / 1fr auto 1fr; padding-block: 3px; }
+  .notice { min-height: 0; font-size: 13px; }
+  .calls { gap: 6px; }
+  .call { flex: none; width: 44px; height: 46px; gap: 0; font-size: 23px; }
 }
 
 .result { grid-area: calls; display: flex; justify-content: center; align-items: center; gap: 18px; font-size: 40px; animation: pop 0.35s; }

@@ -41,6 +41,9 @@ fn moved(glyph: Glyph, letters: Int, right: F64, down: F64) -> Glyph {
   Glyph { ..glyph, at: glyph.at + letters, spot }
 }
 
+// Where to cut the picture so that the upper floors are left out.
+pub fn Layout.above_signs(self) -> F64 { @lots[0].y - 24.0 }
+
 pub fn Layout.curb(self) -> F64 { @height - road_height }
 
 pub fn Layout.glyphs(self) -> List<Glyph> { @lots.flat_map(lot => lot.glyphs) }

@@ -40,6 +40,9 @@ pub fn set_sign(sign: Str) -> List<Glyph> {
   placed
 }
 
+// Roughly how wide the text is, as a multiple of its font's size.
+pub fn ems_wide(text: Str) -> F64 { glyphs_of(text).sum(width_of) / 50.0 }
+
 // An emoji can be several characters, which have to be drawn together. A vowel is always alone,
 // since it will walk away from any mark that's attached to it.
 fn glyphs_of(sign: Str) -> List<Glyph> {
@@ -68,8 +71,9 @@ fn scale_to_fit(lines: [List<Glyph>]) -> F64 {
 
 fn width_of(glyph: Glyph) -> F64 {
   if glyph.text.chars.any(is_vowel) { return vowel_width }
+  if glyph.text.chars.all(letter => letter is 'a'..='z') { return 25.0 }
   match glyph.text {
-    " " | "'" | "’" | "." | "," | "!" | ":" => 20.0
+    " " | "'" | "’" | "“" | "”" | "." | "," | "!" | ":" => 20.0
     "M" | "W" => 48.0
     else => if unicode.display_width(glyph.text) > 1 { 56.0 } else { 37.0 }
   }

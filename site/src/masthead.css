@@ -37,3 +37,9 @@ nav { display: flex; justify-content: end; gap: 2px; }
   h1 { grid-column: span 2; font-size: 19px; text-align: center; }
   h2 { padding: 7px 10px; font-size: 12px; letter-spacing: 0; white-space: normal; }
 }
+
+@media (max-height: 520px) and (orientation: landscape) {
+  header { grid-template-columns: 1fr auto auto; padding: 1px 12px; }
+  h1 { grid-column: auto; font-size: 15px; text-align: start; }
+  h2 { font-size: 12px; }
+}

@@ -14,6 +14,9 @@ import ./wording { signs_of }
 
 const paints = 5
 
+// A window lower than this, such as a phone on its side, has no room for scenery.
+const low_window = 520
+
 var window_size = Window.size()
 
 task follow_window {
@@ -25,6 +28,7 @@ task follow_window {
 
 pub view Scene(street: Street, goal: [Char], is_secret: Bool) {
   live layout = Layout(goal, street.pickets.size, @window_size.0 < @window_size.1)
+  live top = if @window_size.1 <= low_window { @layout.above_signs() } else { 0.0 }
   live signs = signs_of(street.letters)
   live goals = signs_of(goal)
   live actors = match play.march {
@@ -34,7 +38,7 @@ pub view Scene(street: Street, goal: [Char], is_secret: Bool) {
 
   <svg
     class="scene"
-    viewBox="0 0 {@layout.width} {@layout.height}"
+    viewBox="0 {@top} {@layout.width} {@layout.height - @top}"
     preserveAspectRatio="xMidYMax meet"
     role="img"
     aria-label={describe(street, goal, is_secret)}

@@ -1,3 +1,4 @@
+import codec
 import test_tabs { css, open_tab, wait }
 import ./reading { call_out, on_boards, pickets, signs }
 import ./reading { call_out, on_boards, signs }
@@ -52,4 +53,21 @@ test "pointing at a vowel shows who would fill its places, without calling it" {
   expect tab.texts(css(".tag")) == ["1O"] and tab.texts(css(".ticket")) == ["1"]
   tab.hover(css("#score"))
   expect tab.count(css(".tag")) == 0 and signs(tab) == "BUTS/HATS"
+}
+
+test "the picket line is in view above the controls, whichever way a phone is held" {
+  (width, height) = each((375, 667), (667, 375), (844, 390))
+  tab = open_tab("/#street-8")
+  tab.resize(width, height)
+  (picket, dock) = (tab.bounding_box(css(".brazier")), tab.bounding_box(css(".dock")))
+  expect picket.y + picket.height < dock.y and dock.y + dock.height <= F64(height) + 0.5
+  expect not tab.overflows_horizontally(css("html"))
+}
+
+test "wide letters stay inside a customer's bubble" {
+  wording = each("WOW MOM WOW|AOO", "WOWMOMWOWMOMWOWMOMWW|AOOOOO")
+  tab = open_tab("/#friend-{codec.base64_url("{wording}|O|open")}")
+  for line in tab.bounding_boxes(css(".remark, .wish")) {
+    expect line.width < tab.bounding_box(css(".bubble")).width * 0.95
+  }
 }

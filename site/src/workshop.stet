@@ -73,7 +73,11 @@ pub view Workshop() {
         }
       </div>
       <Options/>
-      <footer><button><Icon name={icons.shuffle}/>"Scramble"</button></footer>
+      <footer>
+        <button class.primary={@last_job?.order != @order}>
+          <Icon name={icons.shuffle}/>"Scramble"
+        </button>
+      </footer>
     </form>
     <Outcome/>
   </PanelFrame>
