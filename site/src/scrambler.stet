@@ -48,6 +48,8 @@ fn merit(puzzle: Puzzle) -> (Int, Int) {
 
 // It's funnier when every sign is wrong, and harder when many different vowels are.
 fn garbling(street: Street, goal: [Char]) -> Int {
+  require street.letters.size == goal.size
+
   var score = 3 * stray_count(street, goal), is_sign_wrong = false
   for at, letter in street.letters {
     if letter == '\n' { is_sign_wrong = false }
