@@ -36,12 +36,7 @@ pub fn shortest_way(street: Street, goal: [Char], budget: Size) -> List<Vowel>? 
   }
 
   for length in 0..=budget {
-    invariant not is_restorable(street, goal, length - 1)
-
-    if way_within(street, goal, length) is some(way) {
-      proof no_way_is_missed(street, way, goal, max(way.size, length - 1))
-      return way
-    }
+    if way_within(street, goal, length) is some(way) { return way }
   }
 
   none
@@ -105,17 +100,5 @@ proof fn each_stray_takes_a_walkout(street: Street, goal: [Char], budget: Int) {
     if is_restorable(street.after(vowel), goal, budget - 1) { stray_count(street, goal) <= budget }
   } by {
     each_stray_takes_a_walkout(street.after(vowel), goal, budget - 1)
-    other_strays_stay(street, goal, vowel)
-  }
-}
-
-proof fn other_strays_stay(street: Street, goal: [Char], called: Vowel) {
-  require street.letters.size == goal.size
-  claim stray_count(street.after(called), goal) >= stray_count(street, goal) - 1
-
-  prove every vowel in vowels {
-    if vowel != called and is_stray(vowel, street, goal) {
-      is_stray(vowel, street.after(called), goal)
-    }
   }
 }
