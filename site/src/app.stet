@@ -1,3 +1,4 @@
+import site
 import widgets/toasts
 import ./address { FollowAddress }
 import ./masthead { Masthead }
@@ -9,6 +10,9 @@ import ./street_map { StreetMap }
 import ./workshop { Workshop }
 import ./play
 import ./scene { Scene }
+
+// The built site works in any folder of any static host.
+const config = site.Config { base: "./" }
 
 view Page() {
   <div class="page" on.keydown={keys.press(event)}>
