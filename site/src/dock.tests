@@ -31,3 +31,19 @@ test "when the player is lost, the hint counts down the walkouts to undo" {
   tab.click("Undo")
   expect tab.has_text(css(".notice"), "Everybody out.")
 }
+
+test "a hint doesn't outlast its attempt" {
+  tab = open_tab("/#street-2")
+  tab.click("Hint")
+  expect tab.count(css(".suggested")) == 1
+  tab.press("r")
+  expect tab.count(css(".suggested")) == 0
+}
+
+test "a long game lists its last ten walkouts, and Z takes back just one" {
+  tab = open_tab("/")
+  call_out(tab, "UAAUAAUAAOAA")
+  expect tab.texts(css(".trail li")).join("") == "AUAAUAAOAA"
+  tab.press("z")
+  expect tab.texts(css("#score")) == ["11 walkouts · par 2"]
+}

@@ -71,3 +71,17 @@ test "wide letters stay inside a customer's bubble" {
     expect line.width < tab.bounding_box(css(".bubble")).width * 0.95
   }
 }
+
+test "a preview numbers the vacancies in reading order, and shows a striker coming back" {
+  tab = open_tab("/#street-10")
+  call_out(tab, "O")
+  expect (signs(tab), pickets(tab)) == ("BARDSAID/PATFEUD/DECKS/CATS", "EOO")
+  tab.hover("Call out A")
+  expect tab.texts(css(".tag")) == ["1E", "2O", "3O", "4A"]
+  expect tab.texts(css(".ticket")) == ["1", "2", "3"]
+
+  strikers = tab.bounding_boxes(css(".working.vowel-A .letter"))
+  for turn, tag in tab.bounding_boxes(css(".tag path")) {
+    expect tag.x < strikers[turn].x + strikers[turn].width / 2.0 < tag.x + tag.width
+  }
+}
