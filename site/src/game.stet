@@ -20,6 +20,10 @@ pub type Game {
     @streets[turn].can_call(vowel) and @streets[turn + 1] == @streets[turn].after(vowel)
   }
   claim every street in @streets { has_same_letters(street, @puzzle.start) }
+  // No walkout follows a win.
+  claim every turn in 0..@calls.size { @streets[turn].letters != @puzzle.goal }
+  // No move swaps the puzzle for another, including a move that's added later.
+  claim every method { @puzzle == old @puzzle }
 
 // Whether the consonants are where they began, and there's as many of each vowel.
 spec fn has_same_letters(street: Street, start: Street) -> Bool {
@@ -30,7 +34,11 @@ spec fn has_same_letters(street: Street, start: Street) -> Bool {
     and (every vowel: Vowel { street.headcount(vowel) == start.headcount(vowel) })
 }
 
-pub fn Game.new(puzzle: Puzzle) -> Game { Game { puzzle, calls: [], streets: [puzzle.start] } }
+pub fn Game.new(puzzle: Puzzle) -> Game {
+  claim result.puzzle == puzzle and result.calls.is_empty() and result.street() == puzzle.start
+
+  Game { puzzle, calls: [], streets: [puzzle.start] }
+}
 
 pub fn Game.street(self) -> Street { @streets[@calls.size] }
 
@@ -38,10 +46,22 @@ pub fn Game.is_won(self) -> Bool { @street().letters == @puzzle.goal }
 
 pub fn Game.can_call(self, vowel: Vowel) -> Bool { not @is_won() and @street().can_call(vowel) }
 
+// Whether this game is `earlier` with one more walkout, and no other difference. `call` and `undo`
+// claim it in opposite directions, so each exactly reverses the other.
+spec fn Game.follows(self, earlier: Game, vowel: Vowel) -> Bool {
+  @puzzle == earlier.puzzle
+    and @calls == earlier.calls + [vowel]
+    and @streets == earlier.streets + [earlier.street().after(vowel)]
+}
+
 // Returns false, and changes nothing, if the walkout isn't allowed.
 pub fn Game.call(edit self, vowel: Vowel) -> Bool {
   claim result == (old self).can_call(vowel)
+  claim result == (old @street().letters != @puzzle.goal and old @street().letters.has(vowel))
   claim if result { @calls == old @calls + [vowel] } else { identical(self, old self) }
+  claim if result {
+    @street() == (old self).street().after(vowel) and @follows(old self, vowel)
+  }
 
   if not @can_call(vowel) { return false }
   @streets.push(@street().after(vowel))
@@ -51,6 +71,11 @@ pub fn Game.call(edit self, vowel: Vowel) -> Bool {
 
 // Takes back the last walkout, and returns its vowel.
 pub fn Game.undo(edit self) -> Vowel? {
+  claim match result {
+    some(vowel) => (old self).follows(self, vowel)
+    none => @calls.is_empty() and identical(self, old self)
+  }
+
   vowel = try @calls.pop()
   _ = @streets.pop()
   vowel

@@ -20,6 +20,16 @@ test "undoing puts back the signs and the line, until there's nothing to undo" {
   expect game.undo() is none
 }
 
+test "a walkout and then Undo leave the whole game as it was, even if the walkout won" {
+  before = played(each("", "O", "OU", "UAO"))
+  for vowel in calls("AEIOU").filter(vowel => before.can_call(vowel)) {
+    var game = copy before
+    expect game.call(vowel)
+    expect game.undo() == vowel
+    expect game == before
+  }
+}
+
 test "following the advice wins, whatever was played before" (blunders: List<u8>) {
   start = street("BEAKS STUMPS DRAMS POTS", "AIO")
   puzzle = Puzzle.checked(start, "BOOKS STAMPS DRUMS PETS".chars.list(), 5) else panic("par is 5")
