@@ -1,13 +1,16 @@
 // One attempt at a puzzle: the walkouts so far, the score, and advice on what to do next.
 import ./puzzle { Puzzle }
-import ./solver { restores, shortest_way }
+import ./solver { is_restorable, more_budget_never_hurts, no_way_is_missed, restores, shortest_way }
 import ./street { Street, Vowel, is_vowel }
 
 // A hint looks at least this many walkouts ahead before it suggests going back.
 const hint_reach = 5
 
 pub type Stars = Int where 1 <= it <= 3
-pub type Advice = go_on(way: List<Vowel>) | take_back(walkouts: Int)
+
+// A way forward always has a first walkout, for the hint to name.
+pub type Way = List<Vowel> where it.size >= 1
+pub type Advice = go_on(way: Way) | take_back(walkouts: Int)
 
 // `streets` has the street at the start, and then after each of `calls`.
 pub type Game {
@@ -81,16 +84,48 @@ pub fn Game.undo(edit self) -> Vowel? {
   vowel
 }
 
-pub fn Game.advice(self) -> Advice {
-  claim if result is :go_on(way) { restores(@street(), way, @puzzle.goal) }
+// Whether the game could still have been won at par after its first `turn` walkouts.
+spec fn Game.was_on_par(self, turn: Int) -> Bool {
+  0 <= turn <= @calls.size and is_restorable(@streets[turn], @puzzle.goal, @puzzle.par() - turn)
+}
 
+// A game that's won needs no advice.
+pub fn Game.advice(self) -> Advice? {
+  claim (result is none) == @is_won()
+
+  // A way forward has a first walkout, restores the street, and is as short as any.
+  claim if result is some(:go_on(way)) {
+    way.size >= 1
+      and restores(@street(), way, @puzzle.goal)
+      and not is_restorable(@street(), @puzzle.goal, way.size - 1)
+  }
+
+  // Going back leads to the latest street from which par can be made.
+  claim if result is some(:take_back(walkouts)) {
+    1 <= walkouts <= @calls.size
+      and @was_on_par(@calls.size - walkouts)
+      and every turn in @calls.size - walkouts + 1..=@calls.size { not @was_on_par(turn) }
+  }
+
+  // Nobody is sent back who could win in five more walkouts.
+  claim if result is some(:take_back(_)) { not is_restorable(@street(), @puzzle.goal, 5) }
+
+  if @is_won() { return none }
   par = @puzzle.par()
   if shortest_way(@street(), @puzzle.goal, max(par - @calls.size, hint_reach)) is some(way) {
     return :go_on(way)
   }
 
+  spec reach = max(par - @calls.size, hint_reach)
+  proof more_budget_never_hurts(@street(), @puzzle.goal, 5, reach)
+  proof more_budget_never_hurts(@street(), @puzzle.goal, par - @calls.size, reach)
+  proof no_way_is_missed(@puzzle.start, @puzzle.solution, @puzzle.goal, par)
+  prove @was_on_par(0) and not @was_on_par(@calls.size)
+
   // Go back to the last street from which par could still be made.
   for turn in reverse 1..min(@calls.size, par) {
+    invariant every later in turn..=@calls.size { not @was_on_par(later) }
+
     if shortest_way(@streets[turn], @puzzle.goal, par - turn) is not none {
       return :take_back(@calls.size - turn)
     }

@@ -1,5 +1,8 @@
 import ./puzzle { sample_puzzle }
 import ./street { calls, street }
+import ./town
+
+const town_puzzles = town.streets.map(entry => entry.puzzle())
 
 fn played(walkouts: Str) -> Game {
   var game = Game(sample_puzzle())
@@ -30,18 +33,33 @@ test "a walkout and then Undo leave the whole game as it was, even if the walkou
   }
 }
 
-test "following the advice wins, whatever was played before" (blunders: List<u8>) {
-  start = street("BEAKS STUMPS DRAMS POTS", "AIO")
-  puzzle = Puzzle.checked(start, "BOOKS STAMPS DRUMS PETS".chars.list(), 5) else panic("par is 5")
-  var game = Game(puzzle)
-  for blunder in blunders { _ = game.call(calls("AEIOU")[blunder % 5]) }
-  if game.advice() is :take_back(walkouts) {
-    for _ in 0..walkouts { expect game.undo() is not none }
-  }
+test "advice to go back keeps the walkouts that were right" {
+  var game = Game(town_puzzles[11])
+  expect game.puzzle.solution[..3] == calls("AIO")
+  for vowel in calls("AIUE") { expect game.call(vowel) }
+  expect game.advice() == :take_back(2)
+}
 
-  :go_on(way) = game.advice() else panic("going back once is enough")
-  for vowel in way { expect game.call(vowel) }
-  expect game.is_won()
+test "following the advice wins on every street in town, whatever was played before" (
+  good_moves: u8,
+  blunders: List<u8>,
+) {
+  for puzzle in town_puzzles {
+    var game = Game(puzzle)
+    for vowel in puzzle.solution[..good_moves % puzzle.par()] { expect game.call(vowel) }
+    for blunder in blunders { _ = game.call(calls("AEIOU")[blunder % 5]) }
+    if game.advice() is some(:take_back(walkouts)) {
+      for _ in 0..walkouts { expect game.undo() is not none }
+      expect game.calls.size >= good_moves % puzzle.par()
+      expect game.advice() is some(:go_on(way)) and game.calls.size + way.size == puzzle.par()
+    }
+
+    if game.advice() is some(:go_on(way)) {
+      for vowel in way { expect game.call(vowel) }
+    }
+
+    expect game.is_won() and game.advice() is none
+  }
 }
 
 expect [4, 5, 6, 7].map(walkouts => stars(walkouts, 4, false)) == [3, 2, 2, 1]

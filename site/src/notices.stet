@@ -9,6 +9,8 @@ pub fn verdict(game: Game, had_hint: Bool) -> Text {
 }
 
 pub fn hint(advice: Advice) -> Text {
+  claim never panics
+
   "The shop steward whispers: " + match advice {
     :go_on([last]) => "“Call out {last}, and it’s settled.”"
     :go_on(way) => "“Call out {way[0]}, and you can finish in {way.size - 1} more.”"

@@ -60,9 +60,8 @@ pub fn start_over() {
 }
 
 pub fn ask_for_hint() {
-  if @game.is_won() { return }
   @advice = @game.advice()
-  @had_hint = true
+  if @advice is not none { @had_hint = true }
 }
 
 action act_out(next: March, speed: F64) {

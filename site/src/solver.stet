@@ -25,6 +25,20 @@ pub proof fn no_way_is_missed(street: Street, calls: [Vowel], goal: [Char], budg
   }
 }
 
+pub proof fn more_budget_never_hurts(street: Street, goal: [Char], less: Int, more: Int) {
+  require less <= more
+  claim if is_restorable(street, goal, less) { is_restorable(street, goal, more) }
+
+  if less < 0 { return }
+  prove every vowel in vowels {
+    if is_restorable(street.after(vowel), goal, less - 1) {
+      is_restorable(street.after(vowel), goal, more - 1)
+    }
+  } by {
+    more_budget_never_hurts(street.after(vowel), goal, less - 1, more - 1)
+  }
+}
+
 // The fewest walkouts that restore the street, or none if that takes more than `budget`.
 pub fn shortest_way(street: Street, goal: [Char], budget: Size) -> List<Vowel>? {
   proved require street.letters.size == goal.size
