@@ -1,11 +1,32 @@
 // A street for a friend, and the code that carries it in a link.
 import codec
 import ./puzzle { Puzzle }
-import ./scrambler { max_par, max_pickets }
+import ./scrambler { Difficulty, max_par, max_pickets, scramble }
 import ./street { Street, Vowel, is_vowel }
 import ./wording { problem_with, signs_of, text_of, vowels_of }
 
-pub data Challenge { puzzle: Puzzle, is_secret: Bool }
+// Only this file can build one, so the form can't offer a street that's beyond a link's limits.
+pub type Challenge { pub readonly puzzle: Puzzle, pub readonly is_secret: Bool }
+  claim fits_the_signs(@puzzle.goal)
+  claim @puzzle.start.pickets.size <= max_pickets and @puzzle.par() <= max_par
+
+fn fits_the_signs(goal: [Char]) -> Bool { problem_with(signs_of(goal)) is none }
+
+// Returns none if the wording doesn't fit the signs, or if no scramble was found.
+pub fn Challenge.scrambled(goal: [Char], difficulty: Difficulty, seed: Int) -> Challenge? {
+  claim if result is some(challenge) {
+    challenge.puzzle.goal == goal and challenge.puzzle.par() <= difficulty.par
+  }
+
+  if not fits_the_signs(goal) { return none }
+  Challenge { puzzle: try scramble(goal, difficulty.par, seed), is_secret: false }
+}
+
+pub fn Challenge.with_secrecy(self, is_secret: Bool) -> Challenge {
+  claim result.puzzle == @puzzle and result.is_secret == is_secret
+
+  Challenge { ..self, is_secret }
+}
 
 // The wording, the vowels that are on the signs, the pickets, and whether it's a secret. The base64
 // only keeps the link from spoiling the surprise.
@@ -26,7 +47,7 @@ pub fn Challenge.from_code(code: Str) -> Challenge? {
 
   (goal, pickets) = (wording.chars.list(), vowels_of(line))
   if mode is not "secret" | "open" { return none }
-  if problem_with(signs_of(goal)) is not none or pickets.size > max_pickets { return none }
+  if not fits_the_signs(goal) or pickets.size > max_pickets { return none }
 
   start = Street { letters: try with_vowels(goal, vowels_of(on_signs)), pickets }
   Challenge { puzzle: try Puzzle.checked(start, goal, max_par), is_secret: mode == "secret" }

@@ -27,6 +27,7 @@ pub table Difficulty | label: Str         | par: Size {
 // The same seed gives the same scramble. Its par is lower than `par` if none so hard was found.
 pub fn scramble(goal: [Char], par: Size, seed: Int) -> Puzzle? {
   claim if result is some(puzzle) { puzzle.goal == goal and puzzle.par() <= par }
+  claim if result is some(puzzle) { 1 <= puzzle.start.pickets.size <= max_pickets }
 
   var rng = random.new(seed)
   var best: Puzzle? = none
@@ -62,6 +63,9 @@ fn garbling(street: Street, goal: [Char]) -> Int {
 }
 
 fn proposals(goal: [Char], pickets: Int, steps: Int, edit rng: Rng) -> List<Street> {
+  proved require pickets >= 1
+  claim every street in result { street.pickets.size == pickets }
+
   var beam = List.filled_by(beam_width, _ => Street {
     letters: goal,
     pickets: random_line(pickets, edit rng),
@@ -69,9 +73,16 @@ fn proposals(goal: [Char], pickets: Int, steps: Int, edit rng: Rng) -> List<Stre
 
   var seen = Set<Street>(), proposed = List<Street>()
   for _ in 0..steps {
+    invariant every kept in beam { kept.pickets.size == pickets }
+    invariant every kept in proposed { kept.pickets.size == pickets }
+
     var earlier = List<(Int, Street)>()
     for street in beam {
+      invariant every scored in earlier { scored.1.pickets.size == pickets }
+
       for _ in 0..tries_per_street {
+        invariant every scored in earlier { scored.1.pickets.size == pickets }
+
         before = step_back(street, edit rng) else continue
         if before.letters != goal and seen.add(before) {
           earlier.push((garbling(before, goal) + rng.below(variety), before))
@@ -90,6 +101,9 @@ fn proposals(goal: [Char], pickets: Int, steps: Int, edit rng: Rng) -> List<Stre
 
 // Strikers join the line together, so a line that walkouts left behind is made of runs.
 fn random_line(length: Int, edit rng: Rng) -> List<Vowel> {
+  proved require length >= 0
+  claim result.size == length
+
   var line = List<Vowel>()
   while line.size < length {
     line.grow_by(rng.between(1, length - line.size), vowels[rng.below(5)])
@@ -112,6 +126,8 @@ fn may_have_a_past(street: Street) -> Bool {
 
 // Guesses at a street that one walkout turns into this one.
 fn step_back(street: Street, edit rng: Rng) -> Street? {
+  claim if result is some(past) { past.pickets.size == street.pickets.size }
+
   (vowel, run) = last_run(street)
   hired = guess_hired(
     street.letters,

@@ -6,14 +6,13 @@ import widgets/toasts
 import ./challenge { Challenge }
 import ./panel_frame { PanelFrame }
 import ./panels
-import ./puzzle { Puzzle }
-import ./scrambler { Difficulty, scramble }
+import ./scrambler { Difficulty }
 import ./wording { letters_of, max_sign_length, max_signs, problem_with, signs_of, tidy }
 
 const examples: List<Text> = ["Happy birthday", "Dear Susan", "Cake at five", "Bring a fork"]
 
 data Order { signs: List<Text>, difficulty: Difficulty }
-data Job { order: Order, puzzle: Puzzle? }
+data Job { order: Order, challenge: Challenge? }
 
 var phrases: List<Text> = List.filled(max_signs, "")
 var difficulty = Difficulty.dispute
@@ -26,13 +25,8 @@ live order = Order {
 }
 
 fn run_job() {
-  if problem_with(@order.signs) is not none {
-    @last_job = Job { order: @order, puzzle: none }
-    return
-  }
-
-  puzzle = scramble(letters_of(@order.signs), @difficulty.par, Random.below(1_000_000))
-  @last_job = Job { order: @order, puzzle }
+  challenge = Challenge.scrambled(letters_of(@order.signs), @difficulty, Random.below(1_000_000))
+  @last_job = Job { order: @order, challenge }
 }
 
 action copy_link(link: Text) {
@@ -106,8 +100,8 @@ view Outcome() {
 
   if job.order != @order { return }
 
-  if job.puzzle is some(puzzle) {
-    <Offer puzzle={puzzle}/>
+  if job.challenge is some(challenge) {
+    <Offer challenge={challenge.with_secrecy(@is_secret)}/>
   } else {
     <p id="outcome" class="alert danger" role="alert">
       {problem_with(job.order.signs) else "The sign shop found no scramble this time. Try again."}
@@ -115,10 +109,12 @@ view Outcome() {
   }
 }
 
-view Offer(puzzle: Puzzle) {
+view Offer(challenge: Challenge) {
   var page_address = "{window.location.href.cut('#').0}"
-  live code = Challenge { puzzle, is_secret: @is_secret }.code()
+  live code = challenge.code()
   live link = "{@page_address}#friend-{@code}"
+
+  puzzle = challenge.puzzle
 
   <div id="outcome" class="offer">
     <ul>
