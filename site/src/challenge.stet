@@ -1,9 +1,10 @@
 // A street for a friend, and the code that carries it in a link.
 import codec
-import ./puzzle { Puzzle }
+import ./puzzle { Puzzle, par_is_settled }
 import ./scrambler { Difficulty, max_par, max_pickets, scramble }
-import ./street { Street, Vowel, is_vowel }
-import ./wording { problem_with, signs_of, text_of, vowels_of }
+import ./solver { no_way_is_missed, only_vowels_are_restored }
+import ./street { Street, Vowel, differ_only_in_vowels, is_vowel }
+import ./wording { problem_with, signs_of, text_of, vowels_among, vowels_of }
 
 // Only this file can build one, so the form can't offer a street that's beyond a link's limits.
 pub type Challenge { pub readonly puzzle: Puzzle, pub readonly is_secret: Bool }
@@ -28,37 +29,120 @@ pub fn Challenge.with_secrecy(self, is_secret: Bool) -> Challenge {
   Challenge { ..self, is_secret }
 }
 
-// The wording, the vowels that are on the signs, the pickets, and whether it's a secret. The base64
-// only keeps the link from spoiling the surprise.
-pub fn Challenge.code(self) -> Text {
-  start = @puzzle.start
-  on_signs = text_of(start.letters.filter(is_vowel))
-  pickets = start.pickets.map(picket => "{picket}").join("")
-  mode = if @is_secret { "secret" } else { "open" }
-  codec.base64_url("{text_of(@puzzle.goal)}|{on_signs}|{pickets}|{mode}")
+// What a link holds: the wording, the vowels that are on the signs, the pickets, and whether it's a
+// secret.
+data Contents { goal: List<Char>, on_signs: List<Vowel>, pickets: List<Vowel>, is_secret: Bool }
+
+pub fn Challenge.code(self) -> Text { @contents().encode() }
+
+pub fn Challenge.from_code(code: Str) -> Challenge? { (try Contents.decode(code)).checked() }
+
+// A link opens as the street that was sent.
+pub proof fn every_link_opens(sent: Challenge) {
+  claim Challenge.from_code(sent.code()) is some(opened) and opened.is_same_street(sent)
+
+  contents_read_back(sent.contents())
+  contents_pass_the_check(sent)
 }
 
-// Anyone can write a code, so its street is solved again before it's offered.
-pub fn Challenge.from_code(code: Str) -> Challenge? {
+spec fn Challenge.is_same_street(self, other: Challenge) -> Bool {
+  @puzzle.start == other.puzzle.start
+    and @puzzle.goal == other.puzzle.goal
+    and @puzzle.par() == other.puzzle.par()
+    and @is_secret == other.is_secret
+}
+
+fn Challenge.contents(self) -> Contents {
+  Contents {
+    goal: @puzzle.goal,
+    on_signs: vowels_among(@puzzle.start.letters),
+    pickets: @puzzle.start.pickets,
+    is_secret: @is_secret,
+  }
+}
+
+// The base64 only keeps the link from spoiling the surprise.
+fn Contents.encode(self) -> Text {
+  mode = if @is_secret { "secret" } else { "open" }
+  codec.base64_url("{text_of(@goal)}|{spell(@on_signs)}|{spell(@pickets)}|{mode}")
+}
+
+fn Contents.decode(code: Str) -> Contents? {
   bytes = try codec.from_base64(code)
   (rest, some(mode)) = (try bytes.utf8()).cut_last('|') else return none
   (street, some(line)) = rest.cut_last('|') else return none
   (wording, some(on_signs)) = street.cut_last('|') else return none
-
-  (goal, pickets) = (wording.chars.list(), vowels_of(line))
   if mode is not "secret" | "open" { return none }
-  if not fits_the_signs(goal) or pickets.size > max_pickets { return none }
 
-  start = Street { letters: try with_vowels(goal, vowels_of(on_signs)), pickets }
-  Challenge { puzzle: try Puzzle.checked(start, goal, max_par), is_secret: mode == "secret" }
+  Contents {
+    goal: wording.chars.list(),
+    on_signs: vowels_of(on_signs),
+    pickets: vowels_of(line),
+    is_secret: mode == "secret",
+  }
+}
+
+// Anyone can write a code, so its street is solved again before it's offered.
+fn Contents.checked(self) -> Challenge? {
+  if not fits_the_signs(@goal) or @pickets.size > max_pickets { return none }
+
+  start = Street { letters: try with_vowels(@goal, @on_signs), pickets: @pickets }
+  Challenge { puzzle: try Puzzle.checked(start, @goal, max_par), is_secret: @is_secret }
+}
+
+fn spell(vowels: [Vowel]) -> Text {
+  claim vowels_of(result) == vowels and not result.has('|')
+
+  text_of(vowels.map(vowel => Char(vowel)))
 }
 
 // Returns none unless there's exactly one vowel for each place.
-fn with_vowels(take letters: List<Char>, vowels: [Vowel]) -> List<Char>? {
-  var unplaced = vowels.reversed()
-  for edit letter in letters {
-    if is_vowel(letter) { letter = try unplaced.pop() }
+fn with_vowels(letters: [Char], vowels: [Vowel]) -> List<Char>? {
+  claim every shown: List<Char> {
+    if is_filling(shown, letters, vowels) { result == shown }
   }
 
-  if unplaced.is_empty() { letters } else { none }
+  var filled = List<Char>(), placed = 0
+  for at, letter in letters {
+    invariant 0 <= placed <= vowels.size
+    invariant every shown: List<Char> {
+      if is_filling(shown, letters, vowels) {
+        filled == shown[..at] and vowels[placed..] == vowels_in(shown[at..])
+      }
+    }
+
+    prove every shown: List<Char> {
+      if at < shown.size {
+        vowels_in(shown[at..]) == vowels_in([shown[at]]) + vowels_in(shown[at + 1..])
+      }
+    }
+
+    if is_vowel(letter) {
+      filled.push(try vowels.get(placed))
+      placed += 1
+    } else {
+      filled.push(letter)
+    }
+  }
+
+  if placed == vowels.size { filled } else { none }
+}
+
+spec fn vowels_in(letters: [Char]) -> [Vowel] { letters.filter_map(letter => Vowel.of(letter)) }
+
+// Whether `shown` is `letters` with `vowels` in its vowels' places.
+spec fn is_filling(shown: [Char], letters: [Char], vowels: [Vowel]) -> Bool {
+  differ_only_in_vowels(shown, letters) and vowels == vowels_in(shown)
+}
+
+proof fn contents_read_back(contents: Contents) {
+  claim Contents.decode(contents.encode()) == contents
+}
+
+proof fn contents_pass_the_check(sent: Challenge) {
+  claim sent.contents().checked() is some(opened) and opened.is_same_street(sent)
+
+  no_way_is_missed(sent.puzzle.start, sent.puzzle.solution, sent.puzzle.goal, max_par)
+  only_vowels_are_restored(sent.puzzle.start, sent.puzzle.solution, sent.puzzle.goal)
+  if sent.contents().checked() is some(opened) { par_is_settled(opened.puzzle, sent.puzzle) }
 }

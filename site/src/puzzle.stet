@@ -1,4 +1,4 @@
-import ./solver { is_restorable, restores, shortest_way }
+import ./solver { is_restorable, no_way_is_missed, restores, shortest_way }
 import ./street { Street, Vowel }
 
 // A scramble that may be offered. Only this file can build one, and the page can play and share
@@ -30,3 +30,17 @@ pub fn Puzzle.checked(start: Street, goal: [Char], max_par: Size) -> Puzzle? {
 
 // The fewest walkouts that restore the street.
 pub fn Puzzle.par(self) -> Size { @solution.size }
+
+// The street and its wording settle par, whoever works it out.
+pub proof fn par_is_settled(one: Puzzle, other: Puzzle) {
+  require one.start == other.start and one.goal == other.goal
+  claim one.par() == other.par()
+
+  if one.par() < other.par() {
+    no_way_is_missed(one.start, one.solution, one.goal, other.par() - 1)
+  }
+
+  if other.par() < one.par() {
+    no_way_is_missed(one.start, other.solution, one.goal, one.par() - 1)
+  }
+}

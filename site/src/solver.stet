@@ -1,5 +1,5 @@
 // Checks a way of restoring a street, and finds the shortest one.
-import ./street { Street, Vowel, vowels }
+import ./street { Street, Vowel, differ_only_in_vowels, vowels }
 
 // Whether each of `calls` is legal in its turn, and together they leave the signs reading `goal`.
 pub fn restores(street: Street, calls: [Vowel], goal: [Char]) -> Bool {
@@ -22,6 +22,15 @@ pub proof fn no_way_is_missed(street: Street, calls: [Vowel], goal: [Char], budg
 
   if calls.size > 0 {
     no_way_is_missed(street.after(calls[0]), calls[1..], goal, budget - 1)
+  }
+}
+
+pub proof fn only_vowels_are_restored(street: Street, calls: [Vowel], goal: [Char]) {
+  require restores(street, calls, goal)
+  claim differ_only_in_vowels(street.letters, goal)
+
+  if calls.size > 0 {
+    only_vowels_are_restored(street.after(calls[0]), calls[1..], goal)
   }
 }
 

@@ -19,6 +19,13 @@ pub spec fn Street.headcount(self, vowel: Vowel) -> Int {
   copies(@letters, vowel) + @pickets.count(picket => picket == vowel)
 }
 
+// Whether the two read the same, but for which vowel is in each vowel's place.
+pub spec fn differ_only_in_vowels(letters: [Char], others: [Char]) -> Bool {
+  letters.size == others.size and every at, letter in letters {
+    if is_vowel(letter) { is_vowel(others[at]) } else { others[at] == letter }
+  }
+}
+
 // The street after every copy of `vowel` has left the signs for the back of the line, and letters
 // from the front have filled the vacancies.
 pub fn Street.after(self, vowel: Vowel) -> Street {

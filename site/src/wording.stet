@@ -35,8 +35,14 @@ pub fn signs_of(letters: [Char]) -> List<Text> {
   text_of(letters).split('\n').list().map(sign => "{sign}")
 }
 
-pub fn text_of(letters: [Char]) -> Text { letters.map(letter => "{letter}").join("") }
+pub fn text_of(letters: [Char]) -> Text {
+  claim result.chars.list() == letters
 
-pub fn vowels_of(text: Str) -> List<Vowel> {
-  text.chars.list().filter_map(letter => Vowel.of(letter))
+  letters.map(letter => "{letter}").join("")
+}
+
+pub fn vowels_of(text: Str) -> List<Vowel> { vowels_among(text.chars.list()) }
+
+pub fn vowels_among(letters: [Char]) -> List<Vowel> {
+  letters.filter_map(letter => Vowel.of(letter))
 }
