@@ -33,9 +33,19 @@ pub fn Challenge.with_secrecy(self, is_secret: Bool) -> Challenge {
 // secret.
 data Contents { goal: List<Char>, on_signs: List<Vowel>, pickets: List<Vowel>, is_secret: Bool }
 
-pub fn Challenge.code(self) -> Text { @contents().encode() }
+pub fn Challenge.code(self) -> Text {
+  claim never panics
+  claim terminates
 
-pub fn Challenge.from_code(code: Str) -> Challenge? { (try Contents.decode(code)).checked() }
+  @contents().encode()
+}
+
+pub fn Challenge.from_code(code: Str) -> Challenge? {
+  claim never panics except ["deep recursion"]
+  claim terminates
+
+  (try Contents.decode(code)).checked()
+}
 
 // A link opens as the street that was sent.
 pub proof fn every_link_opens(sent: Challenge) {

@@ -66,6 +66,8 @@ pub fn Game.call(edit self, vowel: Vowel) -> Bool {
     @street() == (old self).street().after(vowel) and @follows(old self, vowel)
   }
 
+  claim never panics
+
   if not @can_call(vowel) { return false }
   @streets.push(@street().after(vowel))
   @calls.push(vowel)
@@ -78,6 +80,8 @@ pub fn Game.undo(edit self) -> Vowel? {
     some(vowel) => (old self).follows(self, vowel)
     none => @calls.is_empty() and identical(self, old self)
   }
+
+  claim never panics
 
   vowel = try @calls.pop()
   _ = @streets.pop()
@@ -92,6 +96,8 @@ spec fn Game.was_on_par(self, turn: Int) -> Bool {
 // A game that's won needs no advice.
 pub fn Game.advice(self) -> Advice? {
   claim (result is none) == @is_won()
+  claim never panics except ["deep recursion"]
+  claim terminates
 
   // A way forward has a first walkout, restores the street, and is as short as any.
   claim if result is some(:go_on(way)) {
