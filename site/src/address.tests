@@ -1,5 +1,6 @@
 import codec
 import test_tabs { css, open_tab, wait }
+import ./challenge { largest_challenge, largest_scramble, largest_wording }
 import ./reading { call_out, pickets, signs }
 
 with test_tabs
@@ -62,4 +63,16 @@ test "a friend's street that can't be restored isn't offered" {
   tab = open_tab("/#friend-{codec.base64_url("CATS|U|EO|open")}")
   expect tab.has_text(css(".toast"), "That link doesn’t lead")
   expect signs(tab) == "BUTS/HOTS"
+}
+
+test "a friend's street that's at every limit can be read and restored, on a phone too" {
+  (width, height) = each((1280, 800), (360, 740))
+  tab = open_tab("/#friend-{largest_challenge().code()}")
+  tab.resize(width, height)
+  expect signs(tab) == largest_scramble.join("/").replace(" ", "")
+  expect pickets(tab) == "OOEAIAUU"
+  expect tab.texts(css("#score")) == ["0 walkouts · par 7"]
+  call_out(tab, "OEIAOEU")
+  expect signs(tab) == largest_wording.join("/").replace(" ", "")
+  expect tab.is_visible("Back to work after 7 walkouts! Nobody could do it in fewer.")
 }

@@ -2,6 +2,27 @@ import ./scrambler { scramble }
 import ./street { street }
 import ./wording { letters_of, tidy }
 
+// This street is at every limit: four signs of 20 characters, eight pickets, and par 7.
+pub const largest_wording: List<Text> = [
+  "HAPPY BIRTHDAY ZOË 🎂",
+  "CRÊPES | CAFÉ | CHAT",
+  "BRING A FORK & GLASS",
+  "DON’T TELL MR SMUTS!",
+]
+
+pub const largest_scramble: List<Text> = [
+  "HAPPY BORTHDUY ZEË 🎂",
+  "CRÊPIS | CUFÉ | CHUT",
+  "BRANG U FURK & GLASS",
+  "DAN’T TULL MR SMUTS!",
+]
+
+pub fn largest_challenge() -> Challenge {
+  start = street(largest_scramble.join("\n"), "OOEAIAUU")
+  puzzle = Puzzle.checked(start, letters_of(largest_wording), 7) else panic("OEIAOEU restores it")
+  Challenge { puzzle, is_secret: false }
+}
+
 fn from_text(text: Str) -> Challenge? { Challenge.from_code(codec.base64_url(text)) }
 
 test "a code gives back its challenge" (phrase: Text, is_secret: Bool) {
@@ -27,4 +48,40 @@ test "a forged code is refused if its street can't be restored or drawn" {
   expect from_text("HATS\nB\nC\nD\nF|O|A|open") is none
   expect from_text("HATS\n|O|A|open") is none
   expect from_text("HAT{"S".repeat(18)}|O|A|open") is none
+}
+
+test "a street that's at every limit opens as it was sent" {
+  sent = largest_challenge().with_secrecy(each(false, true))
+  expect largest_wording.map(sign => sign.char_count()) == [20, 20, 20, 20]
+  expect sent.puzzle.start.pickets.size == 8 and sent.puzzle.par() == 7
+  expect Challenge.from_code(sent.code()) == sent
+}
+
+test "a code is refused if its street takes eight walkouts" {
+  wording = "PASTA\nCHEESE\nRED WINE\nSOUP"
+  start = street("PESTO\nCHOOSE\nRID WANE\nSOAP", "EUE")
+  expect Puzzle.checked(start, wording.chars.list(), 8)?.par() == 8
+  expect from_text("{wording}|EOOOEIAEOA|EUE|open") is none
+}
+
+test "four full signs get a link that's safe in an address, and opens as it was sent" (
+  picks: [u8; 72],
+  difficulty: Difficulty,
+  seed: u16,
+  is_secret: Bool,
+) {
+  set_time_limit(120s)
+  alphabet = "aeiouAEIOUbt|/#%?~é🎂字".chars.list()
+  typed = picks.map(pick => alphabet[pick % alphabet.size])
+  signs = List.filled_by(
+    4,
+    n => tidy("o{text_of(typed[n * 18..][..9])} {text_of(typed[n * 18..][9..18])}"),
+  )
+  expect signs.all(sign => sign.char_count() == 20)
+
+  offered = Challenge.scrambled(letters_of(signs), difficulty, seed) else panic("it was refused")
+  sent = offered.with_secrecy(is_secret)
+  expect signs_of(sent.puzzle.goal) == signs
+  expect sent.code().chars.all(c => c is 'A'..='Z' | 'a'..='z' | '0'..='9' | '-' | '_')
+  expect Challenge.from_code(sent.code()) == sent
 }

@@ -1,4 +1,5 @@
 import test_tabs { BrowserTab, css, open_tab, role }
+import ./challenge { largest_wording }
 import ./reading { signs }
 
 with test_tabs
@@ -28,6 +29,27 @@ test "a friend who opens the copied link gets the scramble shown, and restores t
   }
 
   expect signs(friend) == "WILLYOU/MARRYME?"
+}
+
+test "the form's link for four full signs and a general strike opens as the scramble shown" {
+  tab = open_tab("/")
+  tab.click("Scramble for a friend")
+  for index, sign in largest_wording { tab.type("Sign {index + 1}", sign.lower_ascii()) }
+  tab.type("How much trouble", "general_strike")
+  tab.click("Scramble")
+
+  friend = open_tab("/#{tab.value("Link").cut('#').1 else ""}", browser: "friend")
+  friend.set_reduced_motion(true)
+  expect signs(friend) == tab.texts(css(".offer li")).join("/").replace(" ", "")
+  var walkouts = 0
+  while walkouts < 7 and not friend.is_disabled("Hint") {
+    friend.click("Hint")
+    friend.click(css(".suggested"))
+    walkouts += 1
+  }
+
+  expect signs(friend) == largest_wording.join("/").replace(" ", "")
+  expect tab.has_text(css("#outcome"), "restored in {walkouts} walkouts, and no fewer.")
 }
 
 test "a scramble is withdrawn as soon as the form no longer matches it" {
