@@ -9,7 +9,16 @@ pub fn signs(tab: BrowserTab) -> Text { on_boards(tab, ".consonant, .figure .let
 // Whatever matches `selector` on each board, in reading order.
 pub fn on_boards(tab: BrowserTab, selector: Str) -> Text {
   letters = drawn(tab, selector)
-  tab.bounding_boxes(css(".pinstripe")).map(board => read_board(board, letters)).join("/")
+  boards(tab).map(board => read_board(board, letters)).join("/")
+}
+
+// The boards a row at a time, from the top and from the left, whatever order they're drawn in.
+pub fn boards(tab: BrowserTab) -> List<BoundingBox> {
+  found = tab.bounding_boxes(css(".pinstripe"))
+  found.sorted_by(board => (
+    found.count(above => above.y + above.height < board.y),
+    board.x.to_int_clamped(0, 9999),
+  ))
 }
 
 pub fn pickets(tab: BrowserTab) -> Text {

@@ -1,7 +1,8 @@
 import codec
 import test_tabs { css, open_tab, wait }
-import ./reading { call_out, on_boards, pickets, signs }
-import ./reading { call_out, on_boards, signs }
+import ./challenge { Challenge, largest_wording }
+import ./reading { boards, call_out, on_boards, pickets, signs }
+import ./wording { letters_of, signs_of }
 
 with test_tabs
 
@@ -83,5 +84,24 @@ test "a preview numbers the vacancies in reading order, and shows a striker comi
   strikers = tab.bounding_boxes(css(".working.vowel-A .letter"))
   for turn, tag in tab.bounding_boxes(css(".tag path")) {
     expect tag.x < strikers[turn].x + strikers[turn].width / 2.0 < tag.x + tag.width
+  }
+}
+
+test "two-line signs are drawn and refilled in reading order, in one row of shops or two" {
+  (shops, is_phone) = (each(1..=4), each(false, true))
+  sent = Challenge.scrambled(letters_of(largest_wording[..shops]), :grumble, shops)
+    else panic("it has vowels")
+  tab = open_tab("/#friend-{sent.code()}")
+  tab.set_reduced_motion(true)
+  if is_phone { tab.resize(360, 740) }
+  (first, last) = (boards(tab)[0], boards(tab)[shops - 1])
+  expect (last.y > first.y + first.height) == (is_phone and shops > 2)
+
+  var street = copy sent.puzzle.start
+  for vowel in sent.puzzle.solution {
+    tab.press("{vowel}".lower_ascii())
+    street = street.after(vowel)
+    expect signs(tab) == signs_of(street.letters).join("/").replace(" ", "")
+    expect pickets(tab) == street.pickets.map(picket => "{picket}").join("")
   }
 }
