@@ -2,11 +2,14 @@
 // nudge a consonant.
 import unicode
 import ./street { is_vowel }
+import ./wording { max_sign_length }
 
 pub const board_width = 252.0
 const board_height = 92.0
-const vowel_width = 48.0
+const vowel_width = 48
+const widest_glyph = 56
 const line_height = 62.0
+const min_scale = 0.2
 const max_scale = 1.15
 
 // The middle of a letter, and how large it's drawn.
@@ -15,37 +18,127 @@ pub data Spot { x: F64, y: F64, scale: F64 }
 // `at` is the position of the glyph's first character among the letters that it came from.
 pub data Glyph { key at: Int, text: Text, spot: Spot }
 
+// Whether each glyph is later in the wording than the one before, and at least `gap` to its right
+// on the same line, or else at least `gap` lower.
+pub spec fn is_in_reading_order(glyphs: [Glyph], gap: F64) -> Bool {
+  every n in 1..glyphs.size {
+    glyphs[n - 1].at < glyphs[n].at and reads_before(glyphs[n - 1].spot, glyphs[n].spot, gap)
+  }
+}
+
+pub spec fn reads_before(one: Spot, next: Spot, gap: F64) -> Bool {
+  (one.y == next.y and one.x + gap <= next.x) or one.y + gap <= next.y
+}
+
+// Whether a spot that's measured from the middle of a board is on it, give or take rounding.
+pub spec fn is_on_the_board(spot: Spot) -> Bool {
+  spot.x.abs() <= board_width / 2.0 + 1.0 and spot.y.abs() <= board_height / 2.0
+}
+
 // The sign on one line or two, whichever lets it be larger, around the middle of the board.
 pub fn set_sign(sign: Str) -> List<Glyph> {
-  glyphs = glyphs_of(sign)
-  var lines: List<List<Glyph>> = [glyphs]
-  for gap, glyph in glyphs {
-    if glyph.text != " " { continue }
-    broken: List<List<Glyph>> = [glyphs[..gap], glyphs[gap + 1..]]
-    if scale_to_fit(broken) > scale_to_fit(lines) { lines = broken }
+  claim if result.size <= max_sign_length {
+    is_in_reading_order(result, 2.0) and every glyph in result { is_on_the_board(glyph.spot) }
   }
 
-  scale = scale_to_fit(lines)
-  var placed = List<Glyph>()
-  for row, line in lines {
-    y = (F64(row) - F64(lines.size - 1) / 2.0) * line_height * scale
-    var left = -line.sum(width_of) / 2.0
-    for glyph in line {
-      x = (left + width_of(glyph) / 2.0) * scale
-      placed.push(Glyph { ..glyph, spot: Spot { x, y, scale } })
-      left += width_of(glyph)
+  glyphs = glyphs_of(sign)
+  gap = best_break(glyphs) else return set_line(glyphs, 0.0, scale_to_fit(glyphs, 1))
+  scale = scale_if_broken(glyphs, gap)
+  drop = line_height / 2.0 * scale
+  set_line(glyphs[..gap], -drop, scale) + set_line(glyphs[gap + 1..], drop, scale)
+}
+
+// The space to break at, or none if the sign is largest on one line.
+fn best_break(glyphs: [Glyph]) -> Int? {
+  claim if result is some(gap) { 0 <= gap < glyphs.size }
+
+  var best: Int? = none, largest = scale_to_fit(glyphs, 1)
+  for gap, glyph in glyphs {
+    if glyph.text == " " and scale_if_broken(glyphs, gap) > largest {
+      (best, largest) = (gap, scale_if_broken(glyphs, gap))
     }
   }
 
-  placed
+  best
+}
+
+spec fn fits_the_board(line: [Glyph], scale: F64) -> Bool {
+  line.size <= max_sign_length and is_legible(line.sum(width_of), scale)
+}
+
+spec fn is_legible(width: Int, scale: F64) -> Bool {
+  0 <= width <= widest_glyph * max_sign_length
+    and min_scale <= scale <= max_scale
+    and F64(width) * scale <= board_width + 1.0
+}
+
+fn set_line(line: [Glyph], y: F64, scale: F64) -> List<Glyph> {
+  claim result.size == line.size
+  claim every n, glyph in result { glyph.at == line[n].at and identical(glyph.spot.y, y) }
+  claim if fits_the_board(line, scale) {
+    (every glyph in result { glyph.spot.x.abs() <= board_width / 2.0 + 1.0 })
+      and (every n in 1..result.size { result[n - 1].spot.x + 2.0 <= result[n].spot.x })
+  }
+
+  offsets = offsets_of(line)
+  spec width = line.sum(width_of)
+  prove every n in 0..line.size {
+    if fits_the_board(line, scale) { scaled(offsets[n], scale).abs() <= board_width / 2.0 + 1.0 }
+  } by {
+    stays_on_the_board(offsets[n], width, scale)
+  }
+
+  prove every n in 1..line.size {
+    if fits_the_board(line, scale) {
+      scaled(offsets[n - 1], scale) + 2.0 <= scaled(offsets[n], scale)
+    }
+  } by {
+    stay_apart(offsets[n - 1], offsets[n], width, scale)
+  }
+
+  List.filled_by(line.size, n => Glyph {
+    ..line[n],
+    spot: Spot { x: scaled(offsets[n], scale), y, scale },
+  })
+}
+
+fn scaled(offset: Int, scale: F64) -> F64 { F64(offset) / 2.0 * scale }
+
+proof fn stays_on_the_board(offset: Int, width: Int, scale: F64) {
+  claim if is_legible(width, scale) and offset.abs() <= width {
+    scaled(offset, scale).abs() <= board_width / 2.0 + 1.0
+  }
+}
+
+proof fn stay_apart(one: Int, next: Int, width: Int, scale: F64) {
+  claim if is_legible(width, scale) and -width <= one and one + 40 <= next <= width {
+    scaled(one, scale) + 2.0 <= scaled(next, scale)
+  }
+}
+
+// How far each glyph's middle is from the line's, doubled so that it's a whole number.
+fn offsets_of(line: [Glyph]) -> List<Int> {
+  claim result.size == line.size
+  claim every offset in result { offset.abs() <= line.sum(width_of) }
+  claim every n in 1..result.size { result[n - 1] + 40 <= result[n] }
+
+  var offsets = List<Int>(), left = -line.sum(width_of)
+  for glyph in line {
+    offsets.push(left + width_of(glyph))
+    left += 2 * width_of(glyph)
+  }
+
+  offsets
 }
 
 // Roughly how wide the text is, as a multiple of its font's size.
-pub fn ems_wide(text: Str) -> F64 { glyphs_of(text).sum(width_of) / 50.0 }
+pub fn ems_wide(text: Str) -> F64 { F64(glyphs_of(text).sum(width_of)) / 50.0 }
 
 // An emoji can be several characters, which have to be drawn together. A vowel is always alone,
 // since it will walk away from any mark that's attached to it.
 fn glyphs_of(sign: Str) -> List<Glyph> {
+  claim every n in 1..result.size { result[n - 1].at < result[n].at }
+
   var glyphs = List<Glyph>(), at = 0
   for cluster in unicode.graphemes(sign) {
     parts: List<Text> = if cluster.chars.any(is_vowel) {
@@ -63,18 +156,31 @@ fn glyphs_of(sign: Str) -> List<Glyph> {
   glyphs
 }
 
-fn scale_to_fit(lines: [List<Glyph>]) -> F64 {
-  var scale = min(max_scale, board_height / (F64(lines.size) * line_height))
-  for line in lines { scale = min(scale, board_width / line.sum(width_of)) }
-  scale
+fn scale_if_broken(glyphs: [Glyph], gap: Int) -> F64 {
+  proved require 0 <= gap < glyphs.size
+  claim if glyphs.size <= max_sign_length + 1 {
+    fits_the_board(glyphs[..gap], result) and fits_the_board(glyphs[gap + 1..], result)
+  }
+
+  min(scale_to_fit(glyphs[..gap], 2), scale_to_fit(glyphs[gap + 1..], 2))
 }
 
-fn width_of(glyph: Glyph) -> F64 {
+// How large a line can be, on a board that has this many `lines`.
+fn scale_to_fit(line: [Glyph], lines: Int) -> F64 {
+  claim if line.size <= max_sign_length and 1 <= lines <= 2 { fits_the_board(line, result) }
+
+  tallest = min(max_scale, board_height / (F64(lines) * line_height))
+  min(tallest, board_width / F64(max(line.sum(width_of), 1)))
+}
+
+fn width_of(glyph: Glyph) -> Int {
+  claim 20 <= result <= widest_glyph
+
   if glyph.text.chars.any(is_vowel) { return vowel_width }
-  if glyph.text.chars.all(letter => letter is 'a'..='z') { return 25.0 }
+  if glyph.text.chars.all(letter => letter is 'a'..='z') { return 25 }
   match glyph.text {
-    " " | "'" | "’" | "“" | "”" | "." | "," | "!" | ":" => 20.0
-    "M" | "W" => 48.0
-    else => if unicode.display_width(glyph.text) > 1 { 56.0 } else { 37.0 }
+    " " | "'" | "’" | "“" | "”" | "." | "," | "!" | ":" => 20
+    "M" | "W" => 48
+    else => if unicode.display_width(glyph.text) > 1 { widest_glyph } else { 37 }
   }
 }

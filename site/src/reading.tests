@@ -15,10 +15,12 @@ pub fn on_boards(tab: BrowserTab, selector: Str) -> Text {
 // The boards a row at a time, from the top and from the left, whatever order they're drawn in.
 pub fn boards(tab: BrowserTab) -> List<BoundingBox> {
   found = tab.bounding_boxes(css(".pinstripe"))
-  found.sorted_by(board => (
-    found.count(above => above.y + above.height < board.y),
-    board.x.to_int_clamped(0, 9999),
-  ))
+  found.sorted_by(
+    board => (
+      found.count(above => above.y + above.height < board.y),
+      board.x.to_int_clamped(0, 9999),
+    )
+  )
 }
 
 pub fn pickets(tab: BrowserTab) -> Text {
