@@ -1,5 +1,6 @@
 import test_tabs { css, open_blank_tab, open_tab }
-import ./reading { call_out, signs }
+import ./reading { call_out, pickets, signs }
+import ./round { known_markets }
 
 with test_tabs
 
@@ -57,4 +58,17 @@ test "today's market goes by the player's own date" {
   }
 
   expect early.address().starts_with("/#day-") and early.address() < late.address()
+}
+
+// The other tests of the market run as native code, and this one runs what players get.
+test "a date has the same market in a browser, whatever its time zone and language" {
+  set_time_limit(120s)
+  (zone, language) = each(("Pacific/Pago_Pago", "en"), ("Pacific/Kiritimati", "tr"))
+  tab = open_blank_tab()
+  tab.set_time_zone(zone)
+  tab.set_language(language)
+  for (date, _, garbled, line) in known_markets {
+    tab.visit("/#day-{date}")
+    expect (signs(tab), pickets(tab)) == (garbled.replace(" ", ""), line)
+  }
 }
