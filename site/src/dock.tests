@@ -40,6 +40,16 @@ test "a hint doesn't outlast its attempt" {
   expect tab.count(css(".suggested")) == 0
 }
 
+test "Undo withdraws a hint's way forward" {
+  tab = open_tab("/#street-2")
+  call_out(tab, "O")
+  tab.click("Hint")
+  expect tab.name_of(css(".suggested")) == "Call out A"
+  tab.click("Undo")
+  expect tab.count(css(".suggested")) == 0
+  expect tab.has_text(css(".notice"), "Every copy walks out")
+}
+
 test "a long game lists its last ten walkouts, and Z takes back just one" {
   tab = open_tab("/")
   call_out(tab, "UAAUAAUAAOAA")

@@ -3,6 +3,7 @@ import ./game { Advice, Game, stars }
 import ./march { March }
 import ./progress
 import ./round { Round, town_round }
+import ./solver { restores }
 import ./street { Vowel }
 import ./voices
 
@@ -15,6 +16,14 @@ pub var march_time = 0.0
 pub var previewed: Vowel? = none
 pub var advice: Advice? = none
 pub var had_hint = false
+
+// The game is the round's own, and a hint never outlasts the street that it was for.
+tested claim @game.puzzle == @round.puzzle
+tested claim match @advice {
+  some(:go_on(way)) => restores(@game.street(), way, @game.puzzle.goal)
+  some(:take_back(walkouts)) => 1 <= walkouts <= @game.calls.size
+  none => true
+}
 
 // Customers don't react to a walkout until everyone has landed.
 pub live settled_street = @march?.before else @game.street()

@@ -4,7 +4,12 @@ pub type Vowel = Char where is_vowel(it)
 
 pub const vowels: List<Vowel> = ['A', 'E', 'I', 'O', 'U']
 
-pub fn is_vowel(letter: Char) -> Bool { letter is 'A' | 'E' | 'I' | 'O' | 'U' }
+pub fn is_vowel(letter: Char) -> Bool {
+  // The other claims all rely on this, so they'd follow it if it let a consonant in.
+  claim result == (letter == 'A' or letter == 'E' or letter == 'I' or letter == 'O' or letter == 'U')
+
+  letter is 'A' | 'E' | 'I' | 'O' | 'U'
+}
 
 // `letters` has all the signs in reading order, with a newline between one sign and the next.
 // `pickets` has the picket line, front first.

@@ -10,3 +10,8 @@ test "signs need a vowel between them, and have to fit the street" {
   expect problem_with([]) == "Write at least one sign."
   expect problem_with(["GYM"]) == "Nobody can walk out. Use an A, E, I, O or U."
 }
+
+test "whatever is typed, each phrase makes just one sign" (first: Text, second: Text) {
+  signs: List<Text> = [tidy("{first}\n{second}"), tidy(second)]
+  expect signs_of(letters_of(signs)) == signs
+}
