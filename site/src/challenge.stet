@@ -47,7 +47,7 @@ pub fn Challenge.from_code(code: Str) -> Challenge? {
   (try Contents.decode(code)).checked()
 }
 
-// A link opens as the street that was sent.
+// Every link opens as the street that was sent.
 pub proof fn every_link_opens(sent: Challenge) {
   claim Challenge.from_code(sent.code()) is some(opened) and opened.is_same_street(sent)
 
@@ -114,16 +114,9 @@ fn with_vowels(letters: [Char], vowels: [Vowel]) -> List<Char>? {
 
   var filled = List<Char>(), placed = 0
   for at, letter in letters {
-    invariant 0 <= placed <= vowels.size
     invariant every shown: List<Char> {
       if is_filling(shown, letters, vowels) {
         filled == shown[..at] and vowels[placed..] == vowels_in(shown[at..])
-      }
-    }
-
-    prove every shown: List<Char> {
-      if at < shown.size {
-        vowels_in(shown[at..]) == vowels_in([shown[at]]) + vowels_in(shown[at + 1..])
       }
     }
 

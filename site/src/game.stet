@@ -122,11 +122,11 @@ pub fn Game.advice(self) -> Advice? {
     return :go_on(way)
   }
 
+  // So neither five walkouts nor par will do from here, though par always will from the start.
   spec reach = max(par - @calls.size, hint_reach)
   proof more_budget_never_hurts(@street(), @puzzle.goal, 5, reach)
   proof more_budget_never_hurts(@street(), @puzzle.goal, par - @calls.size, reach)
   proof no_way_is_missed(@puzzle.start, @puzzle.solution, @puzzle.goal, par)
-  prove @was_on_par(0) and not @was_on_par(@calls.size)
 
   // Go back to the last street from which par could still be made.
   for turn in reverse 1..min(@calls.size, par) {

@@ -29,7 +29,6 @@ pub fn Layout.new(letters: [Char], pickets: Int, is_narrow: Bool) -> Layout {
   var lots = List<Lot>(), first_letter = 0
   for number, sign in signs {
     invariant lots.size == number
-    invariant every n, lot in lots { lot.number == n and lot.has_sign(signs[n]) }
     invariant if signs.size <= max_signs {
       every n, lot in lots {
         lot.is_at(corner_of(n, signs.size, is_narrow)) and lot.reads_in_order()
@@ -151,8 +150,6 @@ proof fn moving_keeps_the_order(one: Spot, next: Spot, right: F64, down: F64) {
       and right.abs() <= 6000.0
       and down.abs() <= 6000.0 {
     reads_before(shifted(one, right, down), shifted(next, right, down), 1.0)
-  } by {
-    cases one.y == next.y
   }
 }
 

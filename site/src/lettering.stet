@@ -9,6 +9,8 @@ const board_height = 92.0
 const vowel_width = 48
 const widest_glyph = 56
 const line_height = 62.0
+
+// No sign that's allowed has to be set smaller than this.
 const min_scale = 0.2
 const max_scale = 1.15
 
@@ -45,7 +47,14 @@ pub fn set_sign(sign: Str) -> List<Glyph> {
   gap = best_break(glyphs) else return set_line(glyphs, 0.0, scale_to_fit(glyphs, 1))
   scale = scale_if_broken(glyphs, gap)
   drop = line_height / 2.0 * scale
-  set_line(glyphs[..gap], -drop, scale) + set_line(glyphs[gap + 1..], drop, scale)
+  (top, bottom) = (set_line(glyphs[..gap], -drop, scale), set_line(glyphs[gap + 1..], drop, scale))
+
+  // Each line is in order, and the second is lower than the first.
+  prove if glyphs.size <= max_sign_length + 1 {
+    is_in_reading_order(top, 2.0) and is_in_reading_order(bottom, 2.0) and -drop + 2.0 <= drop
+  }
+
+  top + bottom
 }
 
 // The space to break at, or none if the sign is largest on one line.
@@ -81,19 +90,14 @@ fn set_line(line: [Glyph], y: F64, scale: F64) -> List<Glyph> {
   }
 
   offsets = offsets_of(line)
-  spec width = line.sum(width_of)
   prove every n in 0..line.size {
     if fits_the_board(line, scale) { scaled(offsets[n], scale).abs() <= board_width / 2.0 + 1.0 }
-  } by {
-    stays_on_the_board(offsets[n], width, scale)
   }
 
   prove every n in 1..line.size {
     if fits_the_board(line, scale) {
       scaled(offsets[n - 1], scale) + 2.0 <= scaled(offsets[n], scale)
     }
-  } by {
-    stay_apart(offsets[n - 1], offsets[n], width, scale)
   }
 
   List.filled_by(line.size, n => Glyph {
@@ -103,18 +107,6 @@ fn set_line(line: [Glyph], y: F64, scale: F64) -> List<Glyph> {
 }
 
 fn scaled(offset: Int, scale: F64) -> F64 { F64(offset) / 2.0 * scale }
-
-proof fn stays_on_the_board(offset: Int, width: Int, scale: F64) {
-  claim if is_legible(width, scale) and offset.abs() <= width {
-    scaled(offset, scale).abs() <= board_width / 2.0 + 1.0
-  }
-}
-
-proof fn stay_apart(one: Int, next: Int, width: Int, scale: F64) {
-  claim if is_legible(width, scale) and -width <= one and one + 40 <= next <= width {
-    scaled(one, scale) + 2.0 <= scaled(next, scale)
-  }
-}
 
 // How far each glyph's middle is from the line's, doubled so that it's a whole number.
 fn offsets_of(line: [Glyph]) -> List<Int> {

@@ -19,6 +19,7 @@ pub var had_hint = false
 
 // The game is the round's own, and a hint never outlasts the street that it was for.
 tested claim @game.puzzle == @round.puzzle
+
 tested claim match @advice {
   some(:go_on(way)) => restores(@game.street(), way, @game.puzzle.goal)
   some(:take_back(walkouts)) => 1 <= walkouts <= @game.calls.size

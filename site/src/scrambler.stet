@@ -74,15 +74,12 @@ fn proposals(goal: [Char], pickets: Int, steps: Int, edit rng: Rng) -> List<Stre
   var seen = Set<Street>(), proposed = List<Street>()
   for _ in 0..steps {
     invariant every kept in beam { kept.pickets.size == pickets }
-    invariant every kept in proposed { kept.pickets.size == pickets }
 
     var earlier = List<(Int, Street)>()
     for street in beam {
       invariant every scored in earlier { scored.1.pickets.size == pickets }
 
       for _ in 0..tries_per_street {
-        invariant every scored in earlier { scored.1.pickets.size == pickets }
-
         before = step_back(street, edit rng) else continue
         if before.letters != goal and seen.add(before) {
           earlier.push((garbling(before, goal) + rng.below(variety), before))

@@ -6,7 +6,8 @@ pub const vowels: List<Vowel> = ['A', 'E', 'I', 'O', 'U']
 
 pub fn is_vowel(letter: Char) -> Bool {
   // The other claims all rely on this, so they'd follow it if it let a consonant in.
-  claim result == (letter == 'A' or letter == 'E' or letter == 'I' or letter == 'O' or letter == 'U')
+  claim result
+    == (letter == 'A' or letter == 'E' or letter == 'I' or letter == 'O' or letter == 'U')
 
   letter is 'A' | 'E' | 'I' | 'O' | 'U'
 }
