@@ -25,14 +25,29 @@ These are proved for every street, of calls that return.
 | A game's street comes from its start by legal walkouts alone, whatever is played or undone, so the first two rules hold for the whole game. | game.stet |
 | Every puzzle has something wrong, and comes with legal walkouts that restore it. The page can only play or share a `Puzzle`, so this covers forged links too. | puzzle.stet |
 | Par is the fewest walkouts possible. | puzzle.stet, solver.stet |
-| When a hint gives a way forward, that way restores the street. | game.stet |
+| A walkout is accepted just when its vowel is on a sign and the game isn't won. The vowels are A, E, I, O and U. | game.stet, street.stet |
+| Undo takes back exactly the last walkout, and does nothing if there's none. Neither a walkout nor Undo changes the puzzle. | game.stet |
+| Every game that isn't won has a hint. A way forward has a first walkout, restores the street, and is as short as any. | game.stet |
+| A hint to undo leads back to the latest street from which par can be made. It isn't given if five more walkouts could win. | game.stet |
+| A scramble has the wording that was asked for, one to eight pickets, and no higher a par than was asked. | scrambler.stet |
+| Every code that the form can put in a link reads back with the same wording, signs, pickets, par and secrecy. | challenge.stet |
+| The layout puts the nth sign on the nth shop, and each shop to the right of the one before or below it. A sign's letters stay on their shop, and run left to right and top to bottom. This covers both screen shapes, for up to four signs of 20 letters. | layout.stet, lettering.stet |
+
+A walkout, Undo, finding and wording a hint, and writing or reading a code are also proved never to panic, even on a forged code. That leaves out running out of memory, or of stack in the solver, which goes one call deep for each walkout.
+
+## What's checked as it runs
+
+- Each puzzle is solved before it's offered, whether it comes from the town, the scrambler or a link. The proofs show that this check is right, and that nothing gets round it.
+- The form's wording and a link's are refused if they don't fit the signs. Both use one check, so they can't disagree, but its limits are only tested.
 
 ## What's only tested
 
-- That the scrambler finds a scramble. It searches backward from the wording and the proved solver checks what it proposes, so a fault there could give an easier puzzle or none, but not an impossible one. In long wording, it may leave some signs right.
-- That the picture and its animation show the game's street. Page tests read the signs and the line back by where each letter is on the screen.
-- Which letters count as vowels, and which walkouts as legal. The claims share those two definitions with the code.
-- Tidying typed phrases, the round trip through a link, hints to undo, the stars and their saving, and the daily market.
+- That the scrambler finds a scramble, so that the form offers a link at all. It searches backward from the wording and the proved solver checks what it proposes, so a fault there could give an easier puzzle or none, but not an impossible one. In long wording, it may leave some signs right.
+- Tidying typed phrases, and getting a code into an address and out again. Page tests follow the form's link for four full signs, and open and win a street that's at every limit.
+- That the picture and its animation show the game's street. The layout's proof stops at the spots that it gives. It doesn't say that every letter gets one, that the right vowel is drawn there, or that the picket line is drawn in order. Tests read generated streets and marches back by position alone, and page tests do that on the screen, for one to four shops on a desktop and a phone.
+- That the page passes the right game to those rules, and shows the hint that they gave. Two tested claims in play.stet check after each event that the game is the round's own, and that a hint still fits the street.
+- That a date's market never changes. round.tests holds seven dates to their signs and pickets, which are also read in a browser, and every day of 2027 to a checksum. The market is made from the town's signs by the scrambler, so a change to either has to keep the old way for past days.
+- The stars and their saving.
 - That turning sound on breaks nothing. Nobody has listened to it.
 
 ## Where the brief was silent
@@ -40,6 +55,8 @@ These are proved for every street, of calls that return.
 - The vowels are A, E, I, O and U. Y and accented letters stay where they are.
 - A vowel can be called only if it's on a sign. The line may end in any order.
 - Strikers join the line before the vacancies are filled, so if they outnumber the pickets, the extra ones come straight back.
+- Reading order goes a shop at a time, so both lines of one sign come before the next sign. It's left to right in every script.
+- A hint to undo counts down as you undo, all the way back to par. Asking again partway may find a longer way forward.
 - Customers say what each sign should read, unless a friend has chosen to make you guess.
 
 ## The code
