@@ -57,3 +57,13 @@ test "a long game lists its last ten walkouts, and Z takes back just one" {
   tab.press("z")
   expect tab.texts(css("#score")) == ["11 walkouts · par 2"]
 }
+
+test "a hint stops saying that there's no quick way once Undo has opened one" {
+  tab = open_tab("/#street-4")
+  call_out(tab, "IEA")
+  tab.click("Hint")
+  expect tab.has_text(css(".notice"), "There’s no quick way from here. Undo 3 walkouts.")
+  tab.click("Undo")
+  expect tab.texts(css(".notice"))
+    == ["The shop steward whispers: “Call out U, and you can finish in 4 more.”"]
+}
