@@ -1,3 +1,4 @@
+import random
 import test_tabs { css, open_tab }
 import ./reading { call_out }
 
@@ -66,4 +67,22 @@ test "a hint stops saying that there's no quick way once Undo has opened one" {
   tab.click("Undo")
   expect tab.texts(css(".notice"))
     == ["The shop steward whispers: “Call out U, and you can finish in 4 more.”"]
+}
+
+test "while a lost player undoes, asking again never changes the hint that's showing" {
+  set_time_limit(120s)
+  street = each(1..=12)
+  tab = open_tab("/#street-{street}")
+  tab.set_reduced_motion(true)
+  var rng = random.new(street)
+  for _ in 0..8 { tab.press(["a", "e", "i", "o", "u"][rng.below(5)]) }
+  tab.press("h")
+  while not tab.is_disabled("Undo") {
+    tab.press("z")
+    shown = tab.texts(css(".notice"))
+    tab.press("h")
+    if shown[0].starts_with("The shop steward") { expect tab.texts(css(".notice")) == shown }
+  }
+
+  expect tab.has_text(css(".notice"), "Call out")
 }

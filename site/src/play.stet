@@ -3,7 +3,6 @@ import ./game { Advice, Game, stars }
 import ./march { March }
 import ./progress
 import ./round { Round, town_round }
-import ./solver { restores }
 import ./street { Vowel }
 import ./voices
 
@@ -17,14 +16,11 @@ pub var previewed: Vowel? = none
 pub var advice: Advice? = none
 pub var had_hint = false
 
-// The game is the round's own, and a hint never outlasts the street that it was for.
+// The game is the round's own.
 tested claim @game.puzzle == @round.puzzle
 
-tested claim match @advice {
-  some(:go_on(way)) => restores(@game.street(), way, @game.puzzle.goal)
-  some(:take_back(walkouts)) => 1 <= walkouts <= @game.calls.size
-  none => true
-}
+// A hint that's showing is the one that asking now would give, so all that's proved of it is true.
+tested claim @advice is none or @advice == @game.advice()
 
 // Customers don't react to a walkout until everyone has landed.
 pub live settled_street = @march?.before else @game.street()
