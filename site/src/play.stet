@@ -47,12 +47,10 @@ pub fn call_out(vowel: Vowel) {
 
 pub fn undo() {
   vowel = @game.undo() else return
-  @advice = if @advice is some(:take_back(walkouts)) and walkouts > 1 {
-    :take_back(walkouts - 1)
-  } else {
-    none
-  }
 
+  // A hint to undo stays until it's been carried out, but a quick way may open before then.
+  has_more_to_undo = @advice is some(:take_back(walkouts)) and walkouts > 1
+  @advice = if has_more_to_undo { @game.advice() } else { none }
   act_out(March { before: @game.street(), vowel }, rewind_speed)
 }
 
