@@ -76,3 +76,10 @@ test "a friend's street that's at every limit can be read and restored, on a pho
   expect signs(tab) == largest_wording.join("/").replace(" ", "")
   expect tab.is_visible("Back to work after 7 walkouts! Nobody could do it in fewer.")
 }
+
+test "a shop's window doesn't give a secret away before its sign is restored" {
+  tab = open_tab("/#friend-{codec.base64_url("MARRY ME|OI|AE|secret")}")
+  expect not tab.texts(css(".ware")).has("💍")
+  call_out(tab, "OI")
+  expect tab.texts(css(".ware")).has("💍")
+}
