@@ -2,7 +2,9 @@ import codec
 import test_tabs { css, open_tab, wait }
 import ./challenge { Challenge, largest_wording }
 import ./reading { boards, call_out, on_boards, pickets, signs }
-import ./wording { letters_of, signs_of }
+import ./street { is_vowel, vowels }
+import ./town
+import ./wording { letters_of, signs_of, text_of, vowels_of }
 
 with test_tabs
 
@@ -103,5 +105,29 @@ test "two-line signs are drawn and refilled in reading order, in one row of shop
     street = street.after(vowel)
     expect signs(tab) == signs_of(street.letters).join("/").replace(" ", "")
     expect pickets(tab) == street.pickets.map(picket => "{picket}").join("")
+  }
+}
+
+test "a secret street looks the same, whichever wording it hides" {
+  set_time_limit(120s)
+  tab = open_tab("/")
+  shops = town.streets.flat_map(street => street.goal.split('/').list().map(sign => "{sign}"))
+  for wording in Set.of(shops).keys() {
+    wanted = vowels_of(wording)
+    [shown, other, ..] = vowels.filter(vowel => not wanted.has(vowel)) else panic("none has four")
+    decoy = text_of(wording.chars.list().map(c => if is_vowel(c) { Char(other) } else { c }))
+
+    // One walkout turns this street into the decoy, and a second turns that into the wording.
+    line = "{other}".repeat(wanted.size) + wanted.map(vowel => "{vowel}").join("")
+    street = "{"{shown}".repeat(wanted.size)}|{line}"
+
+    var pictures = List<(List<Text>, Text)>()
+    for goal in [wording, decoy] {
+      tab.visit("/#friend-{codec.base64_url("{goal}|{street}|secret")}")
+      expect tab.texts(css("h2")) == ["A friend’s street"]
+      pictures.push((tab.texts(css(".scene text")), tab.name_of(css(".scene"))))
+    }
+
+    expect pictures[0] == pictures[1]
   }
 }
