@@ -47,6 +47,7 @@ A walkout, Undo, finding and wording a hint, and writing or reading a code are a
 - That the picture and its animation show the game's street. The layout's proof stops at the spots that it gives. It doesn't say that every letter gets one, that the right vowel is drawn there, or that the picket line is drawn in order. Tests read generated streets and marches back by position alone, and page tests do that on the screen, for one to four shops on a desktop and a phone.
 - That the page passes the right game to those rules, and shows the hint that they gave. Two tested claims in play.stet check after each event that the game is the round's own, and that a hint that's showing is the one that asking now would give.
 - That a date's market never changes. round.tests holds seven dates to their signs and pickets, which are also read in a browser, and every day of 2027 to a checksum. The market is made from the town's signs by the scrambler, so a change to either has to keep the old way for past days.
+- That a secret street shows nothing of its wording but which vowels are wrong.
 - The stars and their saving.
 - That turning sound on breaks nothing. Nobody has listened to it.
 
@@ -57,7 +58,7 @@ A walkout, Undo, finding and wording a hint, and writing or reading a code are a
 - Strikers join the line before the vacancies are filled, so if they outnumber the pickets, the extra ones come straight back.
 - Reading order goes a shop at a time, so both lines of one sign come before the next sign. It's left to right in every script.
 - A hint to undo counts down as you undo. If you reach a street that five walkouts can restore, it shows that way instead, even if it's over par.
-- Customers say what each sign should read, unless a friend has chosen to make you guess.
+- Customers say what each sign should read, unless a friend has chosen to make you guess. Then a shop's window doesn't show what a word means until the word is right.
 
 ## The code
 

@@ -35,12 +35,17 @@ pub fn wish(sign: Str, goal: Str, is_secret: Bool) -> List<Piece> {
   pieces
 }
 
+// As much of the true wording as the player may know.
+pub fn disclosed(sign: Str, goal: Str, is_secret: Bool) -> Text {
+  wish(sign, goal, is_secret).map(piece => piece.text).join("")
+}
+
 // All that the picture tells a player, for one who can't see it.
 pub fn describe(street: Street, goal: [Char], is_secret: Bool) -> Text {
   goals = signs_of(goal)
   var text = ""
   for at, sign in signs_of(street.letters) {
-    wanted = wish(sign, goals[at], is_secret).map(piece => piece.text).join("")
+    wanted = disclosed(sign, goals[at], is_secret)
     text.add(if sign == goals[at] { "{sign} is right. " } else { "{sign} should be {wanted}. " })
   }
 

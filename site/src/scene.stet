@@ -3,7 +3,7 @@ import ./backdrop { Backdrop, PicketPost, Sky }
 import ./bunting { Bunting }
 import ./cast { at_rest }
 import ./customer { Customer }
-import ./remarks { describe }
+import ./remarks { describe, disclosed }
 import ./figure { Figure }
 import ./layout { Layout }
 import ./play
@@ -50,7 +50,7 @@ pub view Scene(street: Street, goal: [Char], is_secret: Bool) {
       paint = (goal.size + lot.number) % paints
       <Shop
         lot={lot}
-        goal={wanted}
+        wording={disclosed(sign, wanted, is_secret)}
         paint={paint}
         is_open={sign == wanted}
         has_upstairs={not @layout.is_narrow}

@@ -3,7 +3,7 @@ import ./layout { Lot }
 import ./street { is_vowel }
 import ./wares { wares_for }
 
-pub view Shop(lot: Lot, goal: Str, paint: Int, is_open: Bool, has_upstairs: Bool) {
+pub view Shop(lot: Lot, wording: Str, paint: Int, is_open: Bool, has_upstairs: Bool) {
   <g class="shop paint-{paint}" class.open={is_open}>
     <g transform="translate({lot.x} {lot.y})">
       if has_upstairs { <Upstairs paint={paint}/> }
@@ -11,7 +11,7 @@ pub view Shop(lot: Lot, goal: Str, paint: Int, is_open: Bool, has_upstairs: Bool
       <rect class="trim" x="0" y="-16" width="300" height="12" rx="2"/>
       <rect class="board" x="10" y="4" width="280" height="110" rx="8"/>
       <rect class="pinstripe" x="16" y="10" width="268" height="98" rx="5"/>
-      <Front wares={wares_for(goal, lot.number)}/>
+      <Front wares={wares_for(wording, lot.number)}/>
       <Awning/>
     </g>
     for glyph in lot.glyphs {
