@@ -86,3 +86,10 @@ test "phrases that can't be scrambled get a reason and no link" {
   tab = order_signs("", phrase)
   expect tab.texts(css("#outcome")) == [reason]
 }
+
+test "a long word leaves Copy link within reach on a phone" {
+  tab = order_signs("Congratulations!!!!!", "Mmmmmmmmmmmmmmmmm ok")
+  tab.resize(360, 740)
+  (button, panel) = (tab.bounding_box("Copy link"), tab.bounding_box(css("dialog")))
+  expect button.x + button.width <= panel.x + panel.width
+}
