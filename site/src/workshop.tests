@@ -93,3 +93,23 @@ test "a long word leaves Copy link within reach on a phone" {
   (button, panel) = (tab.bounding_box("Copy link"), tab.bounding_box(css("dialog")))
   expect button.x + button.width <= panel.x + panel.width
 }
+
+test "whatever is typed, the form's answer fits across a small phone" {
+  set_time_limit(120s)
+  tab = order_signs("tea", "")
+  tab.resize(320, 640)
+
+  // The longer ones are refused, and the reason quotes them.
+  for letter in ["w", "n", "🎂"] {
+    for length in [9, 14, 19, 20, 60] {
+      tab.type("Sign 1", "o" + letter.repeat(length))
+      tab.click("Scramble")
+      expect tab.is_visible("Copy link") == (length < 20)
+      expect not tab.overflows_horizontally(css("dialog"))
+      panel = tab.bounding_box(css("dialog"))
+      for part in tab.bounding_boxes(css("#outcome, #outcome *")) {
+        expect panel.x <= part.x and part.x + part.width <= panel.x + panel.width
+      }
+    }
+  }
+}
