@@ -21,7 +21,7 @@ var listener = Listener()
 pub fn press(event: KeyEvent) {
   shortcut = @listener.press(event, commands) else return
   match shortcut {
-    :call_out(vowel) => play.call_out(vowel)
+    :call_out(vowel) => if not event.repeat { play.call_out(vowel) }
     :undo => play.undo()
     :start_over => play.start_over()
     :hint => play.ask_for_hint()
