@@ -77,3 +77,9 @@ test "holding a vowel's key down is one walkout" {
   tab.key_up("a")
   expect tab.texts(css("#score")) == ["1 walkout · par 7"]
 }
+
+test "a vowel can be typed as the capital that's on the sign" {
+  tab = open_tab("/")
+  tab.press("shift+u")
+  expect tab.texts(css(".trail li")) == ["U"]
+}
