@@ -25,3 +25,21 @@ test "holding Z goes on undoing" {
   tab.key_up("z")
   expect tab.texts(css(".trail li")) == ["A"]
 }
+
+test "every key does the same with Shift, and leaves Ctrl and Alt to the browser" {
+  set_time_limit(120s)
+  tab = open_tab("/#street-10")
+  tab.set_reduced_motion(true)
+  for command in commands {
+    var screens = List<Text>()
+    for modifier in ["", "shift+", "ctrl+shift+", "alt+shift+"] {
+      for key in ["r", "a"] { tab.press(key) }
+      before = tab.screen()
+      tab.press(modifier + command.keys)
+      expect (tab.screen() != before) == (modifier is "" | "shift+")
+      screens.push(tab.screen())
+    }
+
+    expect screens[0] == screens[1]
+  }
+}
