@@ -19,7 +19,8 @@ pub const commands: List<Command<Shortcut>> = [
 var listener = Listener()
 
 pub fn press(event: KeyEvent) {
-  shortcut = @listener.press(event, commands) else return
+  // The page shows these keys as capitals, so people type them that way too.
+  shortcut = @listener.press(KeyEvent { ..event, shift: false }, commands) else return
   match shortcut {
     :call_out(vowel) => if not event.repeat { play.call_out(vowel) }
     :undo => play.undo()
