@@ -131,3 +131,10 @@ test "a secret street looks the same, whichever wording it hides" {
     expect pictures[0] == pictures[1]
   }
 }
+
+test "a wide letter from outside English stays inside a customer's bubble" {
+  tab = open_tab("/#friend-{codec.base64_url("ЖДЁМ ШУМНЫЙ ЮЖНЫЙ DJ\nOK|A|O|open")}")
+  expect tab.texts(css("h2")) == ["A friend’s street"]
+  expect tab.bounding_boxes(css(".wish"))[0].width
+    < tab.bounding_boxes(css(".bubble"))[0].width * 0.95
+}
