@@ -4,7 +4,7 @@ import ./challenge { Challenge, largest_wording }
 import ./reading { boards, call_out, on_boards, pickets, signs }
 import ./street { is_vowel, vowels }
 import ./town
-import ./wording { letters_of, signs_of, text_of, vowels_of }
+import ./wording { letters_of, signs_of, text_of, tidy, vowels_of }
 
 with test_tabs
 
@@ -137,4 +137,24 @@ test "a wide letter from outside English stays inside a customer's bubble" {
   expect tab.texts(css("h2")) == ["A friend’s street"]
   expect tab.bounding_boxes(css(".wish"))[0].width
     < tab.bounding_boxes(css(".bubble"))[0].width * 0.95
+}
+
+test "a full sign of any one Latin, Greek or Cyrillic letter or mark stays inside its bubble" {
+  set_time_limit(120s)
+  (first, last) = each(('!', '~'), ('¡', 'ž'), ('Α', 'Ω'), ('Ѐ', 'Я'), ('–', '…'))
+  typed = List.filled_by(Int(last) - Int(first) + 1, n => tidy("{Char(Int(first) + n)}"))
+  letters = Set.of(typed).keys().filter(text => text.char_count() == 1 and vowels_of(text) == [])
+
+  tab = open_tab("/")
+  for row in letters.chunks(4) {
+    wording = row.map(letter => letter.repeat(19) + "A").join("\n")
+    code = codec.base64_url("{wording}|{"O".repeat(row.size)}|AAAA|open")
+    tab.visit("/#friend-{code}")
+    expect tab.texts(css(".wish")).join("\n") == wording
+
+    room = tab.bounding_boxes(css(".bubble"))[0].width * 0.95
+    for at, line in tab.bounding_boxes(css(".remark, .wish")) {
+      expect (row[at / 2], line.width < room) == (row[at / 2], true)
+    }
+  }
 }
