@@ -3,7 +3,8 @@ import ./layout { Lot }
 import ./lettering { ems_wide }
 import ./remarks { remark, wish }
 
-const bubble_room = 200.0
+// This leaves a margin, since letters such as G and Q are a little wider than `ems_wide` reckons.
+const bubble_room = 190.0
 
 pub view Customer(lot: Lot, sign: Str, goal: Str, look: Int, is_secret: Bool) {
   said = remark(sign, goal, lot.number)

@@ -171,8 +171,12 @@ fn width_of(glyph: Glyph) -> Int {
   if glyph.text.chars.any(is_vowel) { return vowel_width }
   if glyph.text.chars.all(letter => letter is 'a'..='z') { return 25 }
   match glyph.text {
-    " " | "'" | "’" | "“" | "”" | "." | "," | "!" | ":" => 20
-    "M" | "W" => 48
-    else => if unicode.display_width(glyph.text) > 1 { widest_glyph } else { 37 }
+    " " | "'" | "‘" | "’" | "." | "," | "!" | ":" => 20
+    "“" | "”" => 26
+    "M" | "W" | "Ŵ" | "Æ" | "Œ" | "Ĳ" | "@" | "%" => 48
+    else => if glyph.text.chars.all(is_latin) { 37 } else { widest_glyph }
   }
 }
+
+// Anything else may be wide, so it's given the most room.
+fn is_latin(letter: Char) -> Bool { letter is '!'..='~' | 'À'..='ž' }
