@@ -13,6 +13,14 @@ It's written in Stet, whose pages are experimental. It has been tried only in Ch
     stet test           # runs the tests, which need Chromium
     stet release        # writes the site to site/dist
 
+## Questions for the owner
+
+1. **Should the market avoid rude words?** Nothing filters them. From 2027 to 2030 it opens with SUCKS on 27 days, first on 2027-03-24, and with DICKS on 30, first on 2027-07-19. A filter would have to start from a future date, so that past markets stay put, and a player's own walkouts could still spell them.
+2. **Should unfinished work be saved?** A reload empties the form's phrases, and a reload or Back starts a half-played street over. Only stars are kept.
+3. **Should signs support scripts that run right to left?** The form accepts Hebrew and Arabic beside a Latin vowel, but the signs paint them backward, with the letters unjoined. The alternatives are to lay them out properly, or to refuse them.
+4. **Should a letter and its marks count as one character?** Today ❤️ counts as two of a sign's 20, so "I ❤️ you so very much" is refused. And a vowel whose accent Unicode can't join to it, such as A̱, walks out and leaves the accent behind. Changing that second rule could break links that have been sent.
+5. **Should Start over forget that a hint was taken?** It does, so a player can follow hints to the end, and replay them for three stars.
+
 ## The rules, and what's proved
 
 These are proved for every street, of calls that return.
@@ -31,7 +39,7 @@ These are proved for every street, of calls that return.
 | A hint to undo leads back to the latest street from which par can be made. It isn't given if five more walkouts could win. | game.stet |
 | A scramble has the wording that was asked for, one to eight pickets, and no higher a par than was asked. | scrambler.stet |
 | Every code that the form can put in a link reads back with the same wording, signs, pickets, par and secrecy. | challenge.stet |
-| The layout puts the nth sign on the nth shop, and each shop to the right of the one before or below it. A sign's letters stay on their shop, and run left to right and top to bottom. This covers both screen shapes, for up to four signs of 20 letters. | layout.stet, lettering.stet |
+| The layout puts the nth sign on the nth shop, and each shop to the right of the one before or below it. The middle of each letter is on its shop, and the letters run left to right and top to bottom. This covers both screen shapes, for up to four signs of 20 letters. | layout.stet, lettering.stet |
 
 A walkout, Undo, finding and wording a hint, and writing or reading a code are also proved never to panic, even on a forged code. That leaves out running out of memory, or of stack in the solver, which goes one call deep for each walkout.
 
@@ -45,6 +53,7 @@ A walkout, Undo, finding and wording a hint, and writing or reading a code are a
 - That the scrambler finds a scramble, so that the form offers a link at all. It searches backward from the wording and the proved solver checks what it proposes, so a fault there could give an easier puzzle or none, but not an impossible one. In long wording, it may leave some signs right.
 - Tidying typed phrases, and getting a code into an address and out again. Page tests follow the form's link for four full signs, and open and win a street that's at every limit.
 - That the picture and its animation show the game's street. The layout's proof stops at the spots that it gives. It doesn't say that every letter gets one, that the right vowel is drawn there, or that the picket line is drawn in order. Tests read generated streets and marches back by position alone, and page tests do that on the screen, for one to four shops on a desktop and a phone.
+- That letters have enough room, since their widths are estimates. Page tests measure Latin, Greek and Cyrillic capitals in the customers' bubbles, in the fonts of the machine that runs them.
 - That the page passes the right game to those rules, and shows the hint that they gave. Two tested claims in play.stet check after each event that the game is the round's own, and that a hint that's showing is the one that asking now would give.
 - That a date's market never changes. round.tests holds seven dates to their signs and pickets, which are also read in a browser, and every day of 2027 to a checksum. The market is made from the town's signs by the scrambler, so a change to either has to keep the old way for past days.
 - That a secret street shows nothing of its wording but which vowels are wrong.
@@ -53,8 +62,9 @@ A walkout, Undo, finding and wording a hint, and writing or reading a code are a
 
 ## Where the brief was silent
 
-- The vowels are A, E, I, O and U. Y and accented letters stay where they are.
+- The vowels are A, E, I, O and U. Y stays where it is, and so do accented letters such as É, but see question 4.
 - A vowel can be called only if it's on a sign. The line may end in any order.
+- Holding a vowel's key down is one walkout. Keys work with or without Shift.
 - Strikers join the line before the vacancies are filled, so if they outnumber the pickets, the extra ones come straight back.
 - Reading order goes a shop at a time, so both lines of one sign come before the next sign. It's left to right in every script.
 - A hint to undo counts down as you undo. If you reach a street that five walkouts can restore, it shows that way instead, even if it's over par.
