@@ -7,9 +7,11 @@ import ./wording { signs_of }
 // keep the old way for the days that have passed, and don't edit their rows.
 pub const known_markets: List<(Text, Text, Text, Text)> = [
   ("0001-01-01", "BUNS/BAGS/JAM/BUTTER", "BINS/BUGS/JUM/BETTAR", "AIEI"),
+  ("2026-09-30", "DUCKS/BOOTS/SOUP/BATS", "DICKS/BEATS/SUOP/BOTS", "EUEO"),
   ("2027-01-01", "SOUP/CHEESE/CHIPS/DINER", "SEEP/CHAISA/CHEPS/DONUR", "IAAEA"),
   ("2027-01-08", "STAMPS/BOATS/RUGS/JEANS", "STIMPS/BEOTS/RAGS/JIUNS", "IAAI"),
   ("2027-01-09", "JEANS/SOUP/FUN FAIR/RED WINE", "JIUNS/SUEP/FUN FOAR/RED WANI", "UE"),
+  ("2027-03-23", "JEANS/CAPS/BOATS/BELLS", "JAONS/CUPS/BUETS/BULLS", "EUAA"),
   ("2027-12-31", "CLOCKS/HAIR CUT/BELLS/GEMS", "CLECKS/HIAR CET/BOLLS/GUMS", "EEEE"),
   ("2028-02-29", "CHEESE/RED WINE/LOST & FOUND/PETS", "CHOISE/RED WENU/LAST & FAAND/POTS", "EAEE"),
   ("9999-12-31", "BIRD SEED/CHEESE/DINER/GEMS", "BERD SIUD/CHEISO/DENUR/GOMS", "EUEEE"),
@@ -54,6 +56,14 @@ test "each day has a market of its own, at the same par" {
     expect round.venue == venue and round.puzzle.par() == 5
     expect goals.add(round.puzzle.goal)
   }
+}
+
+test "a day whose market was rude opens with another, at the same par" {
+  date = each("2027-03-24", "2027-07-19")
+  round = round_at("day-{date}") else panic("the day has no market")
+  signs = signs_of(round.puzzle.start.letters)
+  expect not signs.has("SUCKS") and not signs.has("DICKS")
+  expect round.puzzle.par() == 5
 }
 
 expect round_at("day-2027-02-30") is none
