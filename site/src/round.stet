@@ -5,9 +5,13 @@ import ./challenge { Challenge }
 import ./puzzle { Puzzle }
 import ./scrambler { scramble }
 import ./town
-import ./wording { letters_of, max_signs }
+import ./wording { letters_of, max_signs, text_of }
 
 const daily_par = 5
+
+// Markets before this day keep their rude words, since a market that's been played never changes.
+const first_polite_day = Date { year: 2027, month: 2, day: 1 }
+const rude_words: List<Text> = ["DICKS", "SUCKS"]
 
 // The town's streets are numbered from 1.
 pub type Venue = town(number: Int) | daily(Date) | friend
@@ -26,6 +30,8 @@ pub fn town_round(number: Int) -> Round {
 
 // The date picks some of the town's shops and their scramble, so everyone gets the same street.
 fn daily_round(date: Date) -> Round? {
+  claim if date >= first_polite_day and result is some(round) { not opens_rudely(round.puzzle) }
+
   shops = town.streets.flat_map(street => street.goal.split('/').list().map(sign => "{sign}"))
   var rng = random.new(date.day_number())
   puzzle = try scramble(
@@ -35,6 +41,10 @@ fn daily_round(date: Date) -> Round? {
   )
   tip = "The market has a new dispute every day, and it’s the same one for everybody."
   Round { venue: :daily(date), title: "Market, {date}", tip, puzzle }
+}
+
+fn opens_rudely(puzzle: Puzzle) -> Bool {
+  rude_words.any(word => text_of(puzzle.start.letters).contains(word))
 }
 
 fn friend_round(challenge: Challenge) -> Round {
