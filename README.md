@@ -15,7 +15,6 @@ It's written in Stet, whose pages are experimental. It has been tried only in Ch
 
 ## Questions for the owner
 
-1. **Should the market avoid rude words?** Nothing filters them. From 2027 to 2030 it opens with SUCKS on 27 days, first on 2027-03-24, and with DICKS on 30, first on 2027-07-19. A filter would have to start from a future date, so that past markets stay put, and a player's own walkouts could still spell them.
 2. **Should unfinished work be saved?** A reload empties the form's phrases, and a reload or Back starts a half-played street over. Only stars are kept.
 3. **Should signs support scripts that run right to left?** The form accepts Hebrew and Arabic beside a Latin vowel, but the signs paint them backward, with the letters unjoined. The alternatives are to lay them out properly, or to refuse them.
 4. **Should a letter and its marks count as one character?** Today ❤️ counts as two of a sign's 20, so "I ❤️ you so very much" is refused. And a vowel whose accent Unicode can't join to it, such as A̱, walks out and leaves the accent behind. Changing that second rule could break links that have been sent.
@@ -38,6 +37,7 @@ These are proved for every street, of calls that return.
 | Every game that isn't won has a hint. A way forward has a first walkout, restores the street, and is as short as any. | game.stet |
 | A hint to undo leads back to the latest street from which par can be made. It isn't given if five more walkouts could win. | game.stet |
 | A scramble has the wording that was asked for, one to eight pickets, and no higher a par than was asked. | scrambler.stet |
+| No market from 2027-02-01 on opens with DICKS or SUCKS on a sign. | round.stet |
 | Every code that the form can put in a link reads back with the same wording, signs, pickets, par and secrecy. | challenge.stet |
 | The layout puts the nth sign on the nth shop, and each shop to the right of the one before or below it. The middle of each letter is on its shop, and the letters run left to right and top to bottom. This covers both screen shapes, for up to four signs of 20 letters. | layout.stet, lettering.stet |
 
@@ -55,7 +55,7 @@ A walkout, Undo, finding and wording a hint, and writing or reading a code are a
 - That the picture and its animation show the game's street. The layout's proof stops at the spots that it gives. It doesn't say that every letter gets one, that the right vowel is drawn there, or that the picket line is drawn in order. Tests read generated streets and marches back by position alone, and page tests do that on the screen, for one to four shops on a desktop and a phone.
 - That letters have enough room, since their widths are estimates. Page tests measure Latin, Greek and Cyrillic capitals in the customers' bubbles, in the fonts of the machine that runs them.
 - That the page passes the right game to those rules, and shows the hint that they gave. Two tested claims in play.stet check after each event that the game is the round's own, and that a hint that's showing is the one that asking now would give.
-- That a date's market never changes. round.tests holds seven dates to their signs and pickets, which are also read in a browser, and every day of 2027 to a checksum. The market is made from the town's signs by the scrambler, so a change to either has to keep the old way for past days.
+- That a date's market never changes. round.tests holds 18 dates to their signs and pickets, which are also read in a browser, and every day of 2027 to par 5 and a checksum, which shows that only the nine rude days were replaced. The market is made from the town's signs by the scrambler, so a change to either has to keep the old way for past days.
 - That a secret street shows nothing of its wording but which vowels are wrong.
 - The stars and their saving.
 - That turning sound on breaks nothing. Nobody has listened to it.
@@ -64,6 +64,7 @@ A walkout, Undo, finding and wording a hint, and writing or reading a code are a
 
 - The vowels are A, E, I, O and U. Y stays where it is, and so do accented letters such as É, but see question 4.
 - A vowel can be called only if it's on a sign. The line may end in any order.
+- From 2027-02-01, a market that would open with DICKS or SUCKS is drawn again, until it has neither and is at par 5. Earlier markets stay as they were. A player's own walkouts may still spell those words, and a friend's street isn't filtered.
 - Holding a vowel's key down is one walkout. Keys work with or without Shift.
 - Strikers join the line before the vacancies are filled, so if they outnumber the pickets, the extra ones come straight back.
 - Reading order goes a shop at a time, so both lines of one sign come before the next sign. It's left to right in every script.

@@ -1,5 +1,5 @@
 // A puzzle, with where it came from and the words that go round it.
-import random
+import random { Rng }
 import time { Date }
 import ./challenge { Challenge }
 import ./puzzle { Puzzle }
@@ -32,15 +32,21 @@ pub fn town_round(number: Int) -> Round {
 fn daily_round(date: Date) -> Round? {
   claim if date >= first_polite_day and result is some(round) { not opens_rudely(round.puzzle) }
 
-  shops = town.streets.flat_map(street => street.goal.split('/').list().map(sign => "{sign}"))
   var rng = random.new(date.day_number())
-  puzzle = try scramble(
-    letters_of(rng.sample(Set.of(shops).keys(), max_signs)),
-    daily_par,
-    date.day_number(),
-  )
+  var puzzle = try draw_market(date, edit rng)
+  if date >= first_polite_day and opens_rudely(puzzle) {
+    while opens_rudely(puzzle) or puzzle.par() < daily_par {
+      puzzle = try draw_market(date, edit rng)
+    }
+  }
+
   tip = "The market has a new dispute every day, and it’s the same one for everybody."
   Round { venue: :daily(date), title: "Market, {date}", tip, puzzle }
+}
+
+fn draw_market(date: Date, edit rng: Rng) -> Puzzle? {
+  shops = town.streets.flat_map(street => street.goal.split('/').list().map(sign => "{sign}"))
+  scramble(letters_of(rng.sample(Set.of(shops).keys(), max_signs)), daily_par, date.day_number())
 }
 
 fn opens_rudely(puzzle: Puzzle) -> Bool {
