@@ -113,3 +113,10 @@ test "whatever is typed, the form's answer fits across a small phone" {
     }
   }
 }
+
+test "a vowel that would walk out without its accent is refused, by name" {
+  tab = order_signs("A\u{331}nna", "")
+  expect tab.texts(css("#outcome"))
+    == ["“A\u{331}” would walk out and leave its mark behind. Write it without the mark."]
+  expect not tab.is_visible("Copy link")
+}
