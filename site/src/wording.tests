@@ -15,3 +15,28 @@ test "whatever is typed, each phrase makes just one sign" (first: Text, second: 
   signs: List<Text> = [tidy("{first}\n{second}"), tidy(second)]
   expect signs_of(letters_of(signs)) == signs
 }
+
+fn chars_with(property: Str) -> List<Char> {
+  ranges = unicode.property_ranges(property) else panic("Unicode has that property")
+  var found = List<Char>()
+  for range in ranges.chunks(2) {
+    for code in range[0]..=range[1] { found.push(Char(code)) }
+  }
+
+  found
+}
+
+test "any mark is refused on a letter that can walk out, and accepted on one that stays put" {
+  letter = each("a", "e", "i", "o", "u", "o\u{200d}", "x", "é", "ẹ")
+  for mark in chars_with("Mark").filter(mark => not unicode.is_default_ignorable(mark)) {
+    sign = unicode.nfc("{tidy(letter)}{mark}")
+    problem = problem_with(["TEA", "N{sign}NA"])
+    expect (sign, problem is none) == (sign, not is_vowel(sign.chars.list()[0]))
+    if problem is some(reason) { expect reason.contains("“{sign}”") }
+  }
+}
+
+// Links with these have been sent, and nothing that shows is left behind.
+test "what's joined to a vowel but isn't a visible mark doesn't get it refused" {
+  expect problem_with([each("A\u{200d}", "A\u{fe0f}", "A🏽", "A🏽\u{331}", "\u{600}A")]) is none
+}
