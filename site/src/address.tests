@@ -65,6 +65,13 @@ test "a friend's street that can't be restored isn't offered" {
   expect signs(tab) == "BUTS/HOTS"
 }
 
+test "a link that's made by hand gets the usual notice if the form would refuse its wording" {
+  street = each("A\u{331}NNA|OA", "CAFE\u{301}|OE")
+  tab = open_tab("/#friend-{codec.base64_url("{street}|A|open")}")
+  expect tab.has_text(css(".toast"), "That link doesn’t lead")
+  expect signs(tab) == "BUTS/HOTS"
+}
+
 test "a friend's street that's at every limit can be read and restored, on a phone too" {
   (width, height) = each((1280, 800), (360, 740))
   tab = open_tab("/#friend-{largest_challenge().code()}")

@@ -25,8 +25,44 @@ pub fn problem_with(signs: [Text]) -> Text? {
     return "“{sign}” has {sign.char_count()} characters, and a sign has room for {max_sign_length}."
   }
 
+  characters = signs.flat_map(sign => characters_of(sign))
+  if characters.first_where(text => text.chars.any(is_vowel) and text.chars.any(is_mark))
+      is some(vowel) {
+    return "“{vowel}” would walk out and leave its mark behind. Write it without the mark."
+  }
+
   if not letters_of(signs).any(is_vowel) { return "Nobody can walk out. Use an A, E, I, O or U." }
   none
+}
+
+// The characters that a reader sees, each of which may be several code points. Unicode joins a few
+// things to a vowel that are plainly separate from it, such as a skin tone, so a vowel keeps only
+// its marks and whatever is invisible.
+pub fn characters_of(sign: Str) -> List<Text> {
+  var characters = List<Text>(), is_after_vowel = false
+  for cluster in unicode.graphemes(sign) {
+    for at, point in cluster.chars.list() {
+      is_joined = if is_after_vowel {
+        is_mark(point) or unicode.is_default_ignorable(point)
+      } else {
+        at > 0 and not is_vowel(point)
+      }
+
+      if is_joined {
+        characters[characters.size - 1].push_char(point)
+      } else {
+        characters.push("{point}")
+        is_after_vowel = is_vowel(point)
+      }
+    }
+  }
+
+  characters
+}
+
+// An accent or the like. Unicode's invisible marks don't count, since they can't be left behind.
+fn is_mark(point: Char) -> Bool {
+  unicode.mark_category(point) is not none and not unicode.is_default_ignorable(point)
 }
 
 pub fn letters_of(signs: [Text]) -> List<Char> { signs.join("\n").chars.list() }

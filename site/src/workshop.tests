@@ -13,6 +13,13 @@ fn order_signs(first: Str, third: Str) -> BrowserTab {
   tab
 }
 
+// Follows the form's link in another browser.
+fn open_link(tab: BrowserTab) -> BrowserTab {
+  friend = open_tab("/#{tab.value("Link").cut('#').1 else ""}", browser: "friend")
+  friend.set_reduced_motion(true)
+  friend
+}
+
 test "a friend who opens the copied link gets the scramble shown, and restores the phrases" {
   tab = order_signs("  will you ", "marry me?")
   expect tab.has_text(css("#outcome"), "restored in 5 walkouts, and no fewer.")
@@ -20,8 +27,7 @@ test "a friend who opens the copied link gets the scramble shown, and restores t
   tab.click("Copy link")
   expect tab.copied() == tab.value("Link")
 
-  friend = open_tab("/#{tab.value("Link").cut('#').1 else ""}", browser: "friend")
-  friend.set_reduced_motion(true)
+  friend = open_link(tab)
   expect signs(friend) == shown
   for _ in 0..5 {
     friend.click("Hint")
@@ -38,8 +44,7 @@ test "the form's link for four full signs and a general strike opens as the scra
   tab.type("How much trouble", "general_strike")
   tab.click("Scramble")
 
-  friend = open_tab("/#{tab.value("Link").cut('#').1 else ""}", browser: "friend")
-  friend.set_reduced_motion(true)
+  friend = open_link(tab)
   expect signs(friend) == tab.texts(css(".offer li")).join("/").replace(" ", "")
   var walkouts = 0
   while walkouts < 7 and not friend.is_disabled("Hint") {
@@ -119,4 +124,21 @@ test "a vowel that would walk out without its accent is refused, by name" {
   expect tab.texts(css("#outcome"))
     == ["“A\u{331}” would walk out and leave its mark behind. Write it without the mark."]
   expect not tab.is_visible("Copy link")
+}
+
+test "an accented letter is accepted, and never moves" {
+  (phrase, still, restored) = each(
+    ("Cafe\u{301}", "CFÉ", "CAFÉ"),
+    ("\u{1eb8}\u{301} ku ile", "\u{1eb8}\u{301}KL", "\u{1eb8}\u{301}KUILE"),
+  )
+  friend = open_link(order_signs(phrase, ""))
+  places = friend.bounding_boxes(css(".consonant"))
+  while not friend.is_disabled("Hint") {
+    friend.click("Hint")
+    friend.click(css(".suggested"))
+    expect friend.texts(css(".consonant")).join("") == still
+    expect friend.bounding_boxes(css(".consonant")) == places
+  }
+
+  expect signs(friend) == restored
 }
