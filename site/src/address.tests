@@ -66,7 +66,7 @@ test "a friend's street that can't be restored isn't offered" {
 }
 
 test "a link that's made by hand gets the usual notice if the form would refuse its wording" {
-  street = each("A\u{331}NNA|OA", "CAFE\u{301}|OE")
+  street = each("A\u{331}NNA|OA", "CAFE\u{301}|OE", "שלום DAN|O", "مرحبا OMAR|OU")
   tab = open_tab("/#friend-{codec.base64_url("{street}|A|open")}")
   expect tab.has_text(css(".toast"), "That link doesn’t lead")
   expect signs(tab) == "BUTS/HOTS"

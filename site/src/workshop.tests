@@ -142,3 +142,15 @@ test "an accented letter is accepted, and never moves" {
 
   expect signs(friend) == restored
 }
+
+test "Hebrew and Arabic are refused, since they'd be painted backward" {
+  (phrase, letter) = each(("שלום Dan", "ש"), ("مرحبا Omar", "م"))
+  tab = order_signs(phrase, "")
+  expect tab.texts(css("#outcome"))
+    == ["Signs are painted left to right, and “{letter}” is from a script that runs right to left."]
+  expect not tab.is_visible("Copy link")
+
+  tab.type("Sign 1", "Привет Anna")
+  tab.click("Scramble")
+  expect tab.is_visible("Copy link")
+}
