@@ -40,3 +40,28 @@ test "any mark is refused on a letter that can walk out, and accepted on one tha
 test "what's joined to a vowel but isn't a visible mark doesn't get it refused" {
   expect problem_with([each("A\u{200d}", "A\u{fe0f}", "A🏽", "A🏽\u{331}", "\u{600}A")]) is none
 }
+
+// These are by name, where the code goes by code point.
+const right_to_left_scripts = """
+  adlam arabic avestan chorasmian cypriot elymaic garay hanifi_rohingya hatran hebrew
+  imperial_aramaic inscriptional_pahlavi inscriptional_parthian kharoshthi lydian mandaic manichaean
+  mende_kikakui meroitic_cursive meroitic_hieroglyphs nabataean nko old_hungarian old_north_arabian
+  old_sogdian old_south_arabian old_turkic old_uyghur palmyrene phoenician psalter_pahlavi samaritan
+  sidetic sogdian syriac thaana yezidi
+  """
+
+test "a letter is refused just when its script runs right to left" {
+  set_time_limit(120s)
+  names = right_to_left_scripts.words().list()
+  backward = Set.of(names.flat_map(name => chars_with(name)))
+
+  // Several of those scripts share the tatweel, which stretches a word.
+  for letter in chars_with("Letter") {
+    problem = problem_with(["TEA", "A {letter}"])
+    expect (letter, problem is not none) == (letter, backward.has(letter) or letter == '\u{640}')
+    if problem is some(reason) { expect reason.contains("painted left to right") }
+  }
+}
+
+// Links with these have been sent, and they aren't letters.
+expect problem_with(["A ٣ ₪ ؟ \u{200f}"]) is none
