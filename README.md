@@ -16,7 +16,6 @@ It's written in Stet, whose pages are experimental. It has been tried only in Ch
 ## Questions for the owner
 
 2. **Should unfinished work be saved?** A reload empties the form's phrases, and a reload or Back starts a half-played street over. Only stars are kept.
-3. **Should signs support scripts that run right to left?** The form accepts Hebrew and Arabic beside a Latin vowel, but the signs paint them backward, with the letters unjoined. The alternatives are to lay them out properly, or to refuse them.
 4. **Should a letter and its marks count as one character?** Today ❤️ counts as two of a sign's 20, so "I ❤️ you so very much" is refused.
 5. **Should Start over forget that a hint was taken?** It does, so a player can follow hints to the end, and replay them for three stars.
 
@@ -25,6 +24,7 @@ It's written in Stet, whose pages are experimental. It has been tried only in Ch
 The form tidies a phrase first: it's put in capitals, with one space between words, and each accent is joined to its letter where Unicode can do that. A link's wording is taken as it stands. Both then follow these rules, and a link that breaks one gets the notice for a link that can't be opened.
 
 - A street has one to four signs, and at least one A, E, I, O or U.
+- Signs are painted left to right, so a letter of any script that runs right to left, such as Hebrew or Arabic, is refused. Such a script's digits and punctuation aren't letters, and are accepted.
 - A plain A, E, I, O or U can't carry a mark, as in A̱, since it would walk out without it. The refusal names the letter. Something invisible, such as a joiner or a variation selector, doesn't count as a mark.
 
 ## The rules, and what's proved
@@ -74,7 +74,7 @@ A walkout, Undo, finding and wording a hint, and writing or reading a code are a
 - From 2027-02-01, a market that would open with DICKS or SUCKS is drawn again, until it has neither and is at par 5. Earlier markets stay as they were. A player's own walkouts may still spell those words, and a friend's street isn't filtered.
 - Holding a vowel's key down is one walkout. Keys work with or without Shift.
 - Strikers join the line before the vacancies are filled, so if they outnumber the pickets, the extra ones come straight back.
-- Reading order goes a shop at a time, so both lines of one sign come before the next sign. It's left to right in every script.
+- Reading order goes a shop at a time, so both lines of one sign come before the next sign.
 - A hint to undo counts down as you undo. If you reach a street that five walkouts can restore, it shows that way instead, even if it's over par.
 - Customers say what each sign should read, unless a friend has chosen to make you guess. Then a shop's window doesn't show what a word means until the word is right.
 

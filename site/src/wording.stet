@@ -25,6 +25,10 @@ pub fn problem_with(signs: [Text]) -> Text? {
     return "“{sign}” has {sign.char_count()} characters, and a sign has room for {max_sign_length}."
   }
 
+  if letters_of(signs).first_where(runs_right_to_left) is some(letter) {
+    return "Signs are painted left to right, and “{letter}” is from a script that runs right to left."
+  }
+
   characters = signs.flat_map(sign => characters_of(sign))
   if characters.first_where(text => text.chars.any(is_vowel) and text.chars.any(is_mark))
       is some(vowel) {
@@ -63,6 +67,13 @@ pub fn characters_of(sign: Str) -> List<Text> {
 // An accent or the like. Unicode's invisible marks don't count, since they can't be left behind.
 fn is_mark(point: Char) -> Bool {
   unicode.mark_category(point) is not none and not unicode.is_default_ignorable(point)
+}
+
+// Unicode keeps these ranges for such scripts, including any that it has yet to add.
+fn runs_right_to_left(letter: Char) -> Bool {
+  unicode.is_letter(letter)
+    and letter is '\u{590}'..='\u{8ff}' | '\u{fb1d}'..='\u{fdff}' | '\u{fe70}'..='\u{feff}'
+      | '\u{10800}'..='\u{10fff}' | '\u{1e800}'..='\u{1efff}'
 }
 
 pub fn letters_of(signs: [Text]) -> List<Char> { signs.join("\n").chars.list() }
