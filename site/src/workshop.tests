@@ -20,6 +20,13 @@ fn open_link(tab: BrowserTab) -> BrowserTab {
   friend
 }
 
+fn follow_hints(tab: BrowserTab) {
+  while not tab.is_disabled("Hint") {
+    tab.click("Hint")
+    tab.click(css(".suggested"))
+  }
+}
+
 test "a friend who opens the copied link gets the scramble shown, and restores the phrases" {
   tab = order_signs("  will you ", "marry me?")
   expect tab.has_text(css("#outcome"), "restored in 5 walkouts, and no fewer.")
@@ -153,4 +160,33 @@ test "Hebrew and Arabic are refused, since they'd be painted backward" {
   tab.type("Sign 1", "Привет Anna")
   tab.click("Scramble")
   expect tab.is_visible("Copy link")
+}
+
+test "a heart counts as one character, on the sign and in a refusal" {
+  heart = "\u{2764}\u{fe0f}"
+  tab = order_signs("I {heart} you so very much!", "")
+  expect tab.texts(css("#outcome"))
+    == ["“I {heart} YOU SO VERY MUCH!” has 21 characters, and a sign has room for 20."]
+
+  tab.type("Sign 1", "I {heart} you so very much")
+  tab.click("Scramble")
+  friend = open_link(tab)
+  follow_hints(friend)
+  expect signs(friend) == "I{heart}YOUSOVERYMUCH"
+  expect friend.texts(css(".consonant")).count(text => text == heart) == 1
+}
+
+test "nineteen families fit on a sign beside a vowel" {
+  set_time_limit(120s)
+  family = "👨\u{200d}👩\u{200d}👧\u{200d}👦"
+  friend = open_link(order_signs("A" + family.repeat(19), ""))
+  expect friend.texts(css(".consonant")) == List.filled(19, "{family}")
+  follow_hints(friend)
+  expect signs(friend) == "A" + family.repeat(19)
+}
+
+test "a character of more than 20 code points is refused" {
+  tab = order_signs("AX" + "\u{331}".repeat(20), "")
+  expect tab.texts(css("#outcome"))
+    == ["The character that starts with “X” has 21 code points, and a character has room for 20."]
 }
