@@ -1,6 +1,6 @@
 import ./lettering { board_width }
 import ./street { is_vowel }
-import ./wording { letters_of, tidy }
+import ./wording { letters_of, single_characters, tidy }
 
 fn spots(signs: [Text], is_narrow: Bool) -> List<Spot> {
   Layout(letters_of(signs), 3, is_narrow).glyphs().map(glyph => glyph.spot)
@@ -27,6 +27,12 @@ test "every vowel has a glyph of its own, on its sign's board" (
     middle = lot.x + lot_width / 2.0
     expect lot.glyphs.all(glyph => (glyph.spot.x - middle).abs() < board_width / 2.0)
   }
+}
+
+test "each character that a reader counts is painted whole, as one glyph" (picks: [u8; 19]) {
+  characters = ["E"] + picks.map(n => single_characters[n % single_characters.size])
+  layout = Layout(letters_of([characters.join("")]), 3, false)
+  expect layout.glyphs().map(glyph => glyph.text) == characters
 }
 
 test "the line stays in order and in the picture, however many join it" {

@@ -65,3 +65,37 @@ test "a letter is refused just when its script runs right to left" {
 
 // Links with these have been sent, and they aren't letters.
 expect problem_with(["A ٣ ₪ ؟ \u{200f}"]) is none
+
+// Anyone would count each of these as one character, whichever stands beside it.
+pub const single_characters: List<Text> = [
+  "A",
+  "O\u{200d}",
+  "W",
+  "É",
+  "\u{1eb8}\u{301}",
+  "X" + "\u{331}".repeat(19),
+  "कि",
+  "각",
+  "❤️",
+  "7\u{fe0f}\u{20e3}",
+  "👍🏽",
+  "🇬🇧",
+  "🏴\u{e0067}\u{e0062}\u{e0077}\u{e006c}\u{e0073}\u{e007f}",
+  "👨\u{200d}👩\u{200d}👧\u{200d}👦",
+]
+
+test "a sign holds 20 of what a reader counts, and a refusal gives the reader's number" (
+  picks: [u8; 24],
+) {
+  for count in 1..=24 {
+    sign = "E" + picks[1..count].map(n => single_characters[n % single_characters.size]).join("")
+    refusal = "“{sign}” has {count} characters, and a sign has room for 20."
+    expect problem_with([tidy(sign)]) == if count <= 20 { none } else { some(refusal) }
+  }
+}
+
+test "a character may have 20 code points, and no more" {
+  (first, more) = each(("X", "\u{331}"), ("A", "\u{200d}"), ("🎂", "\u{fe0f}"))
+  expect problem_with(["TEA", first + more.repeat(19)]) is none
+  expect problem_with(["TEA", first + more.repeat(20)]) is not none
+}
