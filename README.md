@@ -16,7 +16,6 @@ It's written in Stet, whose pages are experimental. It has been tried only in Ch
 ## Questions for the owner
 
 2. **Should unfinished work be saved?** A reload empties the form's phrases, and a reload or Back starts a half-played street over. Only stars are kept.
-4. **Should a letter and its marks count as one character?** Today ❤️ counts as two of a sign's 20, so "I ❤️ you so very much" is refused.
 5. **Should Start over forget that a hint was taken?** It does, so a player can follow hints to the end, and replay them for three stars.
 
 ## What a sign may say
@@ -24,6 +23,8 @@ It's written in Stet, whose pages are experimental. It has been tried only in Ch
 The form tidies a phrase first: it's put in capitals, with one space between words, and each accent is joined to its letter where Unicode can do that. A link's wording is taken as it stands. Both then follow these rules, and a link that breaks one gets the notice for a link that can't be opened.
 
 - A street has one to four signs, and at least one A, E, I, O or U.
+- A sign has up to 20 characters, counted as a reader sees them. An emoji with its skin tone or joined parts is one, and so is a flag, or a letter with its marks. A refusal counts in the same way.
+- One character may be made of up to 20 code points.
 - Signs are painted left to right, so a letter of any script that runs right to left, such as Hebrew or Arabic, is refused. Such a script's digits and punctuation aren't letters, and are accepted.
 - A plain A, E, I, O or U can't carry a mark, as in A̱, since it would walk out without it. The refusal names the letter. Something invisible, such as a joiner or a variation selector, doesn't count as a mark.
 

@@ -1,8 +1,7 @@
 // Sets a sign's letters on its board. Every vowel is as wide as every other, so a walkout can't
 // nudge a consonant.
-import unicode
 import ./street { is_vowel }
-import ./wording { max_sign_length }
+import ./wording { characters_of, max_sign_length }
 
 pub const board_width = 252.0
 const board_height = 92.0
@@ -17,7 +16,7 @@ const max_scale = 1.15
 // The middle of a letter, and how large it's drawn.
 pub data Spot { x: F64, y: F64, scale: F64 }
 
-// `at` is the position of the glyph's first character among the letters that it came from.
+// `at` is the position of the glyph's first code point among the letters that it came from.
 pub data Glyph { key at: Int, text: Text, spot: Spot }
 
 // Whether each glyph is later in the wording than the one before, and at least `gap` to its right
@@ -126,23 +125,13 @@ fn offsets_of(line: [Glyph]) -> List<Int> {
 // Roughly how wide the text is, as a multiple of its font's size.
 pub fn ems_wide(text: Str) -> F64 { F64(glyphs_of(text).sum(width_of)) / 50.0 }
 
-// An emoji can be several characters, which have to be drawn together. A vowel is always alone,
-// since it will walk away from any mark that's attached to it.
 fn glyphs_of(sign: Str) -> List<Glyph> {
   claim every n in 1..result.size { result[n - 1].at < result[n].at }
 
   var glyphs = List<Glyph>(), at = 0
-  for cluster in unicode.graphemes(sign) {
-    parts: List<Text> = if cluster.chars.any(is_vowel) {
-      cluster.chars.list().map(letter => "{letter}")
-    } else {
-      [cluster]
-    }
-
-    for text in parts {
-      glyphs.push(Glyph { at, text, spot: Spot { x: 0.0, y: 0.0, scale: 1.0 } })
-      at += text.char_count()
-    }
+  for text in characters_of(sign) {
+    glyphs.push(Glyph { at, text, spot: Spot { x: 0.0, y: 0.0, scale: 1.0 } })
+    at += text.char_count()
   }
 
   glyphs

@@ -6,6 +6,9 @@ import ./street { Street, Vowel, is_vowel }
 pub const max_signs = 4
 pub const max_sign_length = 20
 
+// The most code points that one character may be made of.
+const max_character_size = 20
+
 // Signs are painted in capitals, with one space between words.
 pub fn tidy(phrase: Str) -> Text {
   capitals = unicode.nfc(unicode.upper(phrase)).chars.list()
@@ -21,15 +24,20 @@ fn is_gap(letter: Char) -> Bool { letter < ' ' or unicode.trim("{letter}").is_em
 pub fn problem_with(signs: [Text]) -> Text? {
   if signs.is_empty() or signs.has("") { return "Write at least one sign." }
   if signs.size > max_signs { return "A street has room for {max_signs} signs." }
-  if signs.first_where(sign => sign.char_count() > max_sign_length) is some(sign) {
-    return "“{sign}” has {sign.char_count()} characters, and a sign has room for {max_sign_length}."
+
+  characters = signs.flat_map(sign => characters_of(sign))
+  if characters.first_where(text => text.char_count() > max_character_size) is some(text) {
+    return "The character that starts with “{text.chars.list()[0]}” has {text.char_count()} code points, and a character has room for {max_character_size}."
+  }
+
+  if signs.first_where(sign => characters_of(sign).size > max_sign_length) is some(sign) {
+    return "“{sign}” has {characters_of(sign).size} characters, and a sign has room for {max_sign_length}."
   }
 
   if letters_of(signs).first_where(runs_right_to_left) is some(letter) {
     return "Signs are painted left to right, and “{letter}” is from a script that runs right to left."
   }
 
-  characters = signs.flat_map(sign => characters_of(sign))
   if characters.first_where(text => text.chars.any(is_vowel) and text.chars.any(is_mark))
       is some(vowel) {
     return "“{vowel}” would walk out and leave its mark behind. Write it without the mark."
