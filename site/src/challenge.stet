@@ -20,7 +20,12 @@ pub fn Challenge.scrambled(goal: [Char], difficulty: Difficulty, seed: Int) -> C
   }
 
   if not fits_the_signs(goal) { return none }
-  Challenge { puzzle: try scramble(goal, difficulty.par, seed), is_secret: false }
+
+  // A street may have over a thousand code points that never move, and they'd only slow the search.
+  outline = goal.filter(letter => is_vowel(letter) or letter == '\n')
+  found = (try scramble(outline, difficulty.par, seed)).start
+  start = Street { ..found, letters: try with_vowels(goal, vowels_among(found.letters)) }
+  Challenge { puzzle: try Puzzle.checked(start, goal, difficulty.par), is_secret: false }
 }
 
 pub fn Challenge.with_secrecy(self, is_secret: Bool) -> Challenge {

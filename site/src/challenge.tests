@@ -85,3 +85,12 @@ test "four full signs get a link that's safe in an address, and opens as it was 
   expect sent.code().chars.all(c => c is 'A'..='Z' | 'a'..='z' | '0'..='9' | '-' | '_')
   expect Challenge.from_code(sent.code()) == sent
 }
+
+test "a street with the most code points gets the scramble that a search of all of it would find" {
+  set_time_limit(120s)
+  heavy = "X" + "\u{331}".repeat(19)
+  goal = letters_of(["A", "E", "O", "U"].map(vowel => heavy.repeat(9) + vowel + heavy.repeat(10)))
+  sent = Challenge.scrambled(goal, :grumble, 1) else panic("it was refused")
+  expect sent.puzzle == scramble(goal, 3, 1)
+  expect Challenge.from_code(sent.code()) == sent
+}
