@@ -1,5 +1,7 @@
 // Helpers that read the drawing as a person would, by where each letter is on the screen.
+import codec
 import test_tabs { BoundingBox, BrowserTab, css, wait }
+import ./wording { vowels_of }
 
 data Drawn { text: Text, x: F64, y: F64 }
 
@@ -35,6 +37,63 @@ pub fn call_out(tab: BrowserTab, vowels: Str) {
   wait(3s)
 }
 
+// The address of a friend's street that has `shown` in every vowel's place.
+pub fn street_of(wording: [Text], shown: Char) -> Text {
+  goal = wording.join("\n")
+  on_signs = "{shown}".repeat(vowels_of(goal).size)
+  line = vowels_of(goal).map(vowel => "{vowel}").join("")
+  "/#friend-{codec.base64_url("{goal}|{on_signs}|{line}|open")}"
+}
+
+pub data Painted { text: Text, box: BoundingBox }
+
+// The room that each letter on the signs takes up. A vowel's includes its tile.
+pub fn painted(tab: BrowserTab) -> List<Painted> {
+  var letters = measured(tab, ".working .letter")
+  for index, tile in tab.bounding_boxes(css(".working .tile")) {
+    // A crooked tile's corners are rounded, so they stop this far short of its box.
+    letters[index].box = around(letters[index].box, inset(tile, tile.width * 0.032))
+  }
+
+  letters + measured(tab, ".consonant").filter(letter => letter.box.width > 0.0)
+}
+
+// The browser rounds a letter's box out to whole pixels, so two that only meet may share one.
+pub fn runs_into(one: BoundingBox, other: BoundingBox) -> Bool {
+  inset(one, 0.5).overlaps(inset(other, 0.5))
+}
+
+pub fn is_inside(inner: BoundingBox, outer: BoundingBox) -> Bool {
+  outer.x <= inner.x
+    and inner.x + inner.width <= outer.x + outer.width
+    and outer.y <= inner.y
+    and inner.y + inner.height <= outer.y + outer.height
+}
+
+fn inset(box: BoundingBox, pixels: F64) -> BoundingBox {
+  BoundingBox {
+    x: box.x + pixels,
+    y: box.y + pixels,
+    width: box.width - 2.0 * pixels,
+    height: box.height - 2.0 * pixels,
+  }
+}
+
+fn around(one: BoundingBox, other: BoundingBox) -> BoundingBox {
+  (x, y) = (min(one.x, other.x), min(one.y, other.y))
+  BoundingBox {
+    x,
+    y,
+    width: max(one.x + one.width, other.x + other.width) - x,
+    height: max(one.y + one.height, other.y + other.height) - y,
+  }
+}
+
+fn measured(tab: BrowserTab, selector: Str) -> List<Painted> {
+  (texts, boxes) = (tab.texts(css(selector)), tab.bounding_boxes(css(selector)))
+  List.filled_by(boxes.size, index => Painted { text: texts[index], box: boxes[index] })
+}
+
 fn read_board(board: BoundingBox, letters: [Drawn]) -> Text {
   across = letters.filter(letter => board.x < letter.x < board.x + board.width)
   between_lines = board.y + board.height * 0.4
@@ -48,15 +107,9 @@ fn spell(letters: [Drawn]) -> Text {
 }
 
 fn drawn(tab: BrowserTab, selector: Str) -> List<Drawn> {
-  texts = tab.texts(css(selector))
-  var found = List<Drawn>()
-  for index, box in tab.bounding_boxes(css(selector)) {
-    found.push(Drawn {
-      text: texts[index],
-      x: box.x + box.width / 2.0,
-      y: box.y + box.height / 2.0,
-    })
-  }
-
-  found
+  measured(tab, selector).map(letter => Drawn {
+    text: letter.text,
+    x: letter.box.x + letter.box.width / 2.0,
+    y: letter.box.y + letter.box.height / 2.0,
+  })
 }
