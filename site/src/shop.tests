@@ -1,5 +1,6 @@
 import test_tabs { BrowserTab, css, open_tab }
 import ./reading { boards, is_inside, painted, runs_into, signs, street_of }
+import ./wording { single_characters, tidy, vowels_of }
 
 with test_tabs
 
@@ -32,5 +33,54 @@ test "wide letters stay apart, and on their boards" {
   tab = open_tab(street_of(["WWW MMM ŒUVRE", "ЖЮЖЮ @ HOME"], 'I'))
   tab.resize(width, height)
   expect signs(tab) == "WWWMMMŒIVRI/ЖЮЖЮ@HIMI"
+  expect blemishes(tab) == []
+}
+
+// Each character is painted beside itself and beside a crooked vowel, on each line of a sign.
+fn expect_room_for(characters: [Text]) {
+  tab = open_tab("/")
+  for row in characters.chunks(4) {
+    wording = row.map(text => "{text}{text}A{text} {text}A{text}{text}")
+    tab.visit(street_of(wording, 'O'))
+    expect tab.texts(css(".consonant")).filter(text => not text.is_blank())
+      == row.flat_map(text => List.filled(6, text))
+    expect blemishes(tab) == []
+  }
+}
+
+test "every Latin, Greek and Cyrillic capital and mark has room on a sign" {
+  set_time_limit(180s)
+  (first, last) = each(('!', '~'), ('¡', '¬'), ('®', 'ž'), ('Α', 'Ω'), ('Ѐ', 'Я'), ('–', '…'))
+  typed = List.filled_by(Int(last) - Int(first) + 1, n => tidy("{Char(Int(first) + n)}"))
+  expect_room_for(
+    Set.of(typed).keys().filter(text => text.char_count() == 1 and vowels_of(text) == [])
+  )
+}
+
+test "a character has room on a sign, however wide or tall the font makes it" {
+  set_time_limit(120s)
+
+  // No font joins these cakes or has this flag. A link may have small letters.
+  unruly: List<Text> = [
+    "🎂\u{200d}".repeat(9) + "🎂",
+    "🇦🇦",
+    "‱",
+    "Ǆ",
+    "⟺",
+    "m",
+    "X" + "\u{30a}".repeat(19),
+    "Ж" + "\u{325}".repeat(19),
+    "ก" + "\u{e49}".repeat(19),
+    "X\u{20dd}",
+  ]
+  expect_room_for(unruly + single_characters.filter(text => vowels_of(text) == []))
+}
+
+test "a full street of the largest characters stays on its boards" {
+  (width, height) = each((1280, 800), (390, 800))
+  widest = ["👨\u{200d}👩\u{200d}👧\u{200d}👦", "🎂\u{200d}".repeat(9) + "🎂", "W", "Ж"]
+  tab = open_tab(street_of(widest.map(text => "A" + text.repeat(19)), 'O'))
+  tab.resize(width, height)
+  expect painted(tab).size == 80
   expect blemishes(tab) == []
 }
