@@ -61,7 +61,7 @@ A walkout, Undo, finding and wording a hint, and writing or reading a code are a
 - That the scrambler finds a scramble, so that the form offers a link at all. It searches backward from the wording and the proved solver checks what it proposes, so a fault there could give an easier puzzle or none, but not an impossible one. In long wording, it may leave some signs right.
 - Tidying typed phrases, and getting a code into an address and out again. Page tests follow the form's link for four full signs, and open and win a street that's at every limit.
 - That the picture and its animation show the game's street. The layout's proof stops at the spots that it gives. It doesn't say that every letter gets one, that the right vowel is drawn there, or that the picket line is drawn in order. Tests read generated streets and marches back by position alone, and page tests do that on the screen, for one to four shops on a desktop and a phone.
-- That letters have enough room, since their widths are estimates. Page tests measure Latin, Greek and Cyrillic capitals in the customers' bubbles, in the fonts of the machine that runs them.
+- That letters stay apart and on their boards. The layout goes by estimated widths, so the page measures each consonant in the player's own font, and squeezes one that's too large for its room. Page tests measure the result for Latin, Greek and Cyrillic capitals, emoji and stacked marks, in the fonts of the machine that runs them. They measure the customers' bubbles too.
 - That the page passes the right game to those rules, and shows the hint that they gave. Two tested claims in play.stet check after each event that the game is the round's own, and that a hint that's showing is the one that asking now would give.
 - That a date's market never changes. round.tests holds 18 dates to their signs and pickets, which are also read in a browser, and every day of 2027 to par 5 and a checksum, which shows that only the nine rude days were replaced. The market is made from the town's signs by the scrambler, so a change to either has to keep the old way for past days.
 - That a secret street shows nothing of its wording but which vowels are wrong.

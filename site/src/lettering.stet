@@ -7,7 +7,7 @@ pub const board_width = 252.0
 const board_height = 92.0
 const vowel_width = 48
 const widest_glyph = 56
-const line_height = 62.0
+pub const line_height = 62.0
 
 // No sign that's allowed has to be set smaller than this.
 const min_scale = 0.2
@@ -18,6 +18,9 @@ pub data Spot { x: F64, y: F64, scale: F64 }
 
 // `at` is the position of the glyph's first code point among the letters that it came from.
 pub data Glyph { key at: Int, text: Text, spot: Spot }
+
+// The width that's kept for the glyph, before it's scaled.
+pub fn Glyph.room(self) -> F64 { F64(width_of(self)) }
 
 // Whether each glyph is later in the wording than the one before, and at least `gap` to its right
 // on the same line, or else at least `gap` lower.

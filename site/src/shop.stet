@@ -1,7 +1,16 @@
 // A shop, with the consonants on its sign. The vowels are drawn later, since they move about.
+import browser
 import ./layout { Lot }
+import ./lettering { Glyph, line_height }
 import ./street { is_vowel }
 import ./wares { wares_for }
+
+// The size that signs are laid out for, which shop.css has to give the consonants.
+const font_size = 45
+const baseline = 17.0
+
+// A glyph that has to be made any thinner than this is made shorter too.
+const thinnest = 0.6
 
 pub view Shop(lot: Lot, wording: Str, paint: Int, is_open: Bool, has_upstairs: Bool) {
   <g class="shop paint-{paint}" class.open={is_open}>
@@ -19,11 +28,42 @@ pub view Shop(lot: Lot, wording: Str, paint: Int, is_open: Bool, has_upstairs: B
         if glyph.text.chars.any(is_vowel) {
           <rect class="vacancy" x="-16" y="-20" width="32" height="42" rx="8"/>
         } else {
-          <text class="consonant" y="17">{glyph.text}</text>
+          <Consonant key={glyph.text} glyph={glyph}/>
         }
       </g>
     }
   </g>
+}
+
+view Consonant(glyph: Glyph) {
+  var squeeze = (1.0, 1.0)
+
+  <text
+    class="consonant"
+    y={baseline}
+    transform="scale({@squeeze.0} {@squeeze.1})"
+    on.mount={@squeeze = squeeze_to_fit(glyph, element)}
+  >
+    {glyph.text}
+  </text>
+}
+
+// How much of its width and height a glyph can keep. Only the browser knows how large it really is,
+// since fonts differ, and one that can't join an emoji's parts draws them side by side.
+fn squeeze_to_fit(glyph: Glyph, element: Element) -> (F64, F64) {
+  style = window.get_computed_style(element)
+  pen = OffscreenCanvas(1, 1).get_context("2d") else panic("a new canvas has a 2D context")
+  pen.font = "{style.font_weight} {font_size}px {style.font_family}"
+  pen.text_align = :center
+  ink = pen.measure_text(glyph.text)
+
+  // These are measured from the glyph's spot, and leave a hair between it and its neighbors.
+  sideways = max(ink.actual_bounding_box_left, ink.actual_bounding_box_right) + 1.0
+  upright =
+    max(ink.actual_bounding_box_ascent - baseline, ink.actual_bounding_box_descent + baseline) + 1.0
+
+  across = glyph.room() / max(glyph.room(), max(ink.width, 2.0 * sideways))
+  (across, min(line_height / max(line_height, 2.0 * upright), across / thinnest))
 }
 
 view Upstairs(paint: Int) {
