@@ -1,7 +1,7 @@
 import codec
 import test_tabs { css, open_tab, wait }
 import ./challenge { Challenge, largest_wording }
-import ./reading { boards, call_out, on_boards, pickets, signs }
+import ./reading { boards, call_out, on_boards, pickets, signs, street_of }
 import ./street { is_vowel, vowels }
 import ./town
 import ./wording { letters_of, signs_of, text_of, tidy, vowels_of }
@@ -157,4 +157,9 @@ test "a full sign of any one Latin, Greek or Cyrillic letter or mark stays insid
       expect (row[at / 2], line.width < room) == (row[at / 2], true)
     }
   }
+}
+
+test "emoji that the font can't join stay inside a customer's bubble" {
+  tab = open_tab(street_of(["A" + "🎂\u{200d}".repeat(9) + "🎂"], 'O'))
+  expect tab.bounding_box(css(".wish")).width < tab.bounding_box(css(".bubble")).width * 0.95
 }
