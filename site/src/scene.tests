@@ -4,7 +4,9 @@ import ./challenge { Challenge, largest_wording }
 import ./reading { boards, call_out, on_boards, pickets, signs, street_of }
 import ./street { is_vowel, vowels }
 import ./town
-import ./wording { letters_of, signs_of, text_of, tidy, vowels_of }
+import ./wording {
+  letters_of, signs_of, single_characters, text_of, tidy, unruly_characters, vowels_of,
+}
 
 with test_tabs
 
@@ -162,4 +164,22 @@ test "a full sign of any one Latin, Greek or Cyrillic letter or mark stays insid
 test "emoji that the font can't join stay inside a customer's bubble" {
   tab = open_tab(street_of(["A" + "🎂\u{200d}".repeat(9) + "🎂"], 'O'))
   expect tab.bounding_box(css(".wish")).width < tab.bounding_box(css(".bubble")).width * 0.95
+}
+
+test "a full sign of any awkward character stays inside its bubble, before and after a walkout" {
+  set_time_limit(120s)
+  tab = open_tab("/")
+  tab.set_reduced_motion(true)
+  awkward = single_characters.filter(text => vowels_of(text) == []) + unruly_characters
+  for row in awkward.chunks(4) {
+    tab.visit(street_of(row.map(text => "A" + text.repeat(19)), 'O'))
+    for _ in 0..2 {
+      room = tab.bounding_boxes(css(".bubble"))[0].width * 0.95
+      for at, line in tab.bounding_boxes(css(".remark, .wish")) {
+        expect (row[at / 2], line.width < room) == (row[at / 2], true)
+      }
+
+      tab.press("o")
+    }
+  }
 }

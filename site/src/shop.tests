@@ -1,6 +1,6 @@
 import test_tabs { BrowserTab, css, open_tab }
 import ./reading { boards, is_inside, painted, runs_into, signs, street_of }
-import ./wording { single_characters, tidy, vowels_of }
+import ./wording { single_characters, tidy, unruly_characters, vowels_of }
 
 with test_tabs
 
@@ -59,21 +59,7 @@ test "every Latin, Greek and Cyrillic capital and mark has room on a sign" {
 
 test "a character has room on a sign, however wide or tall the font makes it" {
   set_time_limit(120s)
-
-  // No font joins these cakes or has this flag. A link may have small letters.
-  unruly: List<Text> = [
-    "🎂\u{200d}".repeat(9) + "🎂",
-    "🇦🇦",
-    "‱",
-    "Ǆ",
-    "⟺",
-    "m",
-    "X" + "\u{30a}".repeat(19),
-    "Ж" + "\u{325}".repeat(19),
-    "ก" + "\u{e49}".repeat(19),
-    "X\u{20dd}",
-  ]
-  expect_room_for(unruly + single_characters.filter(text => vowels_of(text) == []))
+  expect_room_for(unruly_characters + single_characters.filter(text => vowels_of(text) == []))
 }
 
 test "a full street of the largest characters stays on its boards" {

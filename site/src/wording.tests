@@ -84,6 +84,21 @@ pub const single_characters: List<Text> = [
   "👨\u{200d}👩\u{200d}👧\u{200d}👦",
 ]
 
+// These are drawn wider or taller than the layout reckons. No font joins the cakes or has the flag,
+// and a link may have small letters.
+pub const unruly_characters: List<Text> = [
+  "🎂\u{200d}".repeat(9) + "🎂",
+  "🇦🇦",
+  "‱",
+  "Ǆ",
+  "⟺",
+  "m",
+  "X" + "\u{30a}".repeat(19),
+  "Ж" + "\u{325}".repeat(19),
+  "ก" + "\u{e49}".repeat(19),
+  "X\u{20dd}",
+]
+
 test "a sign holds 20 of what a reader counts, and a refusal gives the reader's number" (
   picks: [u8; 24],
 ) {
