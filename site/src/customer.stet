@@ -1,10 +1,12 @@
 // Someone outside a shop, who tells the player what its sign should say.
+import browser
 import ./layout { Lot }
 import ./lettering { ems_wide }
-import ./remarks { remark, wish }
+import ./remarks { disclosed, remark, wish }
 
 // This leaves a margin, since letters such as G and Q are a little wider than `ems_wide` reckons.
 const bubble_room = 190.0
+const widest_line = 204.0
 
 pub view Customer(lot: Lot, sign: Str, goal: Str, look: Int, is_secret: Bool) {
   said = remark(sign, goal, lot.number)
@@ -18,15 +20,29 @@ pub view Customer(lot: Lot, sign: Str, goal: Str, look: Int, is_secret: Bool) {
       class="bubble"
       d="M22 230H200L232 220L222 244V286q0 14 -14 14H22q-14 0 -14 -14V244q0 -14 14 -14Z"
     />
-    <text class="remark" x="115" y="254" font-size={min(17.0, bubble_room / ems_wide(said))}>
-      {said}
-    </text>
-    <text class="wish" x="115" y="285" font-size={min(26.0, bubble_room / ems_wide(goal))}>
-      for at, piece in wish(sign, goal, is_secret) key at {
-        <tspan class.missing={piece.is_missing}>{piece.text}</tspan>
-      }
-    </text>
+    <BubbleLine key={said} y={254.0}>
+      <text class="remark" font-size={min(17.0, bubble_room / ems_wide(said))}>{said}</text>
+    </BubbleLine>
+    <BubbleLine key={disclosed(sign, goal, is_secret)} y={285.0}>
+      <text class="wish" font-size={min(26.0, bubble_room / ems_wide(goal))}>
+        for at, piece in wish(sign, goal, is_secret) key at {
+          <tspan class.missing={piece.is_missing}>{piece.text}</tspan>
+        }
+      </text>
+    </BubbleLine>
     <g transform="translate(259 298)"><Person look={look} is_pleased={sign == goal}/></g>
+  </g>
+}
+
+// Shrinks a line that the font has drawn much wider than was reckoned.
+view BubbleLine(y: F64, children: view()) {
+  var scale = 1.0
+
+  <g
+    transform="translate(115 {y}) scale({@scale})"
+    on.mount={@scale = widest_line / max(widest_line, element.get_b_box().width)}
+  >
+    children()
   </g>
 }
 
