@@ -41,7 +41,10 @@ pub fn call_out(tab: BrowserTab, vowels: Str) {
 pub fn street_of(wording: [Text], shown: Char) -> Text {
   goal = wording.join("\n")
   on_signs = "{shown}".repeat(vowels_of(goal).size)
-  line = vowels_of(goal).map(vowel => "{vowel}").join("")
+
+  // Strikers come straight back once the line runs out, so it needn't end with their vowel.
+  var line = vowels_of(goal).map(vowel => "{vowel}").join("")
+  while line.ends_with("{shown}") { line.truncate(line.size - 1) }
   "/#friend-{codec.base64_url("{goal}|{on_signs}|{line}|open")}"
 }
 
