@@ -62,6 +62,7 @@ A walkout, Undo, finding and wording a hint, and writing or reading a code are a
 - Tidying typed phrases, and getting a code into an address and out again. Page tests follow the form's link for four full signs, and open and win a street that's at every limit.
 - That the picture and its animation show the game's street. The layout's proof stops at the spots that it gives. It doesn't say that every letter gets one, that the right vowel is drawn there, or that the picket line is drawn in order. Tests read generated streets and marches back by position alone, and page tests do that on the screen, for one to four shops on a desktop and a phone.
 - That letters stay apart and on their boards. The layout goes by estimated widths, so the page measures each consonant in the player's own font, and squeezes one that's too large for its room. Page tests measure the result for Latin, Greek and Cyrillic capitals, emoji and stacked marks, in the fonts of the machine that runs them. They measure the customers' bubbles too.
+- That a preview's tags are in view, beside their own vowels, and hide no other letter or tag. Page tests measure every tag at the start of each street in town, and on crowded signs, on a desktop and a phone.
 - That the page passes the right game to those rules, and shows the hint that they gave. Two tested claims in play.stet check after each event that the game is the round's own, and that a hint that's showing is the one that asking now would give.
 - That a date's market never changes. round.tests holds 18 dates to their signs and pickets, which are also read in a browser, and every day of 2027 to par 5 and a checksum, which shows that only the nine rude days were replaced. The market is made from the town's signs by the scrambler, so a change to either has to keep the old way for past days.
 - That a secret street shows nothing of its wording but which vowels are wrong.
@@ -73,6 +74,7 @@ A walkout, Undo, finding and wording a hint, and writing or reading a code are a
 - The vowels are A, E, I, O and U. Y stays where it is, and so do accented letters such as É.
 - A vowel can be called only if it's on a sign. The line may end in any order.
 - From 2027-02-01, a market that would open with DICKS or SUCKS is drawn again, until it has neither and is at par 5. Earlier markets stay as they were. A player's own walkouts may still spell those words, and a friend's street isn't filtered.
+- A preview's tag points at its vowel from above, or from below on a sign's second line, so that it hides no letter. Tags for vowels that stand close together are smaller.
 - Holding a vowel's key down is one walkout. Keys work with or without Shift.
 - Strikers join the line before the vacancies are filled, so if they outnumber the pickets, the extra ones come straight back.
 - Reading order goes a shop at a time, so both lines of one sign come before the next sign.
@@ -81,7 +83,7 @@ A walkout, Undo, finding and wording a hint, and writing or reading a code are a
 
 ## The code
 
-The rules are in the files named above, and scrambler.stet and challenge.stet make and carry a friend's street. layout.stet, lettering.stet, cast.stet and march.stet work out where things are drawn. None of those has vars or views. play.stet holds the game, and the views start at app.stet.
+The rules are in the files named above, and scrambler.stet and challenge.stet make and carry a friend's street. layout.stet, lettering.stet, cast.stet, march.stet and tags.stet work out where things are drawn. None of those has vars or views. play.stet holds the game, and the views start at app.stet.
 
 The page uses Stet's look, icons, dialog, toasts and shortcuts. It leaves out:
 

@@ -124,8 +124,8 @@ fn shifted(spot: Spot, right: F64, down: F64) -> Spot {
   Spot { ..spot, x: spot.x + right, y: spot.y + down }
 }
 
-// Where to cut the picture so that the upper floors are left out.
-pub fn Layout.above_signs(self) -> F64 { @lots[0].y - 24.0 }
+// Where to cut the picture so that the upper floors are left out, but not a preview's tags.
+pub fn Layout.above_signs(self) -> F64 { @lots[0].y - 30.0 }
 
 pub fn Layout.curb(self) -> F64 { @height - road_height }
 

@@ -1,22 +1,26 @@
 // Shows who would fill each vacancy, by giving the two of them the same number.
 import ./layout { Layout }
 import ./street { Street, Vowel }
+import ./tags { tags_for }
 
 pub view Preview(street: Street, vowel: Vowel, layout: Layout) {
   next = street.after(vowel)
-  vacancies = layout.glyphs().filter(glyph => street.letters[glyph.at] == vowel)
 
   <g class="preview">
-    for place, glyph in vacancies {
-      newcomer = next.letters[glyph.at]
-      spot = glyph.spot
+    for place, tag in tags_for(vowel, street.letters, layout) key tag.at {
+      newcomer = next.letters[tag.at]
+      point = tag.point
+      flip = if tag.is_below { -1.0 } else { 1.0 }
       <g
         class="tag vowel-{newcomer}"
-        transform="translate({spot.x} {spot.y - 20.0 * spot.scale}) scale({spot.scale.clamp(0.7, 1.0)})"
+        transform="translate({point.x} {point.y}) scale({point.scale})"
       >
-        <path d="M0 0l-8 -8h-3q-8 0 -8 -8v-20q0 -8 8 -8h22q8 0 8 8v20q0 8 -8 8h-3Z"/>
-        <Turn number={place + 1} x={-24.0} y={-40.0}/>
-        <text y="-16">"{newcomer}"</text>
+        <path
+          transform="scale(1 {flip})"
+          d="M0 0l-8 -8h-3q-8 0 -8 -8v-20q0 -8 8 -8h22q8 0 8 8v20q0 8 -8 8h-3Z"
+        />
+        <Turn number={place + 1} x={-24.0} y={-40.0 * flip}/>
+        <text y={10.0 - 26.0 * flip}>"{newcomer}"</text>
       </g>
       if place < street.pickets.size {
         picket = layout.place_in_line(F64(place))
