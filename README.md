@@ -47,7 +47,7 @@ These are proved for every street, of calls that return.
 | A scramble has the wording that was asked for, one to eight pickets, and no higher a par than was asked. | scrambler.stet |
 | No market from 2027-02-01 on opens with DICKS or SUCKS on a sign. | round.stet |
 | Every code that the form can put in a link reads back with the same wording, signs, pickets, par and secrecy. | challenge.stet |
-| The layout puts the nth sign on the nth shop, and each shop to the right of the one before or below it. The middle of each letter is on its shop, and the letters run left to right and top to bottom. This covers both screen shapes, for up to four signs of 20 letters. | layout.stet, lettering.stet |
+| The layout puts the nth sign on the nth shop, and each shop to the right of the one before or below it. The middle of each letter is on its shop, and the letters run left to right and top to bottom. This covers both screen shapes, and any wording that's accepted. | layout.stet, lettering.stet |
 
 A walkout, Undo, finding and wording a hint, and writing or reading a code are also proved never to panic, even on a forged code. That leaves out running out of memory, or of stack in the solver, which goes one call deep for each walkout.
 

@@ -1,6 +1,6 @@
 // Where everything stands in the drawing.
 import ./lettering { Glyph, Spot, is_in_reading_order, is_on_the_board, reads_before, set_sign }
-import ./wording { max_sign_length, max_signs, signs_of }
+import ./wording { max_sign_length, max_signs, problem_with, signs_of }
 
 pub const lot_width = 300.0
 pub const lot_height = 312.0
@@ -48,6 +48,14 @@ pub fn Layout.new(letters: [Char], pickets: Int, is_narrow: Bool) -> Layout {
   rows = signs.size.ceil_div(columns_of(signs.size, is_narrow))
   height = F64(rows) * (headroom(is_narrow) + lot_height) + road_height
   Layout { width: width_of(signs.size, is_narrow), height, is_narrow, lots, pickets }
+}
+
+// The layout's claims are about up to four signs of 20 glyphs, and accepted wording never has more.
+pub proof fn accepted_wording_is_covered(letters: [Char], pickets: Int, is_narrow: Bool) {
+  require problem_with(signs_of(letters)) is none
+
+  spec lots = Layout(letters, pickets, is_narrow).lots
+  claim lots.size <= max_signs and every lot in lots { lot.glyphs.size <= max_sign_length }
 }
 
 spec fn Lot.has_sign(self, sign: Str) -> Bool {

@@ -41,6 +41,7 @@ pub spec fn is_on_the_board(spot: Spot) -> Bool {
 
 // The sign on one line or two, whichever lets it be larger, around the middle of the board.
 pub fn set_sign(sign: Str) -> List<Glyph> {
+  claim result.size <= characters_of(sign).size
   claim if result.size <= max_sign_length {
     is_in_reading_order(result, 2.0) and every glyph in result { is_on_the_board(glyph.spot) }
   }
@@ -129,6 +130,7 @@ fn offsets_of(line: [Glyph]) -> List<Int> {
 pub fn ems_wide(text: Str) -> F64 { F64(glyphs_of(text).sum(width_of)) / 50.0 }
 
 fn glyphs_of(sign: Str) -> List<Glyph> {
+  claim result.size == characters_of(sign).size
   claim every n in 1..result.size { result[n - 1].at < result[n].at }
 
   var glyphs = List<Glyph>(), at = 0

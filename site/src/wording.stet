@@ -51,6 +51,8 @@ pub fn problem_with(signs: [Text]) -> Text? {
 // things to a vowel that are plainly separate from it, such as a skin tone, so a vowel keeps only
 // its marks and whatever is invisible.
 pub fn characters_of(sign: Str) -> List<Text> {
+  claim every text in result { text.char_count() > 0 }
+
   var characters = List<Text>(), is_after_vowel = false
   for cluster in unicode.graphemes(sign) {
     for at, point in cluster.chars.list() {
