@@ -3,7 +3,7 @@
 The sign shop has hung its vowels in the wrong places, and the street is offering BUTS and HOTS. Call a vowel out on strike: every copy leaves the signs for the back of the picket line, and the front of the line fills the vacancies in reading order. Restore the street in as few walkouts as you can.
 
 - **Play** by clicking a vowel on a sign or its button, or by typing it. Pointing at one shows who would take its places. Z is Undo, R starts over, and H gives a hint.
-- **Streets** has twelve puzzles, from par 2 to par 9, and a market that changes daily. Your stars are kept in the browser. A half-played street starts over on a reload.
+- **Streets** has twelve puzzles, from par 2 to par 9, and a market that changes daily. Your stars are kept in the browser. Unfinished work isn't: a reload empties the form, and a reload or Back starts a half-played street over.
 - **Scramble for a friend** turns up to four phrases, of up to 20 characters each, into a link. The whole puzzle is in the link, so there's no server. It's encoded, but not encrypted.
 
 It's written in Stet, whose pages are experimental. It has been tried only in Chromium.
@@ -13,17 +13,12 @@ It's written in Stet, whose pages are experimental. It has been tried only in Ch
     stet test           # runs the tests, which need Chromium
     stet release        # writes the site to site/dist
 
-## Questions for the owner
-
-2. **Should unfinished work be saved?** A reload empties the form's phrases, and a reload or Back starts a half-played street over. Only stars are kept.
-5. **Should Start over forget that a hint was taken?** It does, so a player can follow hints to the end, and replay them for three stars.
-
 ## What a sign may say
 
 The form tidies a phrase first: it's put in capitals, with one space between words, and each accent is joined to its letter where Unicode can do that. A link's wording is taken as it stands. Both then follow these rules, and a link that breaks one gets the notice for a link that can't be opened.
 
 - A street has one to four signs, and at least one A, E, I, O or U.
-- A sign has up to 20 characters, counted as a reader sees them. An emoji with its skin tone or joined parts is one, and so is a flag, or a letter with its marks. A refusal counts in the same way.
+- A sign has up to 20 characters, counted as a reader sees them. An emoji with its skin tone or joined parts is one, and so is a flag, or a letter with its marks. A refusal counts in the same way. A skin tone that follows a vowel is a character of its own.
 - One character may be made of up to 20 code points.
 - Signs are painted left to right, so a letter of any script that runs right to left, such as Hebrew or Arabic, is refused. Such a script's digits and punctuation aren't letters, and are accepted.
 - A plain A, E, I, O or U can't carry a mark, as in A̱, since it would walk out without it. The refusal names the letter. Something invisible, such as a joiner or a variation selector, doesn't count as a mark.
@@ -54,7 +49,7 @@ A walkout, Undo, finding and wording a hint, and writing or reading a code are a
 ## What's checked as it runs
 
 - Each puzzle is solved before it's offered, whether it comes from the town, the scrambler or a link. The proofs show that this check is right, and that nothing gets round it.
-- The form's wording and a link's are refused if they don't fit the signs. Both use one check, so they can't disagree, but its limits are only tested.
+- The form's wording and a link's are refused if they don't fit the signs. Both use one check, so they can't disagree. How it counts characters, and which marks and scripts it refuses, are only tested, though on every letter and mark in Unicode.
 
 ## What's only tested
 
@@ -79,6 +74,7 @@ A walkout, Undo, finding and wording a hint, and writing or reading a code are a
 - Strikers join the line before the vacancies are filled, so if they outnumber the pickets, the extra ones come straight back.
 - Reading order goes a shop at a time, so both lines of one sign come before the next sign.
 - A hint to undo counts down as you undo. If you reach a street that five walkouts can restore, it shows that way instead, even if it's over par.
+- Start over forgets that a hint was taken, since the stars are the player's own record.
 - Customers say what each sign should read, unless a friend has chosen to make you guess. Then a shop's window doesn't show what a word means until the word is right.
 
 ## The code

@@ -114,3 +114,13 @@ test "a character may have 20 code points, and no more" {
   expect problem_with(["TEA", first + more.repeat(19)]) is none
   expect problem_with(["TEA", first + more.repeat(20)]) is not none
 }
+
+// Links have been sent with any 20 code points on a sign, tidied or not.
+test "20 code points are refused only for a vowel's mark or a script that runs right to left" (
+  points: [Char; 20],
+) {
+  sign = text_of(points).replace("\n", " ")
+  if problem_with(["TEA", sign]) is some(reason) {
+    expect reason.contains("leave its mark behind") or reason.contains("painted left to right")
+  }
+}
