@@ -40,7 +40,7 @@ These are proved for every street, of calls that return.
 | Every game that isn't won has a hint. A way forward has a first walkout, restores the street, and is as short as any. | game.stet |
 | A hint to undo leads back to the latest street from which par can be made. It isn't given if five more walkouts could win. | game.stet |
 | A scramble has the wording that was asked for, one to eight pickets, and no higher a par than was asked. | scrambler.stet |
-| No market from 2027-02-01 on opens with DICKS or SUCKS on a sign. | round.stet |
+| No market from 2027-02-01 on opens with DICKS or SUCKS on a sign. Each is checked as it's drawn, and that a replacement is found is only tested. | round.stet |
 | Every code that the form can put in a link reads back with the same wording, signs, pickets, par and secrecy. | challenge.stet |
 | The layout puts the nth sign on the nth shop, and each shop to the right of the one before or below it. The middle of each letter is on its shop, and the letters run left to right and top to bottom. This covers both screen shapes, and any wording that's accepted. | layout.stet, lettering.stet |
 
@@ -49,7 +49,7 @@ A walkout, Undo, finding and wording a hint, and writing or reading a code are a
 ## What's checked as it runs
 
 - Each puzzle is solved before it's offered, whether it comes from the town, the scrambler or a link. The proofs show that this check is right, and that nothing gets round it.
-- The form's wording and a link's are refused if they don't fit the signs. Both use one check, so they can't disagree. How it counts characters, and which marks and scripts it refuses, are only tested, though on every letter and mark in Unicode.
+- The form's wording and a link's are refused if they don't fit the signs. Both use one check, so they can't disagree. How it counts characters is only tested. So is which letters and marks it refuses, though on every one in Unicode.
 
 ## What's only tested
 

@@ -30,7 +30,10 @@ pub fn town_round(number: Int) -> Round {
 
 // The date picks some of the town's shops and their scramble, so everyone gets the same street.
 fn daily_round(date: Date) -> Round? {
-  claim if date >= first_polite_day and result is some(round) { not opens_rudely(round.puzzle) }
+  claim if date >= (Date { year: 2027, month: 2, day: 1 }) and result is some(round) {
+    not text_of(round.puzzle.start.letters).contains("DICKS")
+      and not text_of(round.puzzle.start.letters).contains("SUCKS")
+  }
 
   var rng = random.new(date.day_number())
   var puzzle = try draw_market(date, edit rng)
