@@ -3,8 +3,9 @@
 The sign shop has hung its vowels in the wrong places, and the street is offering BUTS and HOTS. Call a vowel out on strike: every copy leaves the signs for the back of the picket line, and the front of the line fills the vacancies in reading order. Restore the street in as few walkouts as you can.
 
 - **Play** by clicking a vowel on a sign or its button, or by typing it. Pointing at one shows who would take its places. Z is Undo, R starts over, and H gives a hint.
-- **Streets** has twelve puzzles, from par 2 to par 9, and a market that changes daily. Your stars are kept in the browser. Unfinished work isn't: a reload empties the form, and a reload or Back starts a half-played street over.
+- **Streets** has twelve puzzles, from par 2 to par 9, and a market that changes daily. It also lists your games in progress, and the streets that friends have sent you.
 - **Scramble for a friend** turns up to four phrases, of up to 20 characters each, into a link. The whole puzzle is in the link, so there's no server. It's encoded, but not encrypted.
+- **Share my result** copies a link to a street that you've won, in which a friend can watch how you did it.
 
 It's written in Stet, whose pages are experimental. It has been tried only in Chromium.
 
@@ -12,6 +13,35 @@ It's written in Stet, whose pages are experimental. It has been tried only in Ch
     stet prove          # proves the claims
     stet test           # runs the tests, which need Chromium
     stet release        # writes the site to site/dist
+
+## Questions for the owner
+
+- **Does watching cost anything once you have stars on that street?** The ticket warns only a player who has none. Nobody should pay without a warning, so for now it's free for the others, who could watch a win at par and copy it for a third star.
+- **Is a hint a move?** For now a move is a walkout, an Undo or a Start over. So a hint doesn't change which street the bare address opens. Taken in a tab that's behind another, it adds its cost to the kept game and leaves that game's walkouts alone.
+
+## What's kept
+
+All of this is in the browser, and there's no server.
+
+- Every street keeps its own game: in town, each date's market, and each friend's street. It reopens as you left it, won or not, with no marches, and Undo works back to the start.
+- A hint's words aren't kept, but its cost is. Start over forgets the game and the hint, and never your best stars. It can be pressed after a hint, even with no walkouts.
+- A game is *in progress* if it has a walkout and isn't won. The bare address opens the street that you last moved in if that's in progress, and otherwise the first street in town that has no stars. A link that can't be opened always leads to the latter.
+- Tabs don't follow each other's moves. On one street, the whole game of the tab that moved last is kept.
+- A kept game that's damaged or illegal starts afresh, and costs no other game or stars.
+- If the browser won't store a game, the page says so once, and remembers it until the tab is reloaded. An older game on that street is dropped, since it isn't the one that you left.
+- The form keeps its phrases, its options and its offered link, and is the same in every tab. Clear empties it.
+
+Streets gives the number of walkouts for each game in progress, and lists other days' markets that are in progress, latest date first.
+
+"From friends" lists the 30 friend's streets that were opened most recently, latest first, by their garbled starting signs. They earn stars, outside the town's 36. Two links are the same street if their wording, starting signs, pickets and secrecy agree. You can remove any but the one that you're on. One that's removed or pushed off the list loses its game and stars. If another tab is still on it, the next move there lists it again.
+
+## Sending a result
+
+- After a win of up to 99 walkouts, Share my result copies a link, or shows it if the browser won't copy. The page says that a longer win can't be shared.
+- The link is `#result-STREET.CALLS`. STREET is what follows the `#` in the street's own address, and CALLS is the walkouts in base64, so that the address doesn't give them away. O, A, E on street 2 is `#result-street-2.T0FF`.
+- It opens the street with the visitor's own game, says how many walkouts the friend took, and offers Watch. If its walkouts aren't all legal, don't end on the win or number over 99, it gets the notice for a link that can't be opened.
+- Watch shows the friend's game from the start, one walkout for each press of Next. Your own calls, Undo, Start over and Hint do nothing meanwhile. Stopping or reloading brings your own game back.
+- Watching earns no stars, and never changes your walkouts or the stars that you've won. If you have no stars on that street, the page first warns that watching counts as a hint, and that it gives a secret street's wording away. Declining costs nothing.
 
 ## What a sign may say
 
@@ -76,6 +106,7 @@ A walkout, Undo, finding and wording a hint, and writing or reading a code are a
 - A hint to undo counts down as you undo. If you reach a street that five walkouts can restore, it shows that way instead, even if it's over par.
 - Start over forgets that a hint was taken, since the stars are the player's own record.
 - Customers say what each sign should read, unless a friend has chosen to make you guess. Then a shop's window doesn't show what a word means until the word is right.
+- A customer's remark is always the same size. A word that's too long for the bubble is cut short, and ends in "…".
 
 ## The code
 
