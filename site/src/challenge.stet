@@ -4,7 +4,7 @@ import ./puzzle { Puzzle, par_is_settled }
 import ./scrambler { Difficulty, max_par, max_pickets, scramble }
 import ./solver { no_way_is_missed, only_vowels_are_restored }
 import ./street { Street, Vowel, differ_only_in_vowels, is_vowel }
-import ./wording { problem_with, signs_of, text_of, vowels_among, vowels_of }
+import ./wording { problem_with, signs_of, spell, text_of, vowels_among, vowels_of }
 
 // Only this file can build one, so the form can't offer a street that's beyond a link's limits.
 pub type Challenge { pub readonly puzzle: Puzzle, pub readonly is_secret: Bool }
@@ -103,12 +103,6 @@ fn Contents.checked(self) -> Challenge? {
 
   start = Street { letters: try with_vowels(@goal, @on_signs), pickets: @pickets }
   Challenge { puzzle: try Puzzle.checked(start, @goal, max_par), is_secret: @is_secret }
-}
-
-fn spell(vowels: [Vowel]) -> Text {
-  claim vowels_of(result) == vowels and not result.has('|')
-
-  text_of(vowels.map(vowel => Char(vowel)))
 }
 
 // Returns none unless there's exactly one vowel for each place.

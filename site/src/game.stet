@@ -43,9 +43,30 @@ pub fn Game.new(puzzle: Puzzle) -> Game {
   Game { puzzle, calls: [], streets: [puzzle.start] }
 }
 
+// The game that these walkouts make, or none unless each of them is legal in its turn.
+pub fn Game.replayed(puzzle: Puzzle, calls: [Vowel]) -> Game? {
+  claim if result is some(game) { game.puzzle == puzzle and game.calls == calls }
+
+  // Every game is rebuilt exactly from its puzzle and its walkouts.
+  claim every played: Game {
+    if played.puzzle == puzzle and played.calls == calls { result == played }
+  }
+
+  claim never panics
+
+  var game = Game(puzzle)
+  for vowel in calls {
+    if not game.call(vowel) { return none }
+  }
+
+  game
+}
+
 pub fn Game.street(self) -> Street { @streets[@calls.size] }
 
 pub fn Game.is_won(self) -> Bool { @street().letters == @puzzle.goal }
+
+pub fn Game.is_in_progress(self) -> Bool { not @calls.is_empty() and not @is_won() }
 
 pub fn Game.can_call(self, vowel: Vowel) -> Bool { not @is_won() and @street().can_call(vowel) }
 
