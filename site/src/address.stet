@@ -1,6 +1,7 @@
 // The address decides which street is being played, so links, Back and reloading all work.
 import router
 import widgets/toasts
+import ./kept
 import ./play
 import ./progress
 import ./round { round_at }
@@ -13,6 +14,11 @@ pub view FollowAddress() {
 
     if round_at(@fragment) is some(round) {
       play.start(round)
+      return
+    }
+
+    if @fragment.is_empty() and kept.left_in_progress() is some(venue) {
+      router.replace("#{venue.fragment()}")
       return
     }
 

@@ -15,7 +15,7 @@ test "a win at par earns three stars, and leads to the next street" {
   expect (signs(tab), pickets(tab)) == ("BOATS/SACKS/COPS", "AEO")
   expect tab.texts(css("#score")) == ["0 walkouts · par 3"]
   tab.back()
-  expect signs(tab) == "BUTS/HOTS"
+  expect signs(tab) == "BATS/HATS"
 }
 
 test "a long way round earns one star" {

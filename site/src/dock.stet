@@ -37,7 +37,7 @@ view Result() {
       <a class="button primary" href="#street-{number}" autofocus>
         "Next street"<Icon name={icons.arrow_right}/>
       </a>
-    } else if play.round.venue == :friend {
+    } else if play.round.venue is :friend(_) {
       <button class="primary" autofocus on.click={panels.open(:workshop)}>"Send one back"</button>
     } else {
       <button class="primary" autofocus on.click={panels.open(:streets)}>"More streets"</button>
@@ -85,7 +85,7 @@ view Tools() {
     <button class="ghost" disabled={is_fresh} on.click={play.undo()}>
       <Icon name={icons.undo_2}/>"Undo"
     </button>
-    <button class="ghost" disabled={is_fresh} on.click={play.start_over()}>
+    <button class="ghost" disabled={is_fresh and not play.had_hint} on.click={play.start_over()}>
       <Icon name={icons.rotate_ccw}/>"Start over"
     </button>
     <button class="ghost" disabled={play.game.is_won()} on.click={play.ask_for_hint()}>

@@ -1,5 +1,7 @@
 // The game that's being played. A move changes the game at once, and its march only shows it.
+import ./attempt { Attempt }
 import ./game { Advice, Game, stars }
+import ./kept
 import ./march { March }
 import ./progress
 import ./round { Round, town_round }
@@ -30,7 +32,7 @@ pub live earned = stars(@game.calls.size, @game.puzzle.par(), @had_hint)
 
 pub fn start(next: Round) {
   @round = next
-  start_over()
+  take_up(kept.attempt_at(next))
 }
 
 pub fn preview(vowel: Vowel?) { @previewed = vowel }
@@ -39,6 +41,7 @@ pub fn call_out(vowel: Vowel) {
   before = @game.street()
   if not @game.call(vowel) { return }
   @advice = none
+  keep_move()
   if @game.is_won() { progress.record(@round.venue, @earned) }
   walkout = March { before, vowel }
   act_out(walkout, 1.0)
@@ -47,6 +50,7 @@ pub fn call_out(vowel: Vowel) {
 
 pub fn undo() {
   vowel = @game.undo() else return
+  keep_move()
 
   // A hint to undo stays until it's been carried out, but a quick way may open before then.
   has_more_to_undo = @advice is some(:take_back(walkouts)) and walkouts > 1
@@ -55,17 +59,31 @@ pub fn undo() {
 }
 
 pub fn start_over() {
-  act_out.stop()
-  @march = none
-  @previewed = none
-  @advice = none
-  @had_hint = false
-  @game = Game(@round.puzzle)
+  // With nothing to forget, it isn't a move, and mustn't replace another tab's game.
+  is_move = not @game.calls.is_empty() or @had_hint
+  take_up(Attempt { game: Game(@round.puzzle) })
+  if is_move { keep_move() }
 }
 
 pub fn ask_for_hint() {
   @advice = @game.advice()
-  if @advice is not none { @had_hint = true }
+  if @advice is not none { charge_for_hint() }
+}
+
+fn take_up(attempt: Attempt) {
+  act_out.stop()
+  @march = none
+  @previewed = none
+  @advice = none
+  @had_hint = attempt.had_hint
+  @game = attempt.game
+}
+
+fn keep_move() { kept.keep_move(@round.venue, Attempt { game: @game, had_hint: @had_hint }) }
+
+fn charge_for_hint() {
+  @had_hint = true
+  kept.keep_hint(@round)
 }
 
 action act_out(next: March, speed: F64) {

@@ -14,14 +14,10 @@ live saved = storage.slot("vowels-walk-out", Progress {})
 pub live first_unfinished = town.numbers.first_where(number => stars_at(:town(number)) == 0)
 
 pub fn stars_at(venue: Venue) -> Int {
-  if venue.fragment() is some(key) and @saved.value.stars.get(key) is some(stars) {
-    stars
-  } else {
-    0
-  }
+  if @saved.value.stars.get(venue.fragment()) is some(stars) { stars } else { 0 }
 }
 
 pub fn record(venue: Venue, stars: Stars) {
-  key = venue.fragment() else return
+  key = venue.fragment()
   @saved.change(it => it.stars[key] = max(it.stars.get(key) else stars, stars))
 }

@@ -13,8 +13,9 @@ const daily_par = 5
 const first_polite_day = Date { year: 2027, month: 2, day: 1 }
 const rude_words: List<Text> = ["DICKS", "SUCKS"]
 
-// The town's streets are numbered from 1.
-pub type Venue = town(number: Int) | daily(Date) | friend
+// The town's streets are numbered from 1. A friend's street has the code that the form would give
+// it, however its link was spelled.
+pub type Venue = town(number: Int) | daily(Date) | friend(code: Text)
 
 pub data Round { venue: Venue, title: Text, tip: Text, puzzle: Puzzle, is_secret: Bool = false }
 
@@ -60,7 +61,7 @@ fn friend_round(challenge: Challenge) -> Round {
   opening = if challenge.is_secret { "These signs hide a message." } else { "Mend the signs!" }
   tip = "{opening} Call a vowel out on strike: every copy joins the back of the picket line, and the front pickets take their places."
   Round {
-    venue: :friend,
+    venue: :friend(challenge.code()),
     title: "A friend’s street",
     tip,
     puzzle: challenge.puzzle,
@@ -68,12 +69,12 @@ fn friend_round(challenge: Challenge) -> Round {
   }
 }
 
-// What follows the # in the venue's address. A friend's street has its whole puzzle there instead.
-pub fn Venue.fragment(self) -> Text? {
+// What follows the # in the venue's address.
+pub fn Venue.fragment(self) -> Text {
   match self {
     :town(number) => "street-{number}"
     :daily(date) => "day-{date}"
-    :friend => none
+    :friend(code) => "friend-{code}"
   }
 }
 

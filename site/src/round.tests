@@ -79,7 +79,7 @@ test "each day has a market of its own, at the same par" {
   var goals = Set<List<Char>>()
   for day in 0..60 {
     venue = Venue.daily(first.plus_days(day) else panic("it's a date"))
-    round = round_at(venue.fragment() else "") else panic("the day has no market")
+    round = round_at(venue.fragment()) else panic("the day has no market")
     expect round.venue == venue and round.puzzle.par() == 5
     expect goals.add(round.puzzle.goal)
   }

@@ -29,10 +29,8 @@ pub view StreetMap() {
 }
 
 view StreetLink(venue: Venue, name: Str, detail: Str) {
-  fragment = venue.fragment() else return
-
   <a
-    href="#{fragment}"
+    href="#{venue.fragment()}"
     aria-current={if play.round.venue == venue { "page" }}
     on.click={panels.close()}
   >

@@ -1,0 +1,33 @@
+// Texts that are kept in the browser. Each has a key of its own, so that neither damage nor another
+// tab's save can reach the others.
+import widgets/toasts
+
+const prefix = "vowels-walk-out/"
+
+// What the browser wouldn't store lasts until the page is reloaded.
+var unsaved = Map<Text, Text>()
+var has_warned = false
+
+pub fn get(key: Str) -> Text? {
+  if @unsaved.get(key) is some(text) { text } else { Storage.get(:local, prefix + key) }
+}
+
+// If the browser refuses, whatever was stored before stays there.
+pub fn put(key: Str, text: Str) {
+  if Storage.set(:local, prefix + key, text) {
+    _ = @unsaved.swap_remove(key)
+    return
+  }
+
+  @unsaved[key] = text
+  if not @has_warned {
+    @has_warned = true
+    toasts.show("This browser isn’t keeping your games, so a reload may lose them.", kind: :warning)
+  }
+}
+
+// The same, but if the browser refuses, a reload finds nothing rather than something out of date.
+pub fn supersede(key: Str, text: Str) {
+  put(key, text)
+  if @unsaved.has(key) { _ = Storage.set(:local, prefix + key, none) }
+}
