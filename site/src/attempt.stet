@@ -40,6 +40,11 @@ pub fn Attempt.resumed(puzzle: Puzzle, text: Str) -> Attempt {
   }
 }
 
+// The number of walkouts if the text is undamaged and its game is in progress, and otherwise 0.
+pub fn walkouts_at_a_glance(text: Str) -> Int {
+  if Record.read(text) is some(record) and not record.is_won { record.calls.size } else { 0 }
+}
+
 // A resumed game is exactly the one that was left, with its history and its hint.
 pub proof fn resumes_as_it_was_left(left: Attempt) {
   claim Attempt.resumed(left.game.puzzle, left.written()) == left

@@ -13,6 +13,8 @@ test "any game resumes as it was left" (picks: List<u8>, had_hint: Bool) {
   var left = Attempt { ..fresh(), had_hint }
   for pick in picks { _ = left.game.call(calls("AEIOU")[pick % 5]) }
   expect Attempt.resumed(sample_puzzle(), left.written()) == left
+  expect walkouts_at_a_glance(left.written())
+    == (if left.game.is_won() { 0 } else { left.game.calls.size })
 }
 
 test "a game that's in players' browsers goes on opening" {
@@ -35,5 +37,6 @@ test "a game that's cut short or altered starts afresh, even if its walkouts are
 
   for (was, now) in [("OU", "O"), ("OU", "UO"), ("true", "false"), ("false", "true")] {
     expect Attempt.resumed(sample_puzzle(), text.replace(was, now)) == fresh()
+    expect walkouts_at_a_glance(text.replace(was, now)) == 0
   }
 }

@@ -2,7 +2,7 @@
 // tab's save can reach the others.
 import widgets/toasts
 
-const prefix = "vowels-walk-out/"
+pub const prefix = "vowels-walk-out/"
 
 // What the browser wouldn't store lasts until the page is reloaded.
 var unsaved = Map<Text, Text>()
@@ -10,6 +10,12 @@ var has_warned = false
 
 pub fn get(key: Str) -> Text? {
   if @unsaved.get(key) is some(text) { text } else { Storage.get(:local, prefix + key) }
+}
+
+// What follows `start` in each key that begins with it.
+pub fn keys_after(start: Str) -> List<Text> {
+  keys = Storage.keys(:local) + @unsaved.keys().map(key => prefix + key)
+  Set.of(keys).keys().filter_map(key => key.strip_prefix(prefix + start).map(rest => "{rest}"))
 }
 
 // If the browser refuses, whatever was stored before stays there.

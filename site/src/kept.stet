@@ -1,11 +1,13 @@
 // Each street's game, from one visit to the next.
-import ./attempt { Attempt }
+import time { Date }
+import ./attempt { Attempt, walkouts_at_a_glance }
 import ./cupboard
 import ./round { Round, Venue, round_at }
 
+const game_prefix = "game/"
 const last_moved_key = "last-moved"
 
-fn key_of(venue: Venue) -> Text { "game/{venue.fragment()}" }
+fn key_of(venue: Venue) -> Text { game_prefix + venue.fragment() }
 
 pub fn attempt_at(round: Round) -> Attempt {
   Attempt.resumed(round.puzzle, cupboard.get(key_of(round.venue)) else "")
@@ -28,4 +30,22 @@ pub fn keep_hint(round: Round) {
 pub fn left_in_progress() -> Venue? {
   round = try round_at(try cupboard.get(last_moved_key))
   if attempt_at(round).game.is_in_progress() { round.venue } else { none }
+}
+
+// The number of walkouts on each street whose game is in progress.
+pub fn in_progress() -> Map<Venue, Int> {
+  var found = Map<Venue, Int>()
+  for fragment in cupboard.keys_after(game_prefix) {
+    if fragment.strip_prefix("day-") is some(day) {
+      // A market takes a moment to draw, and there may be hundreds, so its game isn't replayed.
+      venue = Venue.daily(Date.parse(day) else continue)
+      walkouts = walkouts_at_a_glance(cupboard.get(key_of(venue)) else continue)
+      if walkouts > 0 { found[venue] = walkouts }
+    } else if round_at(fragment) is some(round) {
+      game = attempt_at(round).game
+      if game.is_in_progress() { found[round.venue] = game.calls.size }
+    }
+  }
+
+  found
 }

@@ -1,4 +1,5 @@
-import test_tabs { css, open_blank_tab, open_tab }
+import test_tabs { BrowserTab, css, open_blank_tab, open_tab }
+import ./attempt { forged }
 import ./reading { call_out, pickets, signs }
 import ./round { known_markets }
 
@@ -71,4 +72,68 @@ test "a date has the same market in a browser, whatever its time zone and langua
     tab.visit("/#day-{date}")
     expect (signs(tab), pickets(tab)) == (garbled.replace(" ", ""), line)
   }
+}
+
+// The name of each street that's listed as in progress, with what's said of it.
+fn listed_in_progress(tab: BrowserTab) -> List<Text> {
+  (names, notes) = (tab.texts(css("a:has(.progress) strong")), tab.texts(css(".progress")))
+  List.filled_by(names.size, n => "{names[n]}: {notes[n]}")
+}
+
+test "a street is listed as in progress while it has a walkout and isn't won" {
+  tab = open_tab("/#street-4")
+  for key in ["a", "i"] { tab.press(key) }
+  tab.visit("/#street-2")
+  for key in ["o", "a", "e"] { tab.press(key) }
+  tab.visit("/#street-3")
+  tab.press("h")
+  tab.visit("/#street-1")
+  tab.press("o")
+  tab.click("Streets")
+  expect listed_in_progress(tab)
+    == ["1. Serif Lane: In progress, 1 walkout", "4. Elevenses Street: In progress, 2 walkouts"]
+
+  // The open list follows another tab.
+  other = open_tab("/#street-4")
+  for _ in 0..2 { other.press("z") }
+  expect listed_in_progress(tab) == ["1. Serif Lane: In progress, 1 walkout"]
+}
+
+test "a game that would start afresh isn't listed as in progress" {
+  tab = open_blank_tab()
+  games = [
+    ("street-1", forged("O")),
+    ("street-2", forged("UA")),
+    ("street-13", forged("A")),
+    ("day-2027-03-23", forged("A").replace(`"A"`, `"I"`)),
+    ("day-2027-02-30", forged("A")),
+  ]
+  for (fragment, text) in games { tab.store(:local, "vowels-walk-out/game/{fragment}", text) }
+  tab.visit("/")
+  tab.click("Streets")
+  expect listed_in_progress(tab) == ["1. Serif Lane: In progress, 1 walkout"]
+}
+
+test "other days' markets are listed by date while they're in progress, and today's only once" {
+  tab = open_tab("/#day-2027-03-24")
+  for _ in 0..5 {
+    tab.press("h")
+    tab.click(css(".suggested"))
+  }
+
+  // The tests' clock starts on 2027-03-01.
+  for date in ["2027-01-08", "2027-03-23", "2027-03-01"] {
+    tab.visit("/#day-{date}")
+    tab.press("u")
+    if tab.is_disabled("Undo") { tab.press("a") }
+  }
+
+  tab.click("Streets")
+  expect listed_in_progress(tab) == [
+    "Today’s market: In progress, 1 walkout",
+    "Market, 2027-03-23: In progress, 1 walkout",
+    "Market, 2027-01-08: In progress, 1 walkout",
+  ]
+  tab.click(css("strong", text: "Market, 2027-03-23"))
+  expect (signs(tab), pickets(tab)) == ("JAONS/CEPS/BUETS/BALLS", "AUUU")
 }
