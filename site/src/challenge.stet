@@ -60,6 +60,14 @@ pub proof fn every_link_opens(sent: Challenge) {
   contents_pass_the_check(sent)
 }
 
+// A friend's game is kept under its street's code, so no two streets may share one.
+pub proof fn one_code_for_each_street(one: Challenge, other: Challenge) {
+  claim (one.code() == other.code()) == one.is_same_street(other)
+
+  every_link_opens(one)
+  every_link_opens(other)
+}
+
 spec fn Challenge.is_same_street(self, other: Challenge) -> Bool {
   @puzzle.start == other.puzzle.start
     and @puzzle.goal == other.puzzle.goal

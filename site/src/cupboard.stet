@@ -37,3 +37,8 @@ pub fn supersede(key: Str, text: Str) {
   put(key, text)
   if @unsaved.has(key) { _ = Storage.set(:local, prefix + key, none) }
 }
+
+pub fn remove(key: Str) {
+  _ = @unsaved.swap_remove(key)
+  _ = Storage.set(:local, prefix + key, none)
+}

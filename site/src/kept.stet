@@ -26,6 +26,8 @@ pub fn keep_hint(round: Round) {
   cupboard.put(key_of(round.venue), Attempt { ..attempt, had_hint: true }.written())
 }
 
+pub fn forget(venue: Venue) { cupboard.remove(key_of(venue)) }
+
 // The street that was last moved in, if its game is in progress.
 pub fn left_in_progress() -> Venue? {
   round = try round_at(try cupboard.get(last_moved_key))

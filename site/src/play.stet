@@ -1,5 +1,6 @@
 // The game that's being played. A move changes the game at once, and its march only shows it.
 import ./attempt { Attempt }
+import ./friends
 import ./game { Advice, Game, stars }
 import ./kept
 import ./march { March }
@@ -32,6 +33,7 @@ pub live earned = stars(@game.calls.size, @game.puzzle.par(), @had_hint)
 
 pub fn start(next: Round) {
   @round = next
+  friends.note_opened(next.venue)
   take_up(kept.attempt_at(next))
 }
 
@@ -79,10 +81,14 @@ fn take_up(attempt: Attempt) {
   @game = attempt.game
 }
 
-fn keep_move() { kept.keep_move(@round.venue, Attempt { game: @game, had_hint: @had_hint }) }
+fn keep_move() {
+  friends.keep_listed(@round.venue)
+  kept.keep_move(@round.venue, Attempt { game: @game, had_hint: @had_hint })
+}
 
 fn charge_for_hint() {
   @had_hint = true
+  friends.keep_listed(@round.venue)
   kept.keep_hint(@round)
 }
 

@@ -21,3 +21,8 @@ pub fn record(venue: Venue, stars: Stars) {
   key = venue.fragment()
   @saved.change(it => it.stars[key] = max(it.stars.get(key) else stars, stars))
 }
+
+pub fn forget(venue: Venue) {
+  key = venue.fragment()
+  @saved.change(it => _ = it.stars.swap_remove(key))
+}

@@ -1,19 +1,26 @@
 // The list of streets to choose from.
+import icons { Icon }
 import storage
 import time { Date }
 import ./cupboard
+import ./friends
 import ./kept
 import ./panel_frame { PanelFrame }
 import ./panels
 import ./play
 import ./progress
-import ./round { Venue }
+import ./round { Round, Venue }
 import ./stars { StarRow }
 import ./town
+import ./wording { signs_of }
 
 var in_progress = Map<Venue, Int>()
+var from_friends: List<Round> = []
 
-fn refresh() { @in_progress = kept.in_progress() }
+fn refresh() {
+  @in_progress = kept.in_progress()
+  @from_friends = friends.listed()
+}
 
 pub view StreetMap() {
   var today = time.date(Clock.now() + 1m * Window.utc_offset_minutes())
@@ -40,6 +47,7 @@ pub view StreetMap() {
         />
       }
     </div>
+    <FromFriends/>
   </PanelFrame>
 }
 
@@ -54,6 +62,40 @@ view OtherMarkets(today: Date) {
       }
     </div>
   }
+}
+
+view FromFriends() {
+  <section id="friends" aria-label="From friends" tabindex="-1">
+    <h4>"From friends"</h4>
+    if @from_friends.is_empty() {
+      <p class="muted">"The last {friends.max_listed} streets that friends send you will be listed here."</p>
+    } else {
+      <ul class="streets">
+        for round in @from_friends key round.venue.fragment() { <FriendsStreet round={round}/> }
+      </ul>
+    }
+  </section>
+}
+
+view FriendsStreet(round: Round) {
+  name = signs_of(round.puzzle.start.letters).join(" · ")
+  secrecy = if round.is_secret { ", and the wording is a secret" } else { "" }
+
+  <li>
+    <StreetLink venue={round.venue} name={name} detail="Par {round.puzzle.par()}{secrecy}"/>
+    if round.venue != play.round.venue and round.venue is :friend(code) {
+      <button
+        class="ghost icon"
+        aria-label="Remove {name}"
+        on.click={
+          friends.remove(code)
+          refresh()
+        }
+      >
+        <Icon name={icons.trash_2}/>
+      </button>
+    }
+  </li>
 }
 
 view StreetLink(venue: Venue, name: Str, detail: Str) {

@@ -75,7 +75,7 @@ test "a date has the same market in a browser, whatever its time zone and langua
 }
 
 // The name of each street that's listed as in progress, with what's said of it.
-fn listed_in_progress(tab: BrowserTab) -> List<Text> {
+pub fn listed_in_progress(tab: BrowserTab) -> List<Text> {
   (names, notes) = (tab.texts(css("a:has(.progress) strong")), tab.texts(css(".progress")))
   List.filled_by(names.size, n => "{names[n]}: {notes[n]}")
 }

@@ -1,0 +1,142 @@
+import codec
+import test_tabs { BrowserTab, css, open_blank_tab, open_tab }
+import ./challenge { largest_challenge }
+import ./reading { call_out, signs }
+import ./street_map { listed_in_progress }
+
+with test_tabs
+
+// CAKE and TEA, which are a secret, start as CIKE and TEO.
+pub const secret_street = "/#friend-Q0FLRQpURUF8SUVFT3xBQXxzZWNyZXQ"
+
+// Its sign reads "HOT 7", or whatever the number is, and O wins.
+fn numbered_street(number: Int) -> Text { "/#friend-{codec.base64_url("HAT {number}|O|A|open")}" }
+
+pub fn names_from_friends(tab: BrowserTab) -> List<Text> {
+  tab.click("Streets")
+  names = tab.texts(css("#friends strong"))
+  tab.click("Close")
+  names
+}
+
+fn stars_from_friends(tab: BrowserTab) -> Int {
+  tab.click("Streets")
+  stars = tab.count(css("#friends .earned"))
+  tab.click("Close")
+  stars
+}
+
+test "a friend's street is listed once, by its garbled signs, and earns stars outside the town's" {
+  tab = open_tab("/")
+  expect names_from_friends(tab) == []
+  tab.visit(secret_street)
+  call_out(tab, "I")
+  tab.click("Streets")
+  expect listed_in_progress(tab) == ["CIKE · TEO: In progress, 1 walkout"]
+  expect not tab.has_text(css("#friends"), "TEA") and not tab.has_text(css("#friends"), "CAKE")
+
+  again = open_tab(secret_street)
+  expect (names_from_friends(again), signs(again)) == (["CIKE · TEO"], "CAKE/TEO")
+  call_out(again, "O")
+  again.click("Streets")
+  expect again.count(css("#friends .earned")) == 3 and listed_in_progress(again) == []
+  expect again.texts(css("#total")) == ["You have 0 of the town’s 36 stars."]
+}
+
+test "two links are one street just when their wording, signs, pickets and secrecy agree" {
+  tab = open_tab(secret_street)
+  tab.press("i")
+  for spelling in [
+    secret_street + "=",
+    "/#friend-{codec.base64_url("CAKE\nTEA|I E-EO|AxA|secret")}",
+  ] {
+    tab.visit(spelling)
+    expect tab.texts(css(".trail li")) == ["I"] and names_from_friends(tab).size == 1
+  }
+
+  others = [
+    "CAKE\nTEA|IEEO|AA|open", "CAKE\nTEA|IEEO|AAU|secret", "CAKE\nTEA|OEEI|AA|secret",
+    "CAKE\nTEO|IEEO|AA|secret",
+  ]
+  for other in others {
+    tab.visit("/#friend-{codec.base64_url(other)}")
+    expect tab.texts(css(".trail li")) == []
+  }
+
+  expect names_from_friends(tab).size == 5
+}
+
+test "the 30 streets opened most recently are listed, and one that's pushed off loses everything" {
+  set_time_limit(120s)
+  tab = open_tab(numbered_street(1))
+  tab.press("o")
+  tab.visit(secret_street)
+  for key in ["i", "o"] { tab.press(key) }
+  for number in 1..=29 { tab.visit(numbered_street(number)) }
+  expect names_from_friends(tab) == List.filled_by(29, n => "HOT {29 - n}") + ["CIKE · TEO"]
+  expect stars_from_friends(tab) == 6
+
+  tab.visit(numbered_street(30))
+  expect names_from_friends(tab) == List.filled_by(30, n => "HOT {30 - n}")
+  expect stars_from_friends(tab) == 3
+  tab.visit(secret_street)
+  expect (signs(tab), stars_from_friends(tab)) == ("CIKE/TEO", 0)
+}
+
+test "any street but the one I'm on can be removed, and loses its game and its stars" {
+  tab = open_tab(numbered_street(1))
+  tab.press("o")
+  tab.visit(secret_street)
+  for key in ["i", "o", "z"] { tab.press(key) }
+  tab.visit(numbered_street(1))
+  tab.click("Streets")
+  expect tab.count(css("#friends button")) == 1
+  tab.press_in("Remove CIKE · TEO", "enter")
+  expect tab.texts(css("#friends strong")) == ["HOT 1"] and tab.is_focused(css("#friends"))
+  expect not tab.stored_keys(:local).any(key => key.contains("Q0FLRQ"))
+
+  later = open_tab("/")
+  expect later.address() == "/#street-1"
+  later.visit(secret_street)
+  expect (signs(later), stars_from_friends(later)) == ("CIKE/TEO", 3)
+}
+
+test "a move lists a street again that another tab has removed" {
+  (playing, tidying) = (open_tab(secret_street), open_tab(numbered_street(1)))
+  playing.press("i")
+  tidying.click("Streets")
+  tidying.click("Remove CIKE · TEO")
+  playing.press("o")
+  expect tidying.texts(css("#friends strong")) == ["CIKE · TEO", "HOT 1"]
+  expect tidying.count(css("#friends .earned")) == 3
+}
+
+test "damage to the list costs no street its game or its stars" {
+  tab = open_tab(numbered_street(1))
+  tab.visit(secret_street)
+  for key in ["i", "o"] { tab.press(key) }
+  tab.visit(numbered_street(2))
+  key = secret_street.replace("/#friend-", "vowels-walk-out/friend/")
+  tab.store(:local, key, each("", "9223372036854775807"))
+  tab.store(:local, "vowels-walk-out/friend/nonsense", "7")
+  tab.visit(numbered_street(3))
+  expect names_from_friends(tab) == ["HOT 3", "HOT 2", "HOT 1", "CIKE · TEO"]
+  expect stars_from_friends(tab) == 3
+}
+
+test "friends' streets are listed until a reload, if the browser won't store anything" {
+  tab = open_blank_tab()
+  tab.set_storage_full(true)
+  tab.visit(secret_street)
+  tab.visit(numbered_street(1))
+  expect names_from_friends(tab) == ["HOT 1", "CIKE · TEO"]
+}
+
+test "the longest signs, and their Remove buttons, fit across a small phone" {
+  tab = open_tab("/#friend-{largest_challenge().code()}")
+  tab.visit("/#friend-{codec.base64_url("A{"W".repeat(19)}|O|A|secret")}")
+  tab.visit("/#street-1")
+  tab.resize(320, 640)
+  tab.click("Streets")
+  expect tab.count(css("#friends button")) == 2 and not tab.overflows_horizontally(css("dialog"))
+}
