@@ -1,7 +1,9 @@
-// The form that scrambles phrases for a friend. Its vars outlast the dialog, so that closing it, or
-// trying the street, loses nothing.
+// The form that scrambles phrases for a friend. It's kept in the browser, so that closing it,
+// trying the street or reloading loses nothing.
 import browser
 import icons { Icon }
+import json { Json }
+import storage
 import widgets/toasts
 import ./challenge { Challenge }
 import ./panel_frame { PanelFrame }
@@ -11,22 +13,35 @@ import ./wording { letters_of, max_sign_length, max_signs, problem_with, signs_o
 
 const examples: List<Text> = ["Happy birthday", "Dear Susan", "Cake at five", "Bring a fork"]
 
-data Order { signs: List<Text>, difficulty: Difficulty }
-data Job { order: Order, challenge: Challenge? }
+type Phrases = List<Text> where it.size == max_signs
 
-var phrases: List<Text> = List.filled(max_signs, "")
-var difficulty = Difficulty.dispute
-var is_secret = false
-var last_job: Job? = none
+data Order { signs: List<Text>, difficulty: Difficulty }
+
+// `code` is none if the order couldn't be scrambled.
+data Job { order: Order, code: Text? }
+
+data Form {
+  phrases: Phrases = List.filled(max_signs, ""),
+  difficulty: Difficulty = :dispute,
+  is_secret: Bool = false,
+  last_job: Job? = none,
+}
+
+Form is Json
+
+live saved = storage.slot("vowels-walk-out-form", Form {}, shows_notice: false)
+live form = @saved.value
 
 live order = Order {
-  signs: @phrases.map(phrase => tidy(phrase)).filter(sign => sign != ""),
-  difficulty: @difficulty,
+  signs: @form.phrases.map(phrase => tidy(phrase)).filter(sign => sign != ""),
+  difficulty: @form.difficulty,
 }
 
 fn run_job() {
-  challenge = Challenge.scrambled(letters_of(@order.signs), @difficulty, Random.below(1_000_000))
-  @last_job = Job { order: @order, challenge }
+  challenge =
+    Challenge.scrambled(letters_of(@order.signs), @order.difficulty, Random.below(1_000_000))
+  job = Job { order: @order, code: challenge.map(made => made.code()) }
+  @saved.change(it => it.last_job = copy job)
 }
 
 action copy_link(link: Text) {
@@ -58,7 +73,8 @@ pub view Workshop() {
           <label>
             "Sign {index + 1}"
             <input
-              value={edit @phrases[index]}
+              value={@form.phrases[index]}
+              on.input={@saved.change(it => it.phrases[index] = copy value)}
               placeholder="e.g. {examples[index]}"
               autocomplete="off"
               autofocus={index == 0}
@@ -68,7 +84,10 @@ pub view Workshop() {
       </div>
       <Options/>
       <footer>
-        <button class.primary={@last_job?.order != @order}>
+        <button type="button" class="ghost" on.click={@saved.set(Form {})}>
+          <Icon name={icons.eraser}/>"Clear"
+        </button>
+        <button class.primary={@form.last_job?.order != @order}>
           <Icon name={icons.shuffle}/>"Scramble"
         </button>
       </footer>
@@ -81,14 +100,19 @@ view Options() {
   <div class="pairs">
     <label>
       "How much trouble"
-      <select value={edit @difficulty}>
+      <select value={@form.difficulty} on.change={@saved.change(it => it.difficulty = value)}>
         for choice in Difficulty.all {
           <option value={choice.name}>"{choice.label}: up to {choice.par} walkouts"</option>
         }
       </select>
     </label>
     <label>
-      <input type="checkbox" role="switch" checked={edit @is_secret}/>
+      <input
+        type="checkbox"
+        role="switch"
+        checked={@form.is_secret}
+        on.change={@saved.change(it => it.is_secret = checked)}
+      />
       "Make my friend guess the wording"
     </label>
   </div>
@@ -96,12 +120,15 @@ view Options() {
 
 // A scramble is shown only while the form still says what it was made from.
 view Outcome() {
-  job = @last_job else return
+  job = @form.last_job else return
 
   if job.order != @order { return }
 
-  if job.challenge is some(challenge) {
-    <Offer challenge={challenge.with_secrecy(@is_secret)}/>
+  // A kept code is checked as any link is, and has to have the form's own wording.
+  if job.code is some(code)
+      and Challenge.from_code(code) is some(challenge)
+      and challenge.puzzle.goal == letters_of(@order.signs) {
+    <Offer challenge={challenge.with_secrecy(@form.is_secret)}/>
   } else {
     <p id="outcome" class="alert danger" role="alert">
       {problem_with(job.order.signs) else "The sign shop found no scramble this time. Try again."}

@@ -1,4 +1,5 @@
-import test_tabs { BrowserTab, css, open_tab, role }
+import codec
+import test_tabs { BrowserTab, css, open_blank_tab, open_tab, role }
 import ./challenge { largest_wording }
 import ./reading { signs }
 
@@ -189,4 +190,65 @@ test "a character of more than 20 code points is refused" {
   tab = order_signs("AX" + "\u{331}".repeat(20), "")
   expect tab.texts(css("#outcome"))
     == ["The character that starts with “X” has 21 code points, and a character has room for 20."]
+}
+
+fn contents_of_form(tab: BrowserTab) -> (List<Text>, Text, Bool) {
+  (
+    List.filled_by(4, n => tab.value("Sign {n + 1}")),
+    tab.value("How much trouble"),
+    tab.is_checked("Make my friend guess the wording"),
+  )
+}
+
+test "the form keeps its phrases, its options and its link over a reload, until it's cleared" {
+  tab = open_tab("/")
+  tab.click("Scramble for a friend")
+  tab.type("Sign 2", "Congratulations Anna")
+  tab.type("How much trouble", "general_strike")
+  tab.click("Make my friend guess the wording")
+  tab.press_in("Sign 2", "enter")
+  link = tab.value("Link")
+
+  tab.reload()
+  tab.click("Scramble for a friend")
+  expect contents_of_form(tab) == (["", "Congratulations Anna", "", ""], "general_strike", true)
+  expect tab.value("Link") == link
+
+  tab.click("Clear")
+  for _ in 0..2 {
+    expect contents_of_form(tab) == (["", "", "", ""], "dispute", false)
+    expect tab.count(css("#outcome")) == 0
+    tab.reload()
+    tab.click("Scramble for a friend")
+  }
+}
+
+test "a kept form that's damaged offers no link, and can be used again" {
+  tab = order_signs("hats", "")
+  code = tab.value("Link").cut_text("#friend-").1 else panic("it has no code")
+  text = tab.stored(:local, "vowels-walk-out-form") else panic("it wasn't kept")
+  damaged = each(
+    text[..20],
+    text.replace(`"hats",""`, `"hats"`),
+    text.replace(code, code[1..]),
+    text.replace(code, codec.base64_url("HOTS|A|O|open")),
+  )
+  tab.store(:local, "vowels-walk-out-form", damaged)
+  tab.reload()
+  tab.click("Scramble for a friend")
+  expect not tab.is_visible("Copy link")
+  tab.type("Sign 4", "caps")
+  tab.click("Scramble")
+  expect tab.is_visible("Copy link")
+}
+
+test "the form works if the browser won't store anything" {
+  tab = open_blank_tab()
+  tab.set_storage_full(true)
+  tab.visit("/")
+  tab.click("Scramble for a friend")
+  tab.type("Sign 1", "tea")
+  tab.type("Sign 2", "cakes")
+  tab.click("Scramble")
+  expect contents_of_form(tab).0 == ["tea", "cakes", "", ""] and tab.is_visible("Copy link")
 }
