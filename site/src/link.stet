@@ -1,0 +1,32 @@
+// What an address leads to: a street, and perhaps a friend's result on it.
+import ./round { Round, round_at }
+import ./win { Win, every_win_reads_back }
+
+pub data Link { round: Round, friends_win: Win? = none }
+
+// `street` is the fragment of the street's own address.
+pub fn result_fragment(street: Str, win: Win) -> Text { "result-{street}.{win.code()}" }
+
+pub fn link_at(fragment: Str) -> Link? {
+  // A street's own address opens that street and no result, as it always has.
+  claim if round_at(fragment) is some(round) { result == (Link { round }) }
+
+  // A result is always a win on the street that it opens.
+  claim if result is some(link) and link.friends_win is some(win) {
+    win.game.puzzle == link.round.puzzle
+  }
+
+  rest = fragment.strip_prefix("result-") else return Link { round: try round_at(fragment) }
+  (street, some(code)) = rest.cut_last('.') else return none
+  round = try round_at(street)
+  win = try Win.from_code(round.puzzle, code)
+  Link { round, friends_win: win }
+}
+
+// Every result opens on its own street, as exactly the game that was sent.
+pub proof fn every_result_opens(street: Str, round: Round, sent: Win) {
+  require round_at(street) == round and sent.game.puzzle == round.puzzle
+  claim link_at(result_fragment(street, sent)) == (Link { round, friends_win: sent })
+
+  every_win_reads_back(sent)
+}
