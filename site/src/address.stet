@@ -2,9 +2,9 @@
 import router
 import widgets/toasts
 import ./kept
+import ./link { link_at }
 import ./play
 import ./progress
-import ./round { round_at }
 
 pub view FollowAddress() {
   live fragment = router.fragment()
@@ -12,8 +12,8 @@ pub view FollowAddress() {
   task open_round {
     restart on @fragment
 
-    if round_at(@fragment) is some(round) {
-      play.start(round)
+    if link_at(@fragment) is some(link) {
+      play.start(link)
       return
     }
 

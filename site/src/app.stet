@@ -1,6 +1,9 @@
+import router
 import site
+import widgets/dialog
 import widgets/toasts
 import ./address { FollowAddress }
+import ./banner { Banner }
 import ./masthead { Masthead }
 import ./dock { Dock }
 import ./help { Help }
@@ -18,7 +21,8 @@ view Page() {
   <div class="page" on.keydown={keys.press(event)}>
     <FollowAddress/>
     <Masthead/>
-    <main>
+    <main class.watching={play.is_watching}>
+      if play.friends_win is some(win) { <Banner key={router.fragment()} win={win}/> }
       <div class="stage">
         <Scene
           street={play.settled_street}
@@ -34,6 +38,7 @@ view Page() {
       some(:help) => <Help/>
       none => {}
     }
+    <dialog.ConfirmDialog/>
     <toasts.ToastList/>
   </div>
 }

@@ -66,7 +66,7 @@
 }
 
 .result { grid-area: calls; display: flex; justify-content: center; align-items: center; gap: 18px; font-size: 40px; animation: pop 0.35s; }
-.result .primary { height: 48px; padding-inline: 20px; font-size: 17px; }
+.remote button, .result .primary { height: 48px; padding-inline: 20px; font-size: 17px; }
 
 @keyframes pop { from { scale: 0.7; opacity: 0; } }
 @keyframes volunteer { from { rotate: -5deg; } to { rotate: 5deg; scale: 1.08; } }

@@ -1,6 +1,6 @@
 // The controls under the street.
 import icons { Icon }
-import ./notices { hint, verdict }
+import ./notices { commentary, hint, verdict }
 import ./panels
 import ./play
 import ./stars { StarRow }
@@ -9,7 +9,9 @@ import ./street { Vowel, vowels }
 // Only the latest walkouts are listed, so that the dock keeps its size.
 const trail_length = 10
 
-live notice = if play.is_celebrating {
+live notice = if play.replay is some(replay) {
+  commentary(replay)
+} else if play.is_celebrating {
   verdict(play.game, play.had_hint)
 } else {
   play.advice.map(hint) else play.round.tip
@@ -19,7 +21,9 @@ pub view Dock() {
   <section class="dock" aria-label="Controls" tabindex="-1">
     <p class="notice" role="status">{@notice}</p>
     <Score/>
-    if play.is_celebrating {
+    if play.is_watching {
+      <WatchControls/>
+    } else if play.is_celebrating {
       <Result/>
     } else {
       <div class="calls">
@@ -45,8 +49,30 @@ view Result() {
   </div>
 }
 
+// Next keeps the focus at the end, so that one press too many doesn't stop the watching.
+view WatchControls() {
+  <div class="calls remote">
+    <button
+      id="next"
+      class="primary"
+      aria-disabled={play.shown_game.is_won()}
+      on.click={play.watch_next()}
+    >
+      "Next"<Icon name={icons.step_forward}/>
+    </button>
+    <button
+      on.click={
+        play.stop_watching()
+        Window.focus("watch")
+      }
+    >
+      "Stop watching"
+    </button>
+  </div>
+}
+
 view Score() {
-  calls = play.game.calls
+  calls = play.shown_game.calls
 
   <div class="score">
     <p id="score">
@@ -82,13 +108,21 @@ view Tools() {
   is_fresh = play.game.calls.is_empty()
 
   <div class="tools">
-    <button class="ghost" disabled={is_fresh} on.click={play.undo()}>
+    <button class="ghost" disabled={play.is_watching or is_fresh} on.click={play.undo()}>
       <Icon name={icons.undo_2}/>"Undo"
     </button>
-    <button class="ghost" disabled={is_fresh and not play.had_hint} on.click={play.start_over()}>
+    <button
+      class="ghost"
+      disabled={play.is_watching or (is_fresh and not play.had_hint)}
+      on.click={play.start_over()}
+    >
       <Icon name={icons.rotate_ccw}/>"Start over"
     </button>
-    <button class="ghost" disabled={play.game.is_won()} on.click={play.ask_for_hint()}>
+    <button
+      class="ghost"
+      disabled={play.is_watching or play.game.is_won()}
+      on.click={play.ask_for_hint()}
+    >
       <Icon name={icons.lightbulb}/>"Hint"
     </button>
   </div>

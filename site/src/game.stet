@@ -109,6 +109,16 @@ pub fn Game.undo(edit self) -> Vowel? {
   vowel
 }
 
+// The game as it stood after its first `turn` walkouts.
+pub fn Game.rewound_to(self, turn: Size) -> Game {
+  proved require turn <= @calls.size
+  claim result.puzzle == @puzzle and result.calls == @calls[..turn]
+  claim result.street() == @streets[turn]
+  claim never panics
+
+  Game { puzzle: @puzzle, calls: @calls[..turn], streets: @streets[..turn + 1] }
+}
+
 // Whether the game could still have been won at par after its first `turn` walkouts.
 spec fn Game.was_on_par(self, turn: Int) -> Bool {
   0 <= turn <= @calls.size and is_restorable(@streets[turn], @puzzle.goal, @puzzle.par() - turn)

@@ -1,5 +1,6 @@
 // What the line above the controls says about a game.
 import ./game { Advice, Game }
+import ./win { Replay, Win }
 
 pub fn verdict(game: Game, had_hint: Bool) -> Text {
   (taken, par) = (game.calls.size, game.puzzle.par())
@@ -17,4 +18,16 @@ pub fn hint(advice: Advice) -> Text {
     :take_back(walkouts) =>
       "“There’s no quick way from here. Undo {walkouts.with_noun("walkout", "walkouts")}.”"
   }
+}
+
+pub fn boast(win: Win) -> Text {
+  taken = win.game.calls.size.with_noun("walkout", "walkouts")
+  "A friend restored this street in {taken} (par {win.game.puzzle.par()})"
+}
+
+pub fn commentary(replay: Replay) -> Text {
+  (game, total) = (replay.game(), replay.win.game.calls.size)
+  vowel = game.calls.last() else return "This is where your friend began. Press Next for each walkout."
+  ending = if game.is_won() { ", and the street was restored" } else { "" }
+  "Walkout {game.calls.size} of {total}: your friend called out {vowel}{ending}."
 }

@@ -3,11 +3,13 @@ import ./attempt { Attempt }
 import ./friends
 import ./game { Advice, Game, stars }
 import ./kept
+import ./link { Link }
 import ./march { March }
 import ./progress
-import ./round { Round, town_round }
+import ./round { town_round }
 import ./street { Vowel }
 import ./voices
+import ./win { Replay, Win }
 
 const rewind_speed = -2.5
 
@@ -18,6 +20,10 @@ pub var march_time = 0.0
 pub var previewed: Vowel? = none
 pub var advice: Advice? = none
 pub var had_hint = false
+pub var friends_win: Win? = none
+
+// While this is being watched, the player's own game waits in `game`.
+pub var replay: Replay? = none
 
 // The game is the round's own.
 tested claim @game.puzzle == @round.puzzle
@@ -25,32 +31,41 @@ tested claim @game.puzzle == @round.puzzle
 // A hint that's showing is the one that asking now would give, so all that's proved of it is true.
 tested claim @advice is none or @advice == @game.advice()
 
+// What's watched is the win that was sent, on the round's own street.
+tested claim @replay is none or @replay?.win == @friends_win
+tested claim @friends_win is none or @friends_win?.game.puzzle == @round.puzzle
+
+pub live is_watching = @replay is not none
+pub live shown_game = @replay?.game() else @game
+
 // Customers don't react to a walkout until everyone has landed.
-pub live settled_street = @march?.before else @game.street()
-pub live is_celebrating = @game.is_won() and @march is none
+pub live settled_street = @march?.before else @shown_game.street()
+pub live is_celebrating = @shown_game.is_won() and @march is none
 pub live suggested = if @advice is some(:go_on(way)) { way.first() } else { none }
 pub live earned = stars(@game.calls.size, @game.puzzle.par(), @had_hint)
 
-pub fn start(next: Round) {
-  @round = next
-  friends.note_opened(next.venue)
-  take_up(kept.attempt_at(next))
+pub fn start(link: Link) {
+  @round = link.round
+  @friends_win = link.friends_win
+  @replay = none
+  friends.note_opened(link.round.venue)
+  take_up(kept.attempt_at(link.round))
 }
 
-pub fn preview(vowel: Vowel?) { @previewed = vowel }
+pub fn preview(vowel: Vowel?) { if not @is_watching { @previewed = vowel } }
 
 pub fn call_out(vowel: Vowel) {
+  if @is_watching { return }
   before = @game.street()
   if not @game.call(vowel) { return }
   @advice = none
   keep_move()
   if @game.is_won() { progress.record(@round.venue, @earned) }
-  walkout = March { before, vowel }
-  act_out(walkout, 1.0)
-  voices.accompany(walkout)
+  set_off(March { before, vowel })
 }
 
 pub fn undo() {
+  if @is_watching { return }
   vowel = @game.undo() else return
   keep_move()
 
@@ -61,6 +76,8 @@ pub fn undo() {
 }
 
 pub fn start_over() {
+  if @is_watching { return }
+
   // With nothing to forget, it isn't a move, and mustn't replace another tab's game.
   is_move = not @game.calls.is_empty() or @had_hint
   take_up(Attempt { game: Game(@round.puzzle) })
@@ -68,14 +85,32 @@ pub fn start_over() {
 }
 
 pub fn ask_for_hint() {
+  if @is_watching { return }
   @advice = @game.advice()
   if @advice is not none { charge_for_hint() }
 }
 
+pub fn watch(counts_as_hint: Bool) {
+  win = @friends_win else return
+  if counts_as_hint { charge_for_hint() }
+  stand_still()
+  @replay = Replay(win)
+}
+
+pub fn watch_next() {
+  before = @shown_game.street()
+  if edit @replay is some(replay) and replay.advance() is some(vowel) {
+    set_off(March { before, vowel })
+  }
+}
+
+pub fn stop_watching() {
+  stand_still()
+  @replay = none
+}
+
 fn take_up(attempt: Attempt) {
-  act_out.stop()
-  @march = none
-  @previewed = none
+  stand_still()
   @advice = none
   @had_hint = attempt.had_hint
   @game = attempt.game
@@ -90,6 +125,17 @@ fn charge_for_hint() {
   @had_hint = true
   friends.keep_listed(@round.venue)
   kept.keep_hint(@round)
+}
+
+fn set_off(walkout: March) {
+  act_out(walkout, 1.0)
+  voices.accompany(walkout)
+}
+
+fn stand_still() {
+  act_out.stop()
+  @march = none
+  @previewed = none
 }
 
 action act_out(next: March, speed: F64) {

@@ -2,6 +2,7 @@
 import codec
 import ./game { Game }
 import ./puzzle { Puzzle }
+import ./street { Vowel }
 import ./wording { only_vowels, spell }
 
 pub const max_shared_walkouts = 99
@@ -33,4 +34,35 @@ pub fn Win.from_code(puzzle: Puzzle, code: Str) -> Win? {
 
 pub proof fn every_win_reads_back(sent: Win) {
   claim Win.from_code(sent.game.puzzle, sent.code()) == sent
+}
+
+// A friend's win, as far as it has been watched.
+pub type Replay { pub readonly win: Win, turn: Size }
+  claim @turn <= @win.game.calls.size
+  claim every method { @win == old @win }
+
+pub fn Replay.new(win: Win) -> Replay {
+  claim result.win == win and result.game().calls.is_empty()
+
+  Replay { win, turn: 0 }
+}
+
+pub fn Replay.game(self) -> Game {
+  // It shows the start of the game that was sent, and is won just when it has shown all of that.
+  claim result.puzzle == @win.game.puzzle and result.calls == @win.game.calls[..@turn]
+  claim result.is_won() == (result == @win.game)
+
+  @win.game.rewound_to(@turn)
+}
+
+// Shows one more walkout and returns its vowel, unless the game is over.
+pub fn Replay.advance(edit self) -> Vowel? {
+  claim match result {
+    some(vowel) => @game().calls == (old self).game().calls + [vowel]
+    none => @game() == @win.game and identical(self, old self)
+  }
+
+  vowel = try @win.game.calls.get(@turn)
+  @turn += 1
+  vowel
 }
