@@ -13,6 +13,9 @@ import ./street_map { StreetMap }
 import ./workshop { Workshop }
 import ./play
 import ./scene { Scene }
+import ./sharing { BrowserCopier, Copier, CopyByHand }
+
+with Copier = BrowserCopier {}
 
 // The built site works in any folder of any static host.
 const config = site.Config { base: "./" }
@@ -36,6 +39,7 @@ view Page() {
       some(:streets) => <StreetMap/>
       some(:workshop) => <Workshop/>
       some(:help) => <Help/>
+      some(:copy_by_hand(link)) => <CopyByHand link={link}/>
       none => {}
     }
     <dialog.ConfirmDialog/>

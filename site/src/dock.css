@@ -14,7 +14,7 @@
 .score { grid-area: score; }
 .score p { margin: 0; white-space: nowrap; }
 .score strong { font: 700 22px var(--font-sign); }
-.trail { display: flex; gap: 3px; height: 22px; margin: 4px 0 0; padding: 0; list-style: none; }
+.trail { display: flex; contain: inline-size; gap: 3px; height: 22px; margin: 4px 0 0; padding: 0; list-style: none; }
 .trail li { width: 19px; margin: 0; border-radius: 5px; background: var(--vowel); color: var(--ink); font: 700 14px/22px var(--font-sign); text-align: center; }
 
 .calls { grid-area: calls; display: flex; justify-content: center; align-items: center; gap: 10px; }
@@ -58,6 +58,10 @@
   .call { flex: 0 1 64px; width: auto; height: 60px; font-size: 30px; }
 }
 
+@media (max-width: 360px) {
+  .tools button { padding-inline: 3px; }
+}
+
 @media (max-height: 520px) and (orientation: landscape) {
   .dock { grid-template: "notice notice notice" auto "score calls tools" 50px / 1fr auto 1fr; padding-block: 3px; }
   .notice { min-height: 0; font-size: 13px; }
@@ -66,7 +70,12 @@
 }
 
 .result { grid-area: calls; display: flex; justify-content: center; align-items: center; gap: 18px; font-size: 40px; animation: pop 0.35s; }
-.remote button, .result .primary { height: 48px; padding-inline: 20px; font-size: 17px; }
+.remote button, .result .primary, .result .share { height: 48px; padding-inline: 20px; font-size: 17px; }
+
+@media (max-width: 1100px) {
+  .result { gap: 8px; font-size: 26px; }
+  .result .primary, .result .share { flex: 0 1 auto; min-width: min-content; padding-inline: 10px; font-size: 14px; line-height: 1.15; white-space: normal; }
+}
 
 @keyframes pop { from { scale: 0.7; opacity: 0; } }
 @keyframes volunteer { from { rotate: -5deg; } to { rotate: 5deg; scale: 1.08; } }

@@ -3,6 +3,7 @@ import icons { Icon }
 import ./notices { commentary, hint, verdict }
 import ./panels
 import ./play
+import ./sharing { ShareButton }
 import ./stars { StarRow }
 import ./street { Vowel, vowels }
 
@@ -46,6 +47,7 @@ view Result() {
     } else {
       <button class="primary" autofocus on.click={panels.open(:streets)}>"More streets"</button>
     }
+    <ShareButton class="share"/>
   </div>
 }
 

@@ -1,12 +1,13 @@
 // What the line above the controls says about a game.
 import ./game { Advice, Game }
-import ./win { Replay, Win }
+import ./win { Replay, Win, max_shared_walkouts }
 
 pub fn verdict(game: Game, had_hint: Bool) -> Text {
   (taken, par) = (game.calls.size, game.puzzle.par())
   measure = if taken == par { "Nobody could do it in fewer." } else { "It can be done in {par}." }
   price = if had_hint and taken == par { " Do it without a hint for the third star." } else { "" }
-  "Back to work after {taken.with_noun("walkout", "walkouts")}! {measure}{price}"
+  limit = if taken > max_shared_walkouts { " A win of over {max_shared_walkouts} walkouts can’t be shared." } else { "" }
+  "Back to work after {taken.with_noun("walkout", "walkouts")}! {measure}{price}{limit}"
 }
 
 pub fn hint(advice: Advice) -> Text {
