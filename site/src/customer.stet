@@ -7,10 +7,9 @@ import ./remarks { disclosed, remark, wish }
 // This leaves a margin, since letters such as G and Q are a little wider than `ems_wide` reckons.
 const bubble_room = 190.0
 const widest_line = 204.0
+const remark_size = 17
 
 pub view Customer(lot: Lot, sign: Str, goal: Str, look: Int, is_secret: Bool) {
-  said = remark(sign, goal, lot.number)
-
   <g
     class="customer look-{look}"
     class.pleased={sign == goal}
@@ -20,9 +19,7 @@ pub view Customer(lot: Lot, sign: Str, goal: Str, look: Int, is_secret: Bool) {
       class="bubble"
       d="M22 230H200L232 220L222 244V286q0 14 -14 14H22q-14 0 -14 -14V244q0 -14 14 -14Z"
     />
-    <BubbleLine key={said} y={254.0}>
-      <text class="remark" font-size={min(17.0, bubble_room / ems_wide(said))}>{said}</text>
-    </BubbleLine>
+    <Remark key={(sign, goal)} sign={sign} goal={goal} customer={lot.number}/>
     <BubbleLine key={disclosed(sign, goal, is_secret)} y={285.0}>
       <text class="wish" font-size={min(26.0, bubble_room / ems_wide(goal))}>
         for at, piece in wish(sign, goal, is_secret) key at {
@@ -32,6 +29,19 @@ pub view Customer(lot: Lot, sign: Str, goal: Str, look: Int, is_secret: Bool) {
     </BubbleLine>
     <g transform="translate(259 298)"><Person look={look} is_pleased={sign == goal}/></g>
   </g>
+}
+
+// A remark keeps its size, and is shortened to fit. Only the browser knows how wide it really is.
+view Remark(sign: Str, goal: Str, customer: Int) {
+  var said = ""
+
+  fn fit(element: Element) {
+    pen = OffscreenCanvas(1, 1).get_context("2d") else panic("a new canvas has a 2D context")
+    pen.font = "{remark_size}px {window.get_computed_style(element).font_family}"
+    @said = remark(sign, goal, customer, line => pen.measure_text(line).width <= widest_line)
+  }
+
+  <text class="remark" x="115" y="254" font-size={remark_size} on.mount={fit(element)}>{@said}</text>
 }
 
 // Shrinks a line that the font has drawn much wider than was reckoned.

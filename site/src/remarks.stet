@@ -1,6 +1,6 @@
 // What a customer says about a sign.
 import ./street { Street }
-import ./wording { signs_of }
+import ./wording { characters_of, signs_of }
 
 const doubts: List<Text> = ["I came for", "I wanted", "Surely it’s", "They mean"]
 const cheers: List<Text> = ["That’s more like it!", "Just what I wanted!", "I knew it!", "At last!"]
@@ -8,11 +8,15 @@ const cheers: List<Text> = ["That’s more like it!", "Just what I wanted!", "I 
 // A stretch of the sign's true wording, which the sign either has or lacks.
 pub data Piece { text: Text, is_missing: Bool }
 
-// The customer reads out the first word that's wrong.
-pub fn remark(sign: Str, goal: Str, customer: Int) -> Text {
+// The customer reads out the first word that's wrong, or as much of it as `fits`.
+pub fn remark(sign: Str, goal: Str, customer: Int, fits: fn(Str) -> Bool) -> Text {
   wanted = goal.words().list()
   for at, word in sign.words().list() {
-    if word != wanted[at] { return "“{word}”? {doubts[customer % doubts.size]}" }
+    if word == wanted[at] { continue }
+    doubt = doubts[customer % doubts.size]
+    var quoted = characters_of(word), said = "“{word}”? {doubt}"
+    while not fits(said) and quoted.pop() is not none { said = "“{quoted.join("")}…”? {doubt}" }
+    return said
   }
 
   cheers[customer % cheers.size]

@@ -1,7 +1,7 @@
 import codec
 import test_tabs { css, open_tab, wait }
 import ./challenge { Challenge, largest_wording }
-import ./reading { boards, call_out, on_boards, pickets, signs, street_of }
+import ./reading { boards, call_out, is_inside, on_boards, pickets, signs, street_of }
 import ./street { is_vowel, vowels }
 import ./town
 import ./wording {
@@ -181,5 +181,27 @@ test "a full sign of any awkward character stays inside its bubble, before and a
 
       tab.press("o")
     }
+  }
+}
+
+test "a remark that quotes a long word is shortened, and stays as large as any other" {
+  code = codec.base64_url("CONGRATULATIONS ANNA\nHATS|AOIAIOAAO|AIOUO|open")
+  tab = open_tab("/#friend-{code}")
+  tab.resize(390, 800)
+  expect signs(tab) == "CANGROTILATIONSANNA/HOTS"
+  (long, short) = (tab.texts(css(".remark"))[0], tab.texts(css(".remark"))[1])
+  expect long.starts_with("“CANGR") and long.ends_with("…”? I came for")
+  expect short == "“HOTS”? I wanted"
+
+  (remarks, wishes) = (tab.bounding_boxes(css(".remark")), tab.bounding_boxes(css(".wish")))
+  expect remarks[0].height == remarks[1].height and remarks[0].height >= wishes[0].height
+  expect is_inside(remarks[0], tab.bounding_boxes(css(".bubble"))[0])
+}
+
+test "no remark is shortened at the start of a street in town" {
+  tab = open_tab("/")
+  for number in town.numbers {
+    tab.visit("/#street-{number}")
+    expect tab.texts(css(".remark")).all(said => said.contains("”? ") and not said.contains("…"))
   }
 }
