@@ -51,6 +51,10 @@ test "reading the rules leaves the game as it was" {
   call_out(tab, "O")
   tab.click("Rules")
   expect tab.is_visible("How to play")
+  for topic in ["Your games are kept", "the last 30 streets", "up to 99 walkouts", "Watch"] {
+    expect tab.has_text(css("dialog"), topic)
+  }
+
   tab.click("Close")
   expect not tab.is_visible("How to play") and signs(tab) == "BUTS/HATS"
 }

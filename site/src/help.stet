@@ -1,6 +1,8 @@
 import widgets/shortcuts
+import ./friends { max_listed }
 import ./keys
 import ./panel_frame { PanelFrame }
+import ./win { max_shared_walkouts }
 
 pub view Help() {
   <PanelFrame title="How to play">
@@ -23,6 +25,18 @@ pub view Help() {
     </ol>
     <p>
       "Point at a vowel to see who would take its places. A street can be wrecked for good, but Undo is free. Y isn’t in the union."
+    </p>
+    <p>
+      <strong>"Your games are kept"</strong>
+      " in this browser, one for each street, and so is the form. A hint still costs its star after a reload. Start over forgets the game and the hint, but never your best stars."
+    </p>
+    <p>
+      <strong>"Streets"</strong>
+      " shows which games are in progress. “From friends” has the last {max_listed} streets that you’ve opened from a link, whose stars don’t count toward the town’s. One that you remove, or that’s pushed off the list, loses its game and its stars."
+    </p>
+    <p>
+      <strong>"Share my result"</strong>
+      " copies a link to a win of up to {max_shared_walkouts} walkouts. Whoever opens it can press Watch, and then Next for each walkout, while their own game waits. Watching earns no stars. Until you have some on that street it counts as a hint, and it gives secret wording away."
     </p>
     <details>
       <summary>"Keys"</summary>
