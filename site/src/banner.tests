@@ -132,6 +132,15 @@ test "with stars on the street, watching needs no warning and changes nothing" {
   expect tab.name_of(css(".result .stars")) == "3 of 3 stars"
 }
 
+test "watching doesn't mark down a game that's won, even if its stars have been lost" {
+  tab = visitor()
+  call_out(tab, "AE")
+  tab.store(:local, "vowels-walk-out", none)
+  watch_anyway(tab)
+  tab.click("Stop watching")
+  expect tab.name_of(css(".result .stars")) == "3 of 3 stars"
+}
+
 test "watching in a tab that's behind leaves another tab's walkouts alone" {
   behind = visitor()
   ahead = open_tab("/#street-2")

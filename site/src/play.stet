@@ -92,7 +92,7 @@ pub fn ask_for_hint() {
 
 pub fn watch(counts_as_hint: Bool) {
   win = @friends_win else return
-  if counts_as_hint { charge_for_hint() }
+  if counts_as_hint and not @game.is_won() { charge_for_hint() }
   stand_still()
   @replay = Replay(win)
 }
