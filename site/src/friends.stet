@@ -36,9 +36,9 @@ pub fn note_opened(venue: Venue) {
   }
 }
 
-// Another tab may have removed the street that's being played, which still needs a place.
-pub fn keep_listed(venue: Venue) {
-  if venue is :friend(code) and cupboard.get(friend_prefix + code) is none { note_opened(venue) }
+// Another tab may remove the street that's being played.
+pub fn was_removed(venue: Venue) -> Bool {
+  venue is :friend(code) and cupboard.get(friend_prefix + code) is none
 }
 
 pub fn remove(code: Str) {

@@ -106,9 +106,11 @@ test "a move lists a street again that another tab has removed" {
   playing.press("i")
   tidying.click("Streets")
   tidying.click("Remove CIKE · TEO")
+  playing.press("h")
+  expect not playing.stored_keys(:local).any(key => key.contains("Q0FLRQ"))
   playing.press("o")
   expect tidying.texts(css("#friends strong")) == ["CIKE · TEO", "HOT 1"]
-  expect tidying.count(css("#friends .earned")) == 3
+  expect tidying.count(css("#friends .earned")) == 2
 }
 
 test "damage to the list costs no street its game or its stars" {

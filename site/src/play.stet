@@ -117,14 +117,13 @@ fn take_up(attempt: Attempt) {
 }
 
 fn keep_move() {
-  friends.keep_listed(@round.venue)
+  if friends.was_removed(@round.venue) { friends.note_opened(@round.venue) }
   kept.keep_move(@round.venue, Attempt { game: @game, had_hint: @had_hint })
 }
 
 fn charge_for_hint() {
   @had_hint = true
-  friends.keep_listed(@round.venue)
-  kept.keep_hint(@round)
+  if not friends.was_removed(@round.venue) { kept.keep_hint(@round) }
 }
 
 fn set_off(walkout: March) {
