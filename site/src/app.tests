@@ -61,7 +61,7 @@ test "reading the rules leaves the game as it was" {
 
 test "random clicking breaks nothing" {
   set_time_limit(120s)
-  tab = open_tab(each("/", "/#street-8"))
+  tab = open_tab(each("/", "/#street-8", "/#result-street-2.T0FF"))
   tab.set_frame_rate(5)
   tab.run_random_steps(60)
 }
