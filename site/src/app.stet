@@ -7,11 +7,13 @@ import ./banner { Banner }
 import ./masthead { Masthead }
 import ./dock { Dock }
 import ./help { Help }
+import ./kept
 import ./keys
 import ./panels
 import ./street_map { StreetMap }
 import ./workshop { Workshop }
 import ./play
+import ./progress
 import ./scene { Scene }
 import ./sharing { BrowserCopier, Copier, CopyByHand }
 
@@ -19,6 +21,9 @@ with Copier = BrowserCopier {}
 
 // The built site works in any folder of any static host.
 const config = site.Config { base: "./" }
+
+claim never uses kept.keep_move except [play.keep_move]
+claim never uses progress.record except [play.keep_move]
 
 view Page() {
   <div class="page" on.keydown={keys.press(event)}>

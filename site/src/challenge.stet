@@ -62,10 +62,17 @@ pub proof fn every_link_opens(sent: Challenge) {
 
 // A friend's game is kept under its street's code, so no two streets may share one.
 pub proof fn one_code_for_each_street(one: Challenge, other: Challenge) {
-  claim (one.code() == other.code()) == one.is_same_street(other)
+  claim (one.code() == other.code())
+    == (one.puzzle.start == other.puzzle.start
+      and one.puzzle.goal == other.puzzle.goal
+      and one.is_secret == other.is_secret)
 
-  every_link_opens(one)
-  every_link_opens(other)
+  contents_read_back(one.contents())
+  contents_read_back(other.contents())
+  only_vowels_are_restored(one.puzzle.start, one.puzzle.solution, one.puzzle.goal)
+  only_vowels_are_restored(other.puzzle.start, other.puzzle.solution, other.puzzle.goal)
+  prove with_vowels(one.puzzle.goal, one.contents().on_signs) == one.puzzle.start.letters
+  prove with_vowels(other.puzzle.goal, other.contents().on_signs) == other.puzzle.start.letters
 }
 
 spec fn Challenge.is_same_street(self, other: Challenge) -> Bool {

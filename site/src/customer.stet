@@ -41,7 +41,9 @@ view Remark(sign: Str, goal: Str, customer: Int) {
     @said = remark(sign, goal, customer, line => pen.measure_text(line).width <= widest_line)
   }
 
-  <text class="remark" x="115" y="254" font-size={remark_size} on.mount={fit(element)}>{@said}</text>
+  <text class="remark" x="115" y="254" font-size={remark_size} on.mount={fit(element)}>
+    {@said}
+  </text>
 }
 
 // Shrinks a line that the font has drawn much wider than was reckoned.

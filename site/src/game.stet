@@ -55,7 +55,13 @@ pub fn Game.replayed(puzzle: Puzzle, calls: [Vowel]) -> Game? {
   claim never panics
 
   var game = Game(puzzle)
-  for vowel in calls {
+  for turn, vowel in calls {
+    invariant every played: Game {
+      if played.puzzle == puzzle and played.calls == calls {
+        game.streets == played.streets[..turn + 1]
+      }
+    }
+
     if not game.call(vowel) { return none }
   }
 

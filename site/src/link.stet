@@ -5,7 +5,18 @@ import ./win { Win, every_win_reads_back }
 pub data Link { round: Round, friends_win: Win? = none }
 
 // `street` is the fragment of the street's own address.
-pub fn result_fragment(street: Str, win: Win) -> Text { "result-{street}.{win.code()}" }
+pub fn result_fragment(street: Str, win: Win) -> Text {
+  claim parts_of(result) == (Parts { street, code: win.code() })
+
+  "result-{street}.{win.code()}"
+}
+
+data Parts { street: Text, code: Text }
+
+fn parts_of(fragment: Str) -> Parts? {
+  (street, some(code)) = (try fragment.strip_prefix("result-")).cut_last('.') else return none
+  Parts { street, code }
+}
 
 pub fn link_at(fragment: Str) -> Link? {
   // A street's own address opens that street and no result, as it always has.
@@ -16,17 +27,18 @@ pub fn link_at(fragment: Str) -> Link? {
     win.game.puzzle == link.round.puzzle
   }
 
-  rest = fragment.strip_prefix("result-") else return Link { round: try round_at(fragment) }
-  (street, some(code)) = rest.cut_last('.') else return none
-  round = try round_at(street)
-  win = try Win.from_code(round.puzzle, code)
+  parts = parts_of(fragment) else return Link { round: try round_at(fragment) }
+  round = try round_at(parts.street)
+  win = try Win.from_code(round.puzzle, parts.code)
   Link { round, friends_win: win }
 }
 
 // Every result opens on its own street, as exactly the game that was sent.
 pub proof fn every_result_opens(street: Str, round: Round, sent: Win) {
   require round_at(street) == round and sent.game.puzzle == round.puzzle
-  claim link_at(result_fragment(street, sent)) == (Link { round, friends_win: sent })
+  claim if result_fragment(street, sent) returns fragment {
+    if link_at(fragment) returns opened { opened == (Link { round, friends_win: sent }) }
+  }
 
   every_win_reads_back(sent)
 }

@@ -6,7 +6,12 @@ pub fn verdict(game: Game, had_hint: Bool) -> Text {
   (taken, par) = (game.calls.size, game.puzzle.par())
   measure = if taken == par { "Nobody could do it in fewer." } else { "It can be done in {par}." }
   price = if had_hint and taken == par { " Do it without a hint for the third star." } else { "" }
-  limit = if taken > max_shared_walkouts { " A win of over {max_shared_walkouts} walkouts can’t be shared." } else { "" }
+  limit = if taken > max_shared_walkouts {
+    " A win of over {max_shared_walkouts} walkouts can’t be shared."
+  } else {
+    ""
+  }
+
   "Back to work after {taken.with_noun("walkout", "walkouts")}! {measure}{price}{limit}"
 }
 
@@ -28,7 +33,8 @@ pub fn boast(win: Win) -> Text {
 
 pub fn commentary(replay: Replay) -> Text {
   (game, total) = (replay.game(), replay.win.game.calls.size)
-  vowel = game.calls.last() else return "This is where your friend began. Press Next for each walkout."
+  vowel =
+    game.calls.last() else return "This is where your friend began. Press Next for each walkout."
   ending = if game.is_won() { ", and the street was restored" } else { "" }
   "Walkout {game.calls.size} of {total}: your friend called out {vowel}{ending}."
 }

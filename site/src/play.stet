@@ -49,10 +49,16 @@ pub fn start(link: Link) {
   @friends_win = link.friends_win
   @replay = none
   friends.note_opened(link.round.venue)
-  take_up(kept.attempt_at(link.round))
+  attempt = kept.attempt_at(link.round)
+  @game = attempt.game
+  @had_hint = attempt.had_hint
+  @advice = none
+  stand_still()
 }
 
-pub fn preview(vowel: Vowel?) { if not @is_watching { @previewed = vowel } }
+pub fn preview(vowel: Vowel?) {
+  if not @is_watching { @previewed = vowel }
+}
 
 pub fn call_out(vowel: Vowel) {
   if @is_watching { return }
@@ -60,7 +66,6 @@ pub fn call_out(vowel: Vowel) {
   if not @game.call(vowel) { return }
   @advice = none
   keep_move()
-  if @game.is_won() { progress.record(@round.venue, @earned) }
   set_off(March { before, vowel })
 }
 
@@ -80,8 +85,11 @@ pub fn start_over() {
 
   // With nothing to forget, it isn't a move, and mustn't replace another tab's game.
   is_move = not @game.calls.is_empty() or @had_hint
-  take_up(Attempt { game: Game(@round.puzzle) })
+  @game = Game(@round.puzzle)
+  @had_hint = false
+  @advice = none
   if is_move { keep_move() }
+  stand_still()
 }
 
 pub fn ask_for_hint() {
@@ -91,6 +99,9 @@ pub fn ask_for_hint() {
 }
 
 pub fn watch(counts_as_hint: Bool) {
+  // All that watching ever saves is a hint's cost.
+  claim never uses Storage.set except [kept.keep_hint]
+
   win = @friends_win else return
   if counts_as_hint and not @game.is_won() { charge_for_hint() }
   stand_still()
@@ -98,6 +109,8 @@ pub fn watch(counts_as_hint: Bool) {
 }
 
 pub fn watch_next() {
+  claim never uses Storage.set
+
   before = @shown_game.street()
   if edit @replay is some(replay) and replay.advance() is some(vowel) {
     set_off(March { before, vowel })
@@ -105,20 +118,19 @@ pub fn watch_next() {
 }
 
 pub fn stop_watching() {
+  claim never uses Storage.set
+
   stand_still()
   @replay = none
 }
 
-fn take_up(attempt: Attempt) {
-  stand_still()
-  @advice = none
-  @had_hint = attempt.had_hint
-  @game = attempt.game
-}
-
+// Walkouts and stars are saved here alone, and never while a friend's game is being watched.
 fn keep_move() {
+  proved require @replay is none
+
   if friends.was_removed(@round.venue) { friends.note_opened(@round.venue) }
   kept.keep_move(@round.venue, Attempt { game: @game, had_hint: @had_hint })
+  if @game.is_won() { progress.record(@round.venue, @earned) }
 }
 
 fn charge_for_hint() {

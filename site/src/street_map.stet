@@ -68,7 +68,9 @@ view FromFriends() {
   <section id="friends" aria-label="From friends" tabindex="-1">
     <h4>"From friends"</h4>
     if @from_friends.is_empty() {
-      <p class="muted">"The last {friends.max_listed} streets that friends send you will be listed here."</p>
+      <p class="muted">
+        "The last {friends.max_listed} streets that friends send you will be listed here."
+      </p>
     } else {
       <ul class="streets">
         for round in @from_friends key round.venue.fragment() { <FriendsStreet round={round}/> }
