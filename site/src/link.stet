@@ -1,6 +1,6 @@
 // What an address leads to: a street, and perhaps a friend's result on it.
 import ./round { Round, round_at }
-import ./win { Win, every_win_reads_back }
+import ./win { Win }
 
 pub data Link { round: Round, friends_win: Win? = none }
 
@@ -39,6 +39,4 @@ pub proof fn every_result_opens(street: Str, round: Round, sent: Win) {
   claim if result_fragment(street, sent) returns fragment {
     if link_at(fragment) returns opened { opened == (Link { round, friends_win: sent }) }
   }
-
-  every_win_reads_back(sent)
 }
