@@ -72,13 +72,21 @@ These are proved for every street, of calls that return.
 | A scramble has the wording that was asked for, one to eight pickets, and no higher a par than was asked. | scrambler.stet |
 | No market from 2027-02-01 on opens with DICKS or SUCKS on a sign. Each is checked as it's drawn, and that a replacement is found is only tested. | round.stet |
 | Every code that the form can put in a link reads back with the same wording, signs, pickets, par and secrecy. | challenge.stet |
+| Two friend's streets have the same code just when their wording, starting signs, pickets and secrecy agree. | challenge.stet |
+| A game that's resumed or watched comes from its street's start by legal walkouts alone, whatever the stored text or the link holds. | game.stet, attempt.stet, link.stet |
+| The text that's written for a game reads back as exactly that game, with its history and its hint's cost. | attempt.stet |
+| A game can be made into a result just when it's won in up to 99 walkouts, and any result that opens is such a win. A result's link opens as exactly the game that was sent, if the address in it leads to the same street. | win.stet, link.stet |
+| A replay starts with no walkouts, goes on by one of the friend's at a time, and is won just when it's the whole game that was sent. | win.stet |
+| No street's own address is mistaken for a result. | link.stet |
+| No move is saved and no star is awarded while a friend's game is being watched. Starting to watch saves only by the function that keeps a hint's cost, and Next and stopping save nothing. | play.stet, app.stet |
 | The layout puts the nth sign on the nth shop, and each shop to the right of the one before or below it. The middle of each letter is on its shop, and the letters run left to right and top to bottom. This covers both screen shapes, and any wording that's accepted. | layout.stet, lettering.stet |
 
-A walkout, Undo, finding and wording a hint, and writing or reading a code are also proved never to panic, even on a forged code. That leaves out running out of memory, or of stack in the solver, which goes one call deep for each walkout.
+A walkout, Undo, finding and wording a hint, writing or reading a street's code, and reading a result's walkouts are also proved never to panic, even on a forged code. That leaves out running out of memory, or of stack in the solver, which goes one call deep for each walkout.
 
 ## What's checked as it runs
 
 - Each puzzle is solved before it's offered, whether it comes from the town, the scrambler or a link. The proofs show that this check is right, and that nothing gets round it.
+- A kept game's walkouts, and a result's, are played again each time that they're opened. A kept game also has a checksum, so damage that leaves its walkouts legal is noticed too. Streets goes by that checksum alone for markets, which are slow to draw, so one that's forged with a right checksum may be listed as in progress, though it opens afresh.
 - The form's wording and a link's are refused if they don't fit the signs. Both use one check, so they can't disagree. How it counts characters is only tested. So is which letters and marks it refuses, though on every one in Unicode.
 
 ## What's only tested
@@ -86,9 +94,12 @@ A walkout, Undo, finding and wording a hint, and writing or reading a code are a
 - That the scrambler finds a scramble, so that the form offers a link at all. It searches backward from the wording and the proved solver checks what it proposes, so a fault there could give an easier puzzle or none, but not an impossible one. In long wording, it may leave some signs right.
 - Tidying typed phrases, and getting a code into an address and out again. Page tests follow the form's link for four full signs, and open and win a street that's at every limit.
 - That the picture and its animation show the game's street. The layout's proof stops at the spots that it gives. It doesn't say that every letter gets one, that the right vowel is drawn there, or that the picket line is drawn in order. Tests read generated streets and marches back by position alone, and page tests do that on the screen, for one to four shops on a desktop and a phone.
-- That letters stay apart and on their boards. The layout goes by estimated widths, so the page measures each consonant in the player's own font, and squeezes one that's too large for its room. Page tests measure the result for Latin, Greek and Cyrillic capitals, emoji and stacked marks, in the fonts of the machine that runs them. They measure the customers' bubbles too.
+- That letters stay apart and on their boards. The layout goes by estimated widths, so the page measures each consonant in the player's own font, and squeezes one that's too large for its room. Page tests measure the result for Latin, Greek and Cyrillic capitals, emoji and stacked marks, in the fonts of the machine that runs them. They measure the customers' bubbles too, and the size of a shortened remark.
 - That a preview's tags are in view, beside their own vowels, and hide no other letter or tag. Page tests measure every tag at the start of each street in town, and on crowded signs, on a desktop and a phone.
-- That the page passes the right game to those rules, and shows the hint that they gave. Two tested claims in play.stet check after each event that the game is the round's own, and that a hint that's showing is the one that asking now would give.
+- That the page passes the right game to those rules, and shows the hint that they gave. Tested claims in play.stet check after each event that the game is the round's own, that a hint that's showing is the one that asking now would give, and that what's watched is the link's win on that street.
+- That each move reaches the browser's storage under its own street, and comes back from there. Page tests cover reloads, the bare address, two tabs' random moves, damage and full storage. They also cover what Streets lists, the limit of 30, removal and the form.
+- That watching leaves the game in the tab alone, that keeping a hint's cost leaves the kept walkouts alone, and when the warning is given.
+- That Share my result puts the right street's address in the link, and that links which opened before still open the same streets.
 - That a date's market never changes. round.tests holds 18 dates to their signs and pickets, which are also read in a browser, and every day of 2027 to par 5 and a checksum, which shows that only the nine rude days were replaced. The market is made from the town's signs by the scrambler, so a change to either has to keep the old way for past days.
 - That a secret street shows nothing of its wording but which vowels are wrong.
 - The stars and their saving.
@@ -110,10 +121,12 @@ A walkout, Undo, finding and wording a hint, and writing or reading a code are a
 
 ## The code
 
-The rules are in the files named above, and scrambler.stet and challenge.stet make and carry a friend's street. layout.stet, lettering.stet, cast.stet, march.stet and tags.stet work out where things are drawn. None of those has vars or views. play.stet holds the game, and the views start at app.stet.
+The rules are in the files named above, and scrambler.stet and challenge.stet make and carry a friend's street. layout.stet, lettering.stet, cast.stet, march.stet and tags.stet work out where things are drawn. None of those has vars or views. play.stet holds the game, kept.stet, friends.stet and progress.stet keep things from one visit to the next, and the views start at app.stet.
 
 The page uses Stet's look, icons, dialog, toasts and shortcuts. It leaves out:
 
 - extra/undo, since the history is part of `Game`, where the claims cover it;
+- storage.records, since it loads and saves a moment later, and a game has to be there at once after a reload. Each game has its own key in local storage instead;
+- extra/data_table, since Streets is a set of links with nothing to sort or filter;
 - tooltips, since a preview marks several places in the drawing at once;
 - icons for the goods in shop windows, which are emoji so that they're in color.
