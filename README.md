@@ -6,6 +6,7 @@ The sign shop has hung its vowels in the wrong places, and the street is offerin
 - **Streets** has twelve puzzles, from par 2 to par 9, and a market that changes daily. It also lists your games in progress, and the streets that friends have sent you.
 - **Scramble for a friend** turns up to four phrases, of up to 20 characters each, into a link. The whole puzzle is in the link, so there's no server. It's encoded, but not encrypted.
 - **Share my result** copies a link to a street that you've won, in which a friend can watch how you did it.
+- **Pass it on** copies a link to your street as it stands, for a friend to finish.
 
 It's written in Stet, whose pages are experimental. It has been tried only in Chromium.
 
@@ -16,8 +17,7 @@ It's written in Stet, whose pages are experimental. It has been tried only in Ch
 
 ## Questions for the owner
 
-- **Does watching cost anything once you have stars on that street?** The ticket warns only a player who has none. Nobody should pay without a warning, so for now it's free for the others, who could watch a win at par and copy it for a third star.
-- **Is a hint a move?** For now a move is a walkout, an Undo or a Start over. So a hint doesn't change which street the bare address opens. Taken in a tab that's behind another, it adds its cost to the kept game and leaves that game's walkouts alone.
+- **May a street be passed on that nobody has found a way to restore?** The ticket says any game in progress, but the brief offers a scramble only once it's been checked, and there'd be no par. So a street that's wrecked for good gets no link, and nor does one that's too tangled for the page to solve in a moment. The page says which.
 
 ## What's kept
 
@@ -25,6 +25,7 @@ All of this is in the browser, and there's no server.
 
 - Every street keeps its own game: in town, each date's market, and each friend's street. It reopens as you left it, won or not, with no marches, and Undo works back to the start.
 - A hint's words aren't kept, but its cost is. Start over forgets the game and the hint, and never your best stars. It can be pressed after a hint, even with no walkouts.
+- A *move* is a walkout, an Undo or a Start over. A hint isn't one, so it doesn't change which street the bare address opens. Taken in a tab that's behind another, it adds its cost to the kept game and leaves that game's walkouts alone.
 - A game is *in progress* if it has a walkout and isn't won. The bare address opens the street that you last moved in if that's in progress, and otherwise the first street in town that has no stars. A link that can't be opened always leads to the latter.
 - Tabs don't follow each other's moves. On one street, the whole game of the tab that moved last is kept.
 - A kept game that's damaged or illegal starts afresh, and costs no other game or stars.
@@ -41,7 +42,16 @@ Streets gives the number of walkouts for each game in progress, and lists other 
 - The link is `#result-STREET.CALLS`. STREET is what follows the `#` in the street's own address, and CALLS is the walkouts in base64, so that the address doesn't give them away. O, A, E on street 2 is `#result-street-2.T0FF`.
 - It opens the street with the visitor's own game, says how many walkouts the friend took, and offers Watch. If its walkouts aren't all legal, don't end on the win or number over 99, it gets the notice for a link that can't be opened.
 - Watch shows the friend's game from the start, one walkout for each press of Next. Your own calls, Undo, Start over and Hint do nothing meanwhile. Stopping or reloading brings your own game back.
-- Watching earns no stars, and never changes your walkouts or the stars that you've won. If you have no stars on that street, the page first warns that watching counts as a hint, and that it gives a secret street's wording away. Declining costs nothing.
+- Watching earns no stars, and never changes your walkouts or the stars that you've won. If you have no stars on that street, the page first warns that watching counts as a hint, and that it gives a secret street's wording away. Declining costs nothing. Once you have stars on that street, watching is free, and there's no warning.
+
+## Passing a street on
+
+- Pass it on works for a game in progress, in town, at a market or on a friend's street. It copies an ordinary friend's link and says so, or shows the link if the browser won't copy.
+- The link's street starts from your signs and picket line after your latest walkout, even if that march is still going. It has the same wording and secrecy, and its par is the fewest walkouts from there. It holds none of your walkouts, so your friend can't undo them.
+- It's a friend's street like any other, with its own game, stars and results. It's listed under "From friends" once it's opened, and not before.
+- Passing it on isn't a move or a hint, and never changes your game or your stars.
+- The button can always be pressed, and says why whenever it gives no link: before your first walkout, after a win, while you're watching, if the street is wrecked for good, or if it's too tangled to check.
+- A link's street is solved before the link is made, and again when it's opened. The search always tries every way of up to seven walkouts, and goes further for a fixed amount of work. A street that it hasn't settled by then is *too tangled*.
 
 ## What a sign may say
 
