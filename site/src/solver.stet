@@ -58,15 +58,27 @@ pub fn shortest_way(street: Street, goal: [Char], budget: Size) -> List<Vowel>? 
     none => not is_restorable(street, goal, budget)
   }
 
+  var tried = DeadEnds()
   for length in 0..=budget {
-    if way_within(street, goal, length) is some(way) { return way }
+    invariant are_dead_ends(tried, goal)
+
+    if way_within(street, goal, length, edit tried) is some(way) { return way }
   }
 
   none
 }
 
-fn way_within(street: Street, goal: [Char], budget: Size) -> List<Vowel>? {
-  proved require street.letters.size == goal.size
+// The streets that a search has given up on, each with the most walkouts that it was allowed. Many
+// orders of walkouts lead to one street, and this saves searching on from it each time.
+type DeadEnds = Map<Street, Size>
+
+spec fn are_dead_ends(tried: DeadEnds, goal: [Char]) -> Bool {
+  every street, budget in tried { not is_restorable(street, goal, budget) }
+}
+
+fn way_within(street: Street, goal: [Char], budget: Size, edit tried: DeadEnds) -> List<Vowel>? {
+  proved require street.letters.size == goal.size and are_dead_ends(tried, goal)
+  claim are_dead_ends(tried, goal)
   claim match result {
     some(way) => way.size <= budget and restores(street, way, goal)
     none => not is_restorable(street, goal, budget)
@@ -78,16 +90,24 @@ fn way_within(street: Street, goal: [Char], budget: Size) -> List<Vowel>? {
     return none
   }
 
+  if tried.get(street) is some(allowed) and budget <= allowed {
+    proof more_budget_never_hurts(street, goal, budget, allowed)
+    return none
+  }
+
   for at, vowel in vowels {
-    invariant every tried in vowels[..at] {
-      not (street.can_call(tried) and is_restorable(street.after(tried), goal, budget - 1))
+    invariant are_dead_ends(tried, goal)
+    invariant every earlier in vowels[..at] {
+      not (street.can_call(earlier) and is_restorable(street.after(earlier), goal, budget - 1))
     }
 
-    if street.can_call(vowel) and way_within(street.after(vowel), goal, budget - 1) is some(rest) {
+    if street.can_call(vowel)
+        and way_within(street.after(vowel), goal, budget - 1, edit tried) is some(rest) {
       return [vowel] + rest
     }
   }
 
+  tried[street] = budget
   none
 }
 
