@@ -1,6 +1,6 @@
 import codec
 import test_tabs { css, open_tab, wait }
-import ./challenge { largest_challenge, largest_scramble, largest_wording }
+import ./challenge { hardest_mess, largest_challenge, largest_scramble, largest_wording }
 import ./reading { call_out, pickets, signs }
 
 with test_tabs
@@ -89,4 +89,19 @@ test "a shop's window doesn't give a secret away before its sign is restored" {
   expect not tab.texts(css(".ware")).has("💍")
   call_out(tab, "OI")
   expect tab.texts(css(".ware")).has("💍")
+}
+
+test "on a friend's street of par 14, hints lead back from a wrong walkout and on to a win at par" {
+  set_time_limit(120s)
+  tab = open_tab("/#friend-{codec.base64_url(hardest_mess)}")
+  tab.set_reduced_motion(true)
+  for key in ["a", "a", "h"] { tab.press(key) }
+  expect tab.has_text(css(".notice"), "There’s no quick way from here. Undo")
+  tab.press("r")
+  for _ in 0..14 {
+    tab.press("h")
+    tab.click(css(".suggested"))
+  }
+
+  expect tab.has_text(css(".notice"), "Back to work after 14 walkouts! Nobody could do it")
 }

@@ -1,15 +1,16 @@
 // A street for a friend, and the code that carries it in a link.
 import codec
 import ./puzzle { Puzzle, par_is_settled }
-import ./scrambler { Difficulty, max_par, max_pickets, scramble }
-import ./solver { no_way_is_missed, only_vowels_are_restored }
+import ./scrambler { Difficulty, max_pickets, scramble }
+import ./solver { only_vowels_are_restored, search }
 import ./street { Street, Vowel, differ_only_in_vowels, is_vowel }
 import ./wording { problem_with, signs_of, spell, text_of, vowels_among, vowels_of }
 
 // Only this file can build one, so the form can't offer a street that's beyond a link's limits.
 pub type Challenge { pub readonly puzzle: Puzzle, pub readonly is_secret: Bool }
   claim fits_the_signs(@puzzle.goal)
-  claim @puzzle.start.pickets.size <= max_pickets and @puzzle.par() <= max_par
+  claim @puzzle.start.pickets.size <= max_pickets
+  claim search(@puzzle.start, @puzzle.goal) succeeds
 
 fn fits_the_signs(goal: [Char]) -> Bool { problem_with(signs_of(goal)) is none }
 
@@ -117,7 +118,9 @@ fn Contents.checked(self) -> Challenge? {
   if not fits_the_signs(@goal) or @pickets.size > max_pickets { return none }
 
   start = Street { letters: try with_vowels(@goal, @on_signs), pickets: @pickets }
-  Challenge { puzzle: try Puzzle.checked(start, @goal, max_par), is_secret: @is_secret }
+  if start.letters == @goal { return none }
+  puzzle = Puzzle.searched(start, @goal) catch _ { return none }
+  Challenge { puzzle, is_secret: @is_secret }
 }
 
 // Returns none unless there's exactly one vowel for each place.
@@ -159,7 +162,6 @@ proof fn contents_read_back(contents: Contents) {
 proof fn contents_pass_the_check(sent: Challenge) {
   claim sent.contents().checked() is some(opened) and opened.is_same_street(sent)
 
-  no_way_is_missed(sent.puzzle.start, sent.puzzle.solution, sent.puzzle.goal, max_par)
   only_vowels_are_restored(sent.puzzle.start, sent.puzzle.solution, sent.puzzle.goal)
   if sent.contents().checked() is some(opened) { par_is_settled(opened.puzzle, sent.puzzle) }
 }

@@ -57,11 +57,25 @@ test "a street that's at every limit opens as it was sent" {
   expect Challenge.from_code(sent.code()) == sent
 }
 
-test "a code is refused if its street takes eight walkouts" {
-  wording = "PASTA\nCHEESE\nRED WINE\nSOUP"
-  start = street("PESTO\nCHOOSE\nRID WANE\nSOAP", "EUE")
-  expect Puzzle.checked(start, wording.chars.list(), 8)?.par() == 8
-  expect from_text("{wording}|EOOOEIAEOA|EUE|open") is none
+// A separate program solved every mess in town, and this one took the most work.
+pub const hardest_mess = "PASTA\nCHEESE\nRED WINE\nSOUP|AEIOEEEAEO|OOU|open"
+
+test "a code opens though its street takes more walkouts than any scramble" {
+  expect from_text("PASTA\nCHEESE\nRED WINE\nSOUP|EOOOEIAEOA|EUE|open")?.puzzle.par() == 8
+  expect from_text(hardest_mess)?.puzzle.par() == 14
+}
+
+test "a code is refused if its street is too tangled to check" {
+  largest = largest_challenge()
+  mess = largest.puzzle.start.after('A')
+  expect search(mess, largest.puzzle.goal) fails :too_tangled
+  contents = Contents {
+    ..largest.contents(),
+    on_signs: vowels_among(mess.letters),
+    pickets: mess.pickets,
+  }
+
+  expect Challenge.from_code(contents.encode()) is none
 }
 
 test "four full signs get a link that's safe in an address, and opens as it was sent" (

@@ -1,4 +1,4 @@
-import ./solver { is_restorable, no_way_is_missed, restores, shortest_way }
+import ./solver { Impasse, is_restorable, no_way_is_missed, restores, search, shortest_way }
 import ./street { Street, Vowel }
 
 // A scramble that may be offered. Only this file can build one, and the page can play and share
@@ -26,6 +26,14 @@ pub fn Puzzle.checked(start: Street, goal: [Char], max_par: Size) -> Puzzle? {
 
   if start.letters.size != goal.size or start.letters == goal { return none }
   Puzzle { start, goal, solution: try shortest_way(start, goal, max_par) }
+}
+
+// The same with no limit on par, but one on the work of finding it.
+pub fn Puzzle.searched(start: Street, goal: [Char]) -> Puzzle fails Impasse {
+  proved require start.letters.size == goal.size and start.letters != goal
+  claim if succeeds { result.start == start and result.goal == goal }
+
+  Puzzle { start, goal, solution: search(start, goal) }
 }
 
 // The fewest walkouts that restore the street.

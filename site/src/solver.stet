@@ -1,6 +1,17 @@
 // Checks a way of restoring a street, and finds the shortest one.
 import ./street { Street, Vowel, differ_only_in_vowels, vowels }
 
+// `search` always tries every way of this many walkouts.
+const sure_reach = 7
+
+// Beyond that, it may look at streets of this many letters in all, which is enough for any mess in
+// town. A link opens only if the search succeeds, so lowering either would break links already
+// sent.
+const max_effort = 1_500_000
+
+// Why a search found no way. A street that's too tangled may have one.
+pub type Impasse = wrecked | too_tangled
+
 // Whether each of `calls` is legal in its turn, and together they leave the signs reading `goal`.
 pub fn restores(street: Street, calls: [Vowel], goal: [Char]) -> Bool {
   vowel = calls.first() else return street.letters == goal
@@ -68,12 +79,45 @@ pub fn shortest_way(street: Street, goal: [Char], budget: Size) -> List<Vowel>? 
   none
 }
 
+// The fewest walkouts that restore the street, however many that is.
+pub fn search(street: Street, goal: [Char]) -> List<Vowel> fails Impasse {
+  proved require street.letters.size == goal.size
+  claim if succeeds {
+    restores(street, result, goal) and not is_restorable(street, goal, result.size - 1)
+  }
+
+  claim if is_restorable(street, goal, 7) { succeeds }
+  claim if fails :wrecked {
+    every calls: List<Vowel> { not restores(street, calls, goal) }
+  }
+
+  var tried = DeadEnds(), streets_left = max_effort / (goal.size + 1)
+  for length in 0..max_effort {
+    invariant are_dead_ends(tried, goal) and not is_restorable(street, goal, length - 1)
+
+    known = tried.size
+    if way_within(street, goal, length, edit tried) is some(way) { return way }
+    if tried.size == known and tried.has(street) and has_no_exit(tried) { fail :wrecked }
+    streets_left = max(streets_left - tried.size, 0)
+    if length >= sure_reach and streets_left == 0 { break }
+  }
+
+  fail :too_tangled
+}
+
 // The streets that a search has given up on, each with the most walkouts that it was allowed. Many
 // orders of walkouts lead to one street, and this saves searching on from it each time.
 type DeadEnds = Map<Street, Size>
 
 spec fn are_dead_ends(tried: DeadEnds, goal: [Char]) -> Bool {
   every street, budget in tried { not is_restorable(street, goal, budget) }
+}
+
+// Whether every walkout from one of these streets only leads to another.
+fn has_no_exit(tried: DeadEnds) -> Bool {
+  tried.all((street, _) => {
+    vowels.all(vowel => not street.can_call(vowel) or tried.has(street.after(vowel)))
+  })
 }
 
 fn way_within(street: Street, goal: [Char], budget: Size, edit tried: DeadEnds) -> List<Vowel>? {

@@ -60,3 +60,21 @@ test "a way of fourteen walkouts is found, and none of thirteen" {
   expect shortest_way(mess, goal.chars.list(), 14)?.size == 14
   expect shortest_way(mess, goal.chars.list(), 13) is none
 }
+
+test "a search finds the shortest way, and calls a street wrecked just when there's none" (
+  picks: [u8; 9],
+  seed: u16,
+) {
+  set_time_limit(120s)
+  (start, goal) = small_street(picks, seed)
+  match model_shortest_way(start, goal) {
+    some(way) => expect search(start, goal) == way
+    none => expect search(start, goal) fails :wrecked
+  }
+}
+
+test "a street is wrecked if it has too few of a vowel, no pickets, or no way back" {
+  expect search(street("BUTS\nHOTS", "AO"), bats_and_hats) fails :wrecked
+  expect search(street("BUTS\nHOTS", ""), bats_and_hats) fails :wrecked
+  expect search(street("AAE", "E"), "EAA".chars.list()) fails :wrecked
+}
