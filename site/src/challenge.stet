@@ -53,6 +53,19 @@ pub fn Challenge.from_code(code: Str) -> Challenge? {
   (try Contents.decode(code)).checked()
 }
 
+pub data Glimpse { letters: List<Char>, is_secret: Bool }
+
+// A code's starting signs, without the wait for its street to be solved.
+pub fn glimpse_of(code: Str) -> Glimpse? {
+  claim if Challenge.from_code(code) is some(opened) {
+    result == (Glimpse { letters: opened.puzzle.start.letters, is_secret: opened.is_secret })
+  }
+
+  contents = try Contents.decode(code)
+  letters = try with_vowels(contents.goal, contents.on_signs)
+  Glimpse { letters, is_secret: contents.is_secret }
+}
+
 // Every link opens as the street that was sent.
 pub proof fn every_link_opens(sent: Challenge) {
   claim Challenge.from_code(sent.code()) is some(opened) and opened.is_same_street(sent)

@@ -1,12 +1,18 @@
 // The list of friend's streets. Each has its own key, so that tabs can't lose each other's.
+import ./challenge { Challenge, Glimpse, glimpse_of }
 import ./cupboard
 import ./kept
 import ./progress
-import ./round { Round, Venue, round_at }
+import ./round { Round, Venue }
 
 pub const max_listed = 30
 
 const friend_prefix = "friend/"
+
+// A street that was passed on can take a moment to solve, so its par is kept for the list.
+const par_prefix = "par/"
+
+pub data Listing { key code: Text, glimpse: Glimpse, par: Int }
 
 // Each street that's opened gets a higher number than the rest. A damaged one counts as the oldest.
 fn turn_of(code: Str) -> Int {
@@ -21,16 +27,23 @@ fn codes_latest_first() -> List<Text> {
     .map(((_, code)) => code)
 }
 
-pub fn listed() -> List<Round> {
-  codes_latest_first().filter_map(code => round_at(Venue.friend(code).fragment()))
+pub fn listed() -> List<Listing> {
+  codes_latest_first()
+    .filter_map(code => Listing { code, glimpse: try glimpse_of(code), par: try par_of(code) })
+}
+
+fn par_of(code: Str) -> Int? {
+  if (cupboard.get(par_prefix + code) else "").to_int() is some(par) and par >= 1 { return par }
+  (try Challenge.from_code(code)).puzzle.par()
 }
 
 // Puts a friend's street at the top of the list, which may push the oldest off.
-pub fn note_opened(venue: Venue) {
-  :friend(code) = venue else return
+pub fn note_opened(round: Round) {
+  :friend(code) = round.venue else return
   others = codes_latest_first().filter(other => other != code)
   latest = if others.first() is some(first) { turn_of(first) } else { 0 }
   cupboard.put(friend_prefix + code, "{latest + 1}")
+  cupboard.put(par_prefix + code, "{round.puzzle.par()}")
   for place, other in others {
     if place >= max_listed - 1 { remove(other) }
   }
@@ -44,5 +57,6 @@ pub fn was_removed(venue: Venue) -> Bool {
 pub fn remove(code: Str) {
   kept.forget(:friend(code))
   progress.forget(:friend(code))
+  cupboard.remove(par_prefix + code)
   cupboard.remove(friend_prefix + code)
 }

@@ -1,6 +1,6 @@
 import codec
 import test_tabs { BrowserTab, css, open_blank_tab, open_tab }
-import ./challenge { largest_challenge }
+import ./challenge { hardest_mess, largest_challenge }
 import ./reading { call_out, signs }
 import ./street_map { listed_in_progress }
 
@@ -124,6 +124,17 @@ test "damage to the list costs no street its game or its stars" {
   tab.visit(numbered_street(3))
   expect names_from_friends(tab) == ["HOT 3", "HOT 2", "HOT 1", "CIKE · TEO"]
   expect stars_from_friends(tab) == 3
+}
+
+test "a street is listed with its par, even if that wasn't kept or is damaged" {
+  set_time_limit(120s)
+  tab = open_tab("/#friend-{codec.base64_url(hardest_mess)}")
+  tab.visit(secret_street)
+  key = secret_street.replace("/#friend-", "vowels-walk-out/par/")
+  expect tab.stored(:local, key) == "2"
+  tab.store(:local, key, each<Text?>(none, "", "-1"))
+  tab.click("Streets")
+  expect tab.texts(css("#friends small")) == ["Par 2, and the wording is a secret", "Par 14"]
 }
 
 test "friends' streets are listed until a reload, if the browser won't store anything" {

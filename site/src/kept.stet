@@ -38,9 +38,7 @@ pub fn left_in_progress() -> Venue? {
 pub fn in_progress() -> Map<Venue, Int> {
   var found = Map<Venue, Int>()
   for fragment in cupboard.keys_after(game_prefix) {
-    if fragment.strip_prefix("day-") is some(day) {
-      // A market takes a moment to draw, and there may be hundreds, so its game isn't replayed.
-      venue = Venue.daily(Date.parse(day) else continue)
+    if slow_venue_at(fragment) is some(venue) {
       walkouts = walkouts_at_a_glance(cupboard.get(key_of(venue)) else continue)
       if walkouts > 0 { found[venue] = walkouts }
     } else if round_at(fragment) is some(round) {
@@ -50,4 +48,11 @@ pub fn in_progress() -> Map<Venue, Int> {
   }
 
   found
+}
+
+// A market takes a moment to draw, and a friend's street to solve. There may be many of them, so
+// their games aren't replayed for the list.
+fn slow_venue_at(fragment: Str) -> Venue? {
+  if fragment.strip_prefix("friend-") is some(code) { return :friend(code) }
+  :daily(try Date.parse(try fragment.strip_prefix("day-")))
 }

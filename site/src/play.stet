@@ -48,7 +48,7 @@ pub fn start(link: Link) {
   @round = link.round
   @friends_win = link.friends_win
   @replay = none
-  friends.note_opened(link.round.venue)
+  friends.note_opened(link.round)
   attempt = kept.attempt_at(link.round)
   @game = attempt.game
   @had_hint = attempt.had_hint
@@ -128,7 +128,7 @@ pub fn stop_watching() {
 fn keep_move() {
   proved require @replay is none
 
-  if friends.was_removed(@round.venue) { friends.note_opened(@round.venue) }
+  if friends.was_removed(@round.venue) { friends.note_opened(@round) }
   kept.keep_move(@round.venue, Attempt { game: @game, had_hint: @had_hint })
   if @game.is_won() { progress.record(@round.venue, @earned) }
 }

@@ -3,19 +3,19 @@ import icons { Icon }
 import storage
 import time { Date }
 import ./cupboard
-import ./friends
+import ./friends { Listing }
 import ./kept
 import ./panel_frame { PanelFrame }
 import ./panels
 import ./play
 import ./progress
-import ./round { Round, Venue }
+import ./round { Venue }
 import ./stars { StarRow }
 import ./town
 import ./wording { signs_of }
 
 var in_progress = Map<Venue, Int>()
-var from_friends: List<Round> = []
+var from_friends: List<Listing> = []
 
 fn refresh() {
   @in_progress = kept.in_progress()
@@ -73,24 +73,25 @@ view FromFriends() {
       </p>
     } else {
       <ul class="streets">
-        for round in @from_friends key round.venue.fragment() { <FriendsStreet round={round}/> }
+        for listing in @from_friends { <FriendsStreet listing={listing}/> }
       </ul>
     }
   </section>
 }
 
-view FriendsStreet(round: Round) {
-  name = signs_of(round.puzzle.start.letters).join(" · ")
-  secrecy = if round.is_secret { ", and the wording is a secret" } else { "" }
+view FriendsStreet(listing: Listing) {
+  venue = Venue.friend(listing.code)
+  name = signs_of(listing.glimpse.letters).join(" · ")
+  secrecy = if listing.glimpse.is_secret { ", and the wording is a secret" } else { "" }
 
   <li>
-    <StreetLink venue={round.venue} name={name} detail="Par {round.puzzle.par()}{secrecy}"/>
-    if round.venue != play.round.venue and round.venue is :friend(code) {
+    <StreetLink venue={venue} name={name} detail="Par {listing.par}{secrecy}"/>
+    if venue != play.round.venue {
       <button
         class="ghost icon"
         aria-label="Remove {name}"
         on.click={
-          friends.remove(code)
+          friends.remove(listing.code)
           refresh()
         }
       >
