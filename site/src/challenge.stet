@@ -1,8 +1,9 @@
 // A street for a friend, and the code that carries it in a link.
 import codec
+import ./game { Game }
 import ./puzzle { Puzzle, par_is_settled }
 import ./scrambler { Difficulty, max_pickets, scramble }
-import ./solver { only_vowels_are_restored, search }
+import ./solver { Impasse, only_vowels_are_restored, search }
 import ./street { Street, Vowel, differ_only_in_vowels, is_vowel }
 import ./wording { problem_with, signs_of, spell, text_of, vowels_among, vowels_of }
 
@@ -27,6 +28,15 @@ pub fn Challenge.scrambled(goal: [Char], difficulty: Difficulty, seed: Int) -> C
   found = (try scramble(outline, difficulty.par, seed)).start
   start = Street { ..found, letters: try with_vowels(goal, vowels_among(found.letters)) }
   Challenge { puzzle: try Puzzle.checked(start, goal, difficulty.par), is_secret: false }
+}
+
+// A street that starts where the game stands now.
+pub fn Challenge.continuing(game: Game, is_secret: Bool) -> Challenge fails Impasse {
+  proved require not game.is_won()
+  // Every street that the page plays is within these limits.
+  require fits_the_signs(game.puzzle.goal) and game.street().pickets.size <= max_pickets
+
+  Challenge { puzzle: Puzzle.searched(game.street(), game.puzzle.goal), is_secret }
 }
 
 pub fn Challenge.with_secrecy(self, is_secret: Bool) -> Challenge {
