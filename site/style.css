@@ -23,6 +23,13 @@
   :root { --dusk: 42%; --panel: #1d1a29; }
 }
 
+/* Toasts keep clear of the controls, since one may tell the player to undo. */
+body:not(:has(dialog)) .toasts { --toasts-inset: auto 16px 150px auto; }
+
+@media (max-width: 840px) and (min-height: 521px) {
+  body:not(:has(dialog)) .toasts { --toasts-inset: auto 16px 230px auto; }
+}
+
 body { background: var(--panel); }
 
 .vowel-A { --vowel: #ff8f7a; }

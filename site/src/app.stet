@@ -44,7 +44,7 @@ view Page() {
       some(:streets) => <StreetMap/>
       some(:workshop) => <Workshop/>
       some(:help) => <Help/>
-      some(:copy_by_hand(link)) => <CopyByHand link={link}/>
+      some(:copy_by_hand(title, link)) => <CopyByHand title={title} link={link}/>
       none => {}
     }
     <dialog.ConfirmDialog/>

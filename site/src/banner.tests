@@ -28,7 +28,7 @@ fn press_next(tab: BrowserTab, times: Int) {
   wait(3s)
 }
 
-fn everything_stored(tab: BrowserTab) -> List<(Text, Text?)> {
+pub fn everything_stored(tab: BrowserTab) -> List<(Text, Text?)> {
   tab.stored_keys(:local).map(key => (key, tab.stored(:local, key)))
 }
 

@@ -33,6 +33,7 @@ pub fn Challenge.scrambled(goal: [Char], difficulty: Difficulty, seed: Int) -> C
 // A street that starts where the game stands now.
 pub fn Challenge.continuing(game: Game, is_secret: Bool) -> Challenge fails Impasse {
   proved require not game.is_won()
+
   // Every street that the page plays is within these limits.
   require fits_the_signs(game.puzzle.goal) and game.street().pickets.size <= max_pickets
 

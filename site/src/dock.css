@@ -43,23 +43,31 @@
 
 .tools { grid-area: tools; display: flex; justify-content: end; gap: 2px; }
 
+@media (max-width: 1240px) {
+  .tools button { flex-direction: column; gap: 2px; height: auto; padding: 6px 8px; font-size: 12px; }
+}
+
 @media (max-width: 1020px) {
   .dock { gap: 4px 8px; padding: 6px 12px; }
   .notice { min-height: 2.6em; font-size: 14px; line-height: 1.3; }
   .score strong { font-size: 16px; }
   .trail { gap: 2px; }
   .trail li { width: 15px; font-size: 12px; }
-  .tools button { flex-direction: column; gap: 2px; height: auto; padding: 6px 8px; font-size: 12px; }
 }
 
-@media (max-width: 760px) {
+@media (max-width: 840px) {
   .dock { grid-template: "notice notice" auto "calls calls" 68px "score tools" auto / 1fr auto; }
   .calls { gap: 8px; }
   .call { flex: 0 1 64px; width: auto; height: 60px; font-size: 30px; }
 }
 
-@media (max-width: 360px) {
-  .tools button { padding-inline: 3px; }
+@media (max-width: 460px) {
+  .dock { grid-template: "notice" auto "calls" 68px "score" auto "tools" auto / 1fr; gap: 2px; padding-bottom: 2px; }
+  .score { display: flex; align-items: center; gap: 8px; }
+  .score p, .score strong { font-size: 14px; }
+  .trail { flex: 1; justify-content: end; margin: 0; }
+  .tools { justify-content: space-between; }
+  .tools button { flex: auto; flex-direction: row; gap: 4px; height: 40px; padding: 0 3px; }
 }
 
 @media (max-height: 520px) and (orientation: landscape) {
@@ -67,6 +75,11 @@
   .notice { min-height: 0; font-size: 13px; }
   .calls { gap: 6px; }
   .call { flex: none; width: 44px; height: 46px; gap: 0; font-size: 23px; }
+  .tools button { padding-inline: 3px; }
+}
+
+@media (max-height: 520px) and (orientation: landscape) and (max-width: 660px) {
+  .dock { grid-template: "notice score" auto "calls tools" 50px / 1fr auto; }
 }
 
 .result { grid-area: calls; display: flex; justify-content: center; align-items: center; gap: 18px; font-size: 40px; animation: pop 0.35s; }

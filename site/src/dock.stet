@@ -3,7 +3,7 @@ import icons { Icon }
 import ./notices { commentary, hint, verdict }
 import ./panels
 import ./play
-import ./sharing { ShareButton }
+import ./sharing { PassButton, ShareButton }
 import ./stars { StarRow }
 import ./street { Vowel, vowels }
 
@@ -127,5 +127,6 @@ view Tools() {
     >
       <Icon name={icons.lightbulb}/>"Hint"
     </button>
+    <PassButton class="ghost"/>
   </div>
 }

@@ -1,5 +1,6 @@
-// What the line above the controls says about a game.
+// What the page says about a game, mostly in the line above the controls.
 import ./game { Advice, Game }
+import ./passing { Refusal }
 import ./win { Replay, Win, max_shared_walkouts }
 
 pub fn verdict(game: Game, had_hint: Bool) -> Text {
@@ -24,6 +25,14 @@ pub fn hint(advice: Advice) -> Text {
     :take_back(walkouts) =>
       "“There’s no quick way from here. Undo {walkouts.with_noun("walkout", "walkouts")}.”"
   }
+}
+
+pub table why_not_passed(refusal: Refusal) -> Str {
+  :watching             => "Stop watching first. You can only pass on your own game."
+  :no_walkouts          => "There’s nothing to pass on until you’ve called a walkout."
+  :won                  => "This street is restored, so there’s nothing left to pass on."
+  :no_way(:wrecked)     => "This street can’t be restored from here, so it can’t be passed on. Undo, and try again."
+  :no_way(:too_tangled) => "This street is too tangled to check that it can be restored, so it can’t be passed on. Undo, and try again."
 }
 
 pub fn boast(win: Win) -> Text {

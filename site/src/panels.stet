@@ -1,6 +1,6 @@
 // Which dialog is open.
 
-pub type Panel = streets | workshop | help | copy_by_hand(link: Text)
+pub type Panel = streets | workshop | help | copy_by_hand(title: Text, link: Text)
 
 pub var current: Panel? = none
 

@@ -1,9 +1,12 @@
-// Sends the player's own win to a friend, as a link.
+// Sends the player's own win to a friend as a link, or their street as it stands.
 import browser
+import icons { Icon }
 import widgets/toasts
 import ./link { result_fragment }
+import ./notices { why_not_passed }
 import ./panel_frame { PanelFrame }
 import ./panels
+import ./passing { passed_fragment }
 import ./play
 import ./win { Win }
 
@@ -24,11 +27,27 @@ action share() {
   skip if running
 
   win = Win.checked(play.game) else return
-  link = "{window.location.href.cut('#').0}#{result_fragment(play.round.venue.fragment(), win)}"
+  await hand_over(result_fragment(play.round.venue.fragment(), win), "Your result")
+}
+
+action pass_on() {
+  // The street may have changed since a press that's still waiting for the clipboard.
+  restart if running
+
+  fragment = passed_fragment(play.game, play.round.is_secret, play.is_watching) catch refusal {
+    toasts.show(why_not_passed(refusal), duration: 8s)
+    return
+  }
+
+  await hand_over(fragment, "Your street as it stands")
+}
+
+fn hand_over(fragment: Text, title: Text) {
+  link = "{window.location.href.cut('#').0}#{fragment}"
   if await Copier.write(link) is :copied {
     toasts.show("Link copied.", kind: :success)
   } else {
-    panels.open(:copy_by_hand(link))
+    panels.open(:copy_by_hand(title, link))
   }
 }
 
@@ -38,8 +57,13 @@ pub view ShareButton(...button) {
   </button>
 }
 
-pub view CopyByHand(link: Str) {
-  <PanelFrame title="Your result">
+// It's never disabled, so that it can say why there's no link.
+pub view PassButton(...button) {
+  <button on.click={pass_on()} ...><Icon name={icons.send}/>"Pass it on"</button>
+}
+
+pub view CopyByHand(title: Str, link: Str) {
+  <PanelFrame title={title}>
     <label>
       "This browser wouldn’t copy the link. Select it, and copy it by hand."
       <input readonly autofocus value={link} on.mount={element.select()}/>

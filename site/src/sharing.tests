@@ -1,8 +1,11 @@
-import test_tabs { BrowserTab, css, open_tab }
+import test_tabs { BoundingBox, BrowserTab, css, open_tab, wait }
 import ./attempt { forged }
-import ./friends { secret_street }
+import ./banner { everything_stored }
+import ./challenge { largest_challenge }
+import ./friends { names_from_friends, secret_street }
 import ./link { long_win }
 import ./reading { call_out, is_inside, pickets, signs }
+import ./street_map { listed_in_progress }
 
 with test_tabs
 
@@ -106,4 +109,179 @@ test "if the browser won't copy the link, it's shown to copy by hand"
   tab.press_in("Share my result", "enter")
   expect tab.copied() is none and tab.is_focused(css("dialog input"))
   expect tab.value(css("dialog input")).ends_with("/#result-street-2.T0FF")
+}
+
+const street_2_after_o = "/#friend-Qk9PVFMKU09DS1MKQ0FQU3xBQUFFfE9PT3xvcGVu"
+
+// The newest toast comes first.
+fn passed_link(tab: BrowserTab) -> Text {
+  tab.set_clipboard("")
+  tab.click("Pass it on")
+  expect tab.texts(css(".toast")).first()?.contains("Link copied.") == true
+  tab.copied() else panic("nothing was copied")
+}
+
+fn is_refused(tab: BrowserTab, reason: Str) -> Bool {
+  tab.set_clipboard("untouched")
+  before = everything_stored(tab)
+  tab.click("Pass it on")
+  tab.texts(css(".toast")).first()?.contains(reason) == true
+    and (tab.copied(), tab.count(css("dialog")), everything_stored(tab)) == ("untouched", 0, before)
+}
+
+fn standing(tab: BrowserTab) -> (Text, Text, Text) {
+  (signs(tab), pickets(tab), tab.texts(css("#score"))[0])
+}
+
+test "a friend finishes a street that's passed on, for stars outside the town's" {
+  set_time_limit(120s)
+  tab = open_tab("/#street-2")
+  call_out(tab, "O")
+  link = passed_link(tab)
+  expect link.starts_with("http") and link.ends_with(street_2_after_o)
+
+  friend = follow(link)
+  friend.press("z")
+  expect standing(friend) == ("BAATS/SACKS/CEPS", "OOO", "0 walkouts · par 2")
+  expect friend.is_disabled("Undo")
+  call_out(friend, "AE")
+  result = shared_link(friend)
+  friend.click("Streets")
+  expect friend.count(css("#friends .earned")) == 3
+  expect friend.texts(css("#total")) == ["You have 0 of the town’s 36 stars."]
+
+  tab.visit("/#{result.cut('#').1 else ""}")
+  expect tab.is_visible("A friend restored this street in 2 walkouts (par 2)")
+}
+
+test "passing a street on isn't a move or a hint, and doesn't list it" {
+  set_time_limit(120s)
+  tab = open_tab("/#street-2")
+  call_out(tab, "O")
+  before = everything_stored(tab)
+  _ = passed_link(tab)
+  expect everything_stored(tab) == before
+  if each(true, false) { tab.reload() }
+  expect tab.address() == "/#street-2" and names_from_friends(tab) == []
+  expect standing(tab) == ("BAATS/SACKS/CEPS", "OOO", "1 walkout · par 3")
+  call_out(tab, "AE")
+  expect tab.name_of(css(".result .stars")) == "3 of 3 stars"
+}
+
+test "a tab that's behind passes on its own street, and leaves the other tab's game alone" {
+  behind = open_tab("/#street-2")
+  behind.press("o")
+  ahead = open_tab("/#street-2")
+  ahead.press("a")
+  behind.press("h")
+  before = (everything_stored(behind), behind.texts(css(".notice")))
+  expect passed_link(behind).ends_with(street_2_after_o)
+  expect (everything_stored(behind), behind.texts(css(".notice"))) == before
+}
+
+test "what's passed on follows the latest walkout, even while it's still marching" {
+  set_time_limit(120s)
+  tab = open_tab("/#street-4")
+  call_out(tab, "E")
+  first = passed_link(tab)
+  tab.click("Undo")
+  call_out(tab, "A")
+  tab.click("Call out I")
+  wait(700ms)
+  expect signs(tab) == "BENS/CHOPS/NTS/TOE"
+  second = passed_link(tab)
+  expect standing(follow(first)) == ("BANS/CHOPS/NITS/TOE", "UUE", "0 walkouts · par 5")
+  expect standing(follow(second)) == ("BENS/CHOPS/NUTS/TOE", "UAI", "0 walkouts · par 2")
+}
+
+test "a secret street stays secret, and is listed beside the one that it came from" {
+  set_time_limit(120s)
+  tab = open_tab(secret_street)
+  call_out(tab, "I")
+  link = passed_link(tab)
+  friend = follow(link)
+  expect standing(friend) == ("CAKE/TEO", "AI", "0 walkouts · par 1")
+  expect friend.texts(css(".wish")) == ["CAKE", "TE?"] and not friend.screen().contains("TEA")
+
+  tab.visit("/#{link.cut('#').1 else ""}")
+  expect names_from_friends(tab) == ["CAKE · TEO", "CIKE · TEO"]
+  tab.click("Streets")
+  expect listed_in_progress(tab) == ["CIKE · TEO: In progress, 1 walkout"]
+  expect not tab.has_text(css("#friends"), "TEA")
+}
+
+test "a market is passed on by keyboard, and by hand if the browser won't copy"
+    with Copier = RefusingClipboard {} {
+  tab = open_tab("/#day-2027-03-23")
+  call_out(tab, "E")
+  tab.focus("Hint")
+  tab.press("tab")
+  tab.press(each("enter", "space"))
+  expect tab.copied() is none and tab.is_focused(css("dialog input"))
+  expect tab.is_visible("Your street as it stands") and not tab.is_visible("Link copied.")
+
+  friend = follow(tab.value(css("dialog input")))
+  expect friend.texts(css("h2")) == ["A friend’s street"]
+  expect standing(friend) == ("JAONS/CUPS/BUETS/BULLS", "UAAE", "0 walkouts · par 4")
+  tab.press("escape")
+  expect tab.is_focused("Pass it on")
+}
+
+test "nothing is passed on before a walkout or after a win, and the page says why" {
+  set_time_limit(120s)
+  tab = open_tab("/#street-1")
+  expect is_refused(tab, "until you’ve called a walkout")
+  for key in ["o", "z"] { tab.press(key) }
+  expect is_refused(tab, "until you’ve called a walkout")
+  for key in ["o", "u"] { tab.press(key) }
+  expect is_refused(tab, "This street is restored")
+  wait(3s)
+  expect is_refused(tab, "This street is restored")
+}
+
+test "nothing is passed on until I stop watching, and then it's my own street" {
+  set_time_limit(120s)
+  tab = open_tab("/#street-2")
+  call_out(tab, "O")
+  tab.visit("/#result-street-2.T0FF")
+  for button in ["Watch", "Watch anyway", "Next"] { tab.click(button) }
+  expect is_refused(tab, "Stop watching first")
+  tab.click("Stop watching")
+  expect passed_link(tab).ends_with(street_2_after_o)
+}
+
+test "the page says if a street is wrecked or too tangled, and passes it on after an Undo" {
+  set_time_limit(120s)
+  (address, walkouts, reason) = each(
+    ("/#street-3", "OO", "can’t be restored from here"),
+    ("/#friend-{largest_challenge().code()}", "OI", "too tangled to check"),
+  )
+  tab = open_tab(address)
+  call_out(tab, walkouts)
+  expect is_refused(tab, reason)
+  tab.click("Undo")
+  wait(3s)
+  friend = follow(passed_link(tab))
+  expect (signs(friend), pickets(friend)) == (signs(tab), pickets(tab))
+}
+
+test "Pass it on fits with the other controls, and what it says covers none of them" {
+  set_time_limit(120s)
+  address = each("/#street-1", "/#result-{secret_street.replace("/#", "")}.SU8")
+  tab = open_tab(address)
+  tab.store(:local, "vowels-walk-out/game/street-1", forged(long_win(34, "")))
+  tab.reload()
+  tab.click("Pass it on")
+  for (width, height) in [
+    (320, 568), (375, 667), (470, 800), (568, 320), (667, 375), (850, 900), (1030, 800),
+    (1250, 800),
+  ] {
+    tab.resize(width, height)
+    screen = BoundingBox { x: 0.0, y: 0.0, width: F64(width), height: F64(height) + 0.5 }
+    parts = tab.bounding_boxes(css(".call, #score, .trail li, .tools button, .toast"))
+    expect tab.count(css(".toast")) == 1 and not tab.overflows_horizontally(css("html"))
+    for index, part in parts {
+      expect is_inside(part, screen) and not parts[..index].any(other => other.overlaps(part))
+    }
+  }
 }
