@@ -51,7 +51,13 @@ test "reading the rules leaves the game as it was" {
   call_out(tab, "O")
   tab.click("Rules")
   expect tab.is_visible("How to play")
-  for topic in ["Your games are kept", "the last 30 streets", "up to 99 walkouts", "Watch"] {
+  for topic in [
+    "Your games are kept",
+    "the last 30 streets",
+    "up to 99 walkouts",
+    "Watch",
+    "Pass it on",
+  ] {
     expect tab.has_text(css("dialog"), topic)
   }
 

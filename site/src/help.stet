@@ -36,7 +36,11 @@ pub view Help() {
     </p>
     <p>
       <strong>"Share my result"</strong>
-      " copies a link to a win of up to {max_shared_walkouts} walkouts. Whoever opens it can press Watch, and then Next for each walkout, while their own game waits. Watching earns no stars. Until you have some on that street it counts as a hint, and it gives secret wording away."
+      " copies a link to a win of up to {max_shared_walkouts} walkouts. Whoever opens it can press Watch, and then Next for each walkout, while their own game waits. Watching earns no stars. Until you have some on that street it counts as a hint, and it gives secret wording away. Once you have stars there, it’s free."
+    </p>
+    <p>
+      <strong>"Pass it on"</strong>
+      " copies a link to your street as it stands, for a friend to finish. They start from your signs and pickets, with a new par and none of your walkouts, and a secret stays secret. It isn’t a move or a hint. It works once you’ve called a walkout, but not after a win or while you’re watching, or if the street is wrecked or too tangled to check."
     </p>
     <details>
       <summary>"Keys"</summary>
