@@ -3,7 +3,7 @@ import codec
 import ./game { Game }
 import ./puzzle { Puzzle, par_is_settled }
 import ./scrambler { Difficulty, max_pickets, scramble }
-import ./solver { Impasse, only_vowels_are_restored, search }
+import ./solver { Impasse, is_restorable, no_way_is_missed, only_vowels_are_restored }
 import ./street { Street, Vowel, differ_only_in_vowels, is_vowel }
 import ./wording { problem_with, signs_of, spell, text_of, vowels_among, vowels_of }
 
@@ -11,9 +11,23 @@ import ./wording { problem_with, signs_of, spell, text_of, vowels_among, vowels_
 pub type Challenge { pub readonly puzzle: Puzzle, pub readonly is_secret: Bool }
   claim fits_the_signs(@puzzle.goal)
   claim @puzzle.start.pickets.size <= max_pickets
-  claim search(@puzzle.start, @puzzle.goal) succeeds
+  claim @puzzle.par() <= 7 or solved(@puzzle.start, @puzzle.goal) is not none
 
 fn fits_the_signs(goal: [Char]) -> Bool { problem_with(signs_of(goal)) is none }
+
+fn solved(start: Street, goal: [Char]) -> Puzzle? {
+  // Links were once limited to par 7, and all of those still open.
+  claim if start.letters.size == goal.size
+      and start.letters != goal
+      and is_restorable(start, goal, 7) {
+    result is not none
+  }
+
+  claim if result is some(puzzle) { puzzle.start == start and puzzle.goal == goal }
+
+  if start.letters.size != goal.size or start.letters == goal { return none }
+  Puzzle.searched(start, goal) catch _ { none }
+}
 
 // Returns none if the wording doesn't fit the signs, or if no scramble was found.
 pub fn Challenge.scrambled(goal: [Char], difficulty: Difficulty, seed: Int) -> Challenge? {
@@ -142,9 +156,7 @@ fn Contents.checked(self) -> Challenge? {
   if not fits_the_signs(@goal) or @pickets.size > max_pickets { return none }
 
   start = Street { letters: try with_vowels(@goal, @on_signs), pickets: @pickets }
-  if start.letters == @goal { return none }
-  puzzle = Puzzle.searched(start, @goal) catch _ { return none }
-  Challenge { puzzle, is_secret: @is_secret }
+  Challenge { puzzle: try solved(start, @goal), is_secret: @is_secret }
 }
 
 // Returns none unless there's exactly one vowel for each place.
@@ -185,6 +197,10 @@ proof fn contents_read_back(contents: Contents) {
 
 proof fn contents_pass_the_check(sent: Challenge) {
   claim sent.contents().checked() is some(opened) and opened.is_same_street(sent)
+
+  if sent.puzzle.par() <= 7 {
+    no_way_is_missed(sent.puzzle.start, sent.puzzle.solution, sent.puzzle.goal, 7)
+  }
 
   only_vowels_are_restored(sent.puzzle.start, sent.puzzle.solution, sent.puzzle.goal)
   if sent.contents().checked() is some(opened) { par_is_settled(opened.puzzle, sent.puzzle) }

@@ -1,4 +1,5 @@
 import ./scrambler { scramble }
+import ./solver { search }
 import ./street { street }
 import ./wording { letters_of, tidy }
 

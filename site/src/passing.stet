@@ -1,5 +1,5 @@
 // When a game may be passed on, and the address that it's passed on as.
-import ./challenge { Challenge }
+import ./challenge { Challenge, every_link_opens }
 import ./game { Game }
 import ./link { link_at }
 import ./round { Venue }
@@ -35,5 +35,6 @@ pub fn passed_fragment(game: Game, is_secret: Bool, is_watching: Bool) -> Text f
   if game.calls.is_empty() { fail :no_walkouts }
   if game.is_won() { fail :won }
   challenge = Challenge.continuing(game, is_secret) catch impasse { fail :no_way(impasse) }
+  proof every_link_opens(challenge)
   Venue.friend(challenge.code()).fragment()
 }

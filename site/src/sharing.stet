@@ -34,6 +34,9 @@ action pass_on() {
   // The street may have changed since a press that's still waiting for the clipboard.
   restart if running
 
+  // Every move and hint is saved, so this rules them all out.
+  claim never uses Storage.set
+
   fragment = passed_fragment(play.game, play.round.is_secret, play.is_watching) catch refusal {
     toasts.show(why_not_passed(refusal), duration: 8s)
     return

@@ -71,7 +71,7 @@ pub fn shortest_way(street: Street, goal: [Char], budget: Size) -> List<Vowel>? 
 
   var tried = DeadEnds()
   for length in 0..=budget {
-    invariant are_dead_ends(tried, goal)
+    invariant are_dead_ends(tried, goal) and not is_restorable(street, goal, length - 1)
 
     if way_within(street, goal, length, edit tried) is some(way) { return way }
   }
@@ -82,6 +82,8 @@ pub fn shortest_way(street: Street, goal: [Char], budget: Size) -> List<Vowel>? 
 // The fewest walkouts that restore the street, however many that is.
 pub fn search(street: Street, goal: [Char]) -> List<Vowel> fails Impasse {
   proved require street.letters.size == goal.size
+  claim never panics except ["deep recursion"]
+  claim terminates
   claim if succeeds {
     restores(street, result, goal) and not is_restorable(street, goal, result.size - 1)
   }
@@ -97,11 +99,24 @@ pub fn search(street: Street, goal: [Char]) -> List<Vowel> fails Impasse {
 
     known = tried.size
     if way_within(street, goal, length, edit tried) is some(way) { return way }
-    if tried.size == known and tried.has(street) and has_no_exit(tried) { fail :wrecked }
+    if tried.size == known and tried.has(street) and has_no_exit(tried) {
+      prove every calls: List<Vowel> { not restores(street, calls, goal) } by {
+        no_budget_helps(street, goal, calls.size, tried)
+        if restores(street, calls, goal) { no_way_is_missed(street, calls, goal, calls.size) }
+      }
+
+      proof no_budget_helps(street, goal, 7, tried)
+      fail :wrecked
+    }
+
     streets_left = max(streets_left - tried.size, 0)
-    if length >= sure_reach and streets_left == 0 { break }
+    if length >= sure_reach and streets_left == 0 {
+      proof more_budget_never_hurts(street, goal, 7, length)
+      fail :too_tangled
+    }
   }
 
+  proof more_budget_never_hurts(street, goal, 7, max_effort - 1)
   fail :too_tangled
 }
 
@@ -118,6 +133,20 @@ fn has_no_exit(tried: DeadEnds) -> Bool {
   tried.all((street, _) => {
     vowels.all(vowel => not street.can_call(vowel) or tried.has(street.after(vowel)))
   })
+}
+
+proof fn no_budget_helps(street: Street, goal: [Char], budget: Int, tried: DeadEnds) {
+  require are_dead_ends(tried, goal) and has_no_exit(tried) and tried.has(street)
+  claim not is_restorable(street, goal, budget)
+
+  if budget < 0 { return }
+  prove every vowel in vowels {
+    not (street.can_call(vowel) and is_restorable(street.after(vowel), goal, budget - 1))
+  } by {
+    if street.can_call(vowel) {
+      no_budget_helps(street.after(vowel), goal, budget - 1, tried)
+    }
+  }
 }
 
 fn way_within(street: Street, goal: [Char], budget: Size, edit tried: DeadEnds) -> List<Vowel>? {
