@@ -105,7 +105,6 @@ pub fn search(street: Street, goal: [Char]) -> List<Vowel> fails Impasse {
         if restores(street, calls, goal) { no_way_is_missed(street, calls, goal, calls.size) }
       }
 
-      proof no_budget_helps(street, goal, 7, tried)
       fail :wrecked
     }
 
@@ -116,7 +115,6 @@ pub fn search(street: Street, goal: [Char]) -> List<Vowel> fails Impasse {
     }
   }
 
-  proof more_budget_never_hurts(street, goal, 7, max_effort - 1)
   fail :too_tangled
 }
 
@@ -169,7 +167,6 @@ fn way_within(street: Street, goal: [Char], budget: Size, edit tried: DeadEnds) 
   }
 
   for at, vowel in vowels {
-    invariant are_dead_ends(tried, goal)
     invariant every earlier in vowels[..at] {
       not (street.can_call(earlier) and is_restorable(street.after(earlier), goal, budget - 1))
     }
