@@ -24,10 +24,10 @@
 }
 
 /* Toasts keep clear of the controls, since one may tell the player to undo. */
-body:not(:has(dialog)) .toasts { --toasts-inset: auto 16px 150px auto; }
+.toasts.raised { --toasts-inset: auto 16px 150px auto; }
 
 @media (max-width: 840px) and (min-height: 521px) {
-  body:not(:has(dialog)) .toasts { --toasts-inset: auto 16px 230px auto; }
+  .toasts.raised { --toasts-inset: auto 16px 230px auto; }
 }
 
 body { background: var(--panel); }

@@ -48,6 +48,6 @@ view Page() {
       none => {}
     }
     <dialog.ConfirmDialog/>
-    <toasts.ToastList/>
+    <toasts.ToastList class.raised={panels.current is none}/>
   </div>
 }
