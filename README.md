@@ -17,7 +17,7 @@ It's written in Stet, whose pages are experimental. It has been tried only in Ch
 
 ## Questions for the owner
 
-- **May a street be passed on that nobody has found a way to restore?** The ticket says any game in progress, but the brief offers a scramble only once it's been checked, and there'd be no par. So a street that's wrecked for good gets no link, and nor does one that's too tangled for the page to solve in a moment. The page says which.
+- **May a street be passed on that nobody has found a way to restore?** The ticket says any game in progress, but the brief offers a scramble only once it's been checked, and there'd be no par. So a street that's wrecked for good gets no link, and nor does one that's too tangled for the page to solve in a moment. The page says which. No mess in town is too tangled, but in a sample about 1 in 100 at a market was, and over half of those on a friend's street with four full signs.
 
 ## What's kept
 
@@ -48,10 +48,10 @@ Streets gives the number of walkouts for each game in progress, and lists other 
 
 - Pass it on works for a game in progress, in town, at a market or on a friend's street. It copies an ordinary friend's link and says so, or shows the link if the browser won't copy.
 - The link's street starts from your signs and picket line after your latest walkout, even if that march is still going. It has the same wording and secrecy, and its par is the fewest walkouts from there. It holds none of your walkouts, so your friend can't undo them.
-- It's a friend's street like any other, with its own game, stars and results. It's listed under "From friends" once it's opened, and not before.
+- It's a friend's street like any other, with its own game, stars and results. It's listed under "From friends" once it's opened, and not before. Someone who already has that very street gets their own game on it.
 - Passing it on isn't a move or a hint, and never changes your game or your stars.
 - The button can always be pressed, and says why whenever it gives no link: before your first walkout, after a win, while you're watching, if the street is wrecked for good, or if it's too tangled to check.
-- A link's street is solved before the link is made, and again when it's opened. The search always tries every way of up to seven walkouts, and goes further for a fixed amount of work. A street that it hasn't settled by then is *too tangled*.
+- A link's street is solved before the link is made, and again when it's opened. The search always tries every way of up to seven walkouts, and goes further for a fixed amount of work. A street that it hasn't settled by then is *too tangled*. So a link's par may be above the form's 7, and a mess in town can reach 14. That amount of work must never be lowered, or links that have been sent would stop opening.
 
 ## What a sign may say
 
@@ -82,6 +82,10 @@ These are proved for every street, of calls that return.
 | A scramble has the wording that was asked for, one to eight pickets, and no higher a par than was asked. | scrambler.stet |
 | No market from 2027-02-01 on opens with DICKS or SUCKS on a sign. Each is checked as it's drawn, and that a replacement is found is only tested. | round.stet |
 | Every code that the form can put in a link reads back with the same wording, signs, pickets, par and secrecy. | challenge.stet |
+| The search that opens a link solves every street of par 7 or less, which was once the limit. | challenge.stet, solver.stet |
+| A game that's passed on gives a friend's link, which opens with exactly that game's signs, pickets and wording, and the secrecy that was asked for. | passing.stet |
+| A game is passed on only if it's in progress and nothing is being watched, and then always if seven walkouts can restore it. It's called wrecked only if no walkouts can. | passing.stet, solver.stet |
+| Pass it on writes nothing to the browser's storage, and saves no move or star. | sharing.stet, app.stet |
 | Two friend's streets have the same code just when their wording, starting signs, pickets and secrecy agree. | challenge.stet |
 | A game that's resumed or watched comes from its street's start by legal walkouts alone, whatever the stored text or the link holds. | game.stet, attempt.stet, link.stet |
 | The text that's written for a game reads back as exactly that game, with its history and its hint's cost. | attempt.stet |
@@ -96,7 +100,7 @@ A walkout, Undo, finding and wording a hint, writing or reading a street's code,
 ## What's checked as it runs
 
 - Each puzzle is solved before it's offered, whether it comes from the town, the scrambler or a link. The proofs show that this check is right, and that nothing gets round it.
-- A kept game's walkouts, and a result's, are played again each time that they're opened. A kept game also has a checksum, so damage that leaves its walkouts legal is noticed too. Streets goes by that checksum alone for markets, which are slow to draw, so one that's forged with a right checksum may be listed as in progress, though it opens afresh.
+- A kept game's walkouts, and a result's, are played again each time that they're opened. A kept game also has a checksum, so damage that leaves its walkouts legal is noticed too. Streets goes by that checksum alone for markets and friend's streets, which are slow to draw or solve, so one that's forged with a right checksum may be listed as in progress, though it opens afresh. It lists a friend's street with the par that was kept when it was last opened.
 - The form's wording and a link's are refused if they don't fit the signs. Both use one check, so they can't disagree. How it counts characters is only tested. So is which letters and marks it refuses, though on every one in Unicode.
 
 ## What's only tested
@@ -110,6 +114,8 @@ A walkout, Undo, finding and wording a hint, writing or reading a street's code,
 - That each move reaches the browser's storage under its own street, and comes back from there. Page tests cover reloads, the bare address, two tabs' random moves, damage and full storage. They also cover what Streets lists, the limit of 30, removal and the form.
 - That watching leaves the game in the tab alone, that keeping a hint's cost leaves the kept walkouts alone, and when the warning is given.
 - That Share my result puts the right street's address in the link, and that links which opened before still open the same streets.
+- That Pass it on hands the rules the game in this tab and its street's secrecy, leaves that game alone, copies or shows the link, and gives the right reason when there's none. Page tests cover that, the keyboard, and the controls' fit on screens from 320 by 568 up.
+- How far the search goes beyond seven walkouts. A separate program went through every mess in town once, and the tests keep the one that took the most work. They also compare the search with a plain one on small streets.
 - That a date's market never changes. round.tests holds 18 dates to their signs and pickets, which are also read in a browser, and every day of 2027 to par 5 and a checksum, which shows that only the nine rude days were replaced. The market is made from the town's signs by the scrambler, so a change to either has to keep the old way for past days.
 - That a secret street shows nothing of its wording but which vowels are wrong.
 - The stars and their saving.
@@ -131,7 +137,7 @@ A walkout, Undo, finding and wording a hint, writing or reading a street's code,
 
 ## The code
 
-The rules are in the files named above, and scrambler.stet and challenge.stet make and carry a friend's street. layout.stet, lettering.stet, cast.stet, march.stet and tags.stet work out where things are drawn. None of those has vars or views. play.stet holds the game, kept.stet, friends.stet and progress.stet keep things from one visit to the next, and the views start at app.stet.
+The rules are in the files named above, and scrambler.stet, challenge.stet and passing.stet make and carry a friend's street. layout.stet, lettering.stet, cast.stet, march.stet and tags.stet work out where things are drawn. None of those has vars or views. play.stet holds the game, kept.stet, friends.stet and progress.stet keep things from one visit to the next, and the views start at app.stet.
 
 The page uses Stet's look, icons, dialog, toasts and shortcuts. It leaves out:
 

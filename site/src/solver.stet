@@ -79,7 +79,7 @@ pub fn shortest_way(street: Street, goal: [Char], budget: Size) -> List<Vowel>? 
   none
 }
 
-// The fewest walkouts that restore the street, however many that is.
+// The fewest walkouts that restore the street, with a limit on the work and not on their number.
 pub fn search(street: Street, goal: [Char]) -> List<Vowel> fails Impasse {
   proved require street.letters.size == goal.size
   claim never panics except ["deep recursion"]
