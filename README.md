@@ -17,7 +17,7 @@ It's written in Stet, whose pages are experimental. It has been tried only in Ch
 
 ## Questions for the owner
 
-- **May a street be passed on that nobody has found a way to restore?** The ticket says any game in progress, but the brief offers a scramble only once it's been checked, and there'd be no par. So a street that's wrecked for good gets no link, and nor does one that's too tangled for the page to solve in a moment. The page says which. No mess in town is too tangled, but in a sample about 1 in 100 at a market was, and over half of those on a friend's street with four full signs.
+- **May a street be passed on that nobody has found a way to restore?** The ticket says any game in progress, but the brief offers a scramble only once it's been checked, and there'd be no par. So a street that's wrecked for good gets no link, and nor does one that's too tangled for the page to solve in a moment. The page says which. No mess in town is too tangled, but in a sample about 1 in 100 at a market was, and about 6 in 10 on a friend's street of four long signs.
 
 ## What's kept
 
