@@ -65,41 +65,48 @@ The form tidies a phrase first: it's put in capitals, with one space between wor
 
 ## The rules, and what's proved
 
-These are proved for every street, of calls that return.
+The proofs cover every street, but stop at the rules. That the page hands a rule the right game, and then shows, stores or copies its answer, is only tested, unless a row says otherwise. A proof also says nothing of a step that crashes or never ends.
 
-| Rule | Where, in site/src |
+| Playing | Where, in site/src |
 |-|-|
+| A walkout is accepted just when its vowel is on a sign and the game isn't won. The vowels are A, E, I, O and U. | game.stet, street.stet |
 | A walkout changes only the strikers' places, so consonants never move. | street.stet |
 | The count of each vowel, across the signs and the line, never changes. | street.stet |
-| The nth vacancy in reading order goes to the nth in the line, and the rest keep their order. | street.stet |
-| A game's street comes from its start by legal walkouts alone, whatever is played or undone, so the first two rules hold for the whole game. | game.stet |
-| Every puzzle has something wrong, and comes with legal walkouts that restore it. The page can only play or share a `Puzzle`, so this covers forged links too. | puzzle.stet |
-| Par is the fewest walkouts possible. | puzzle.stet, solver.stet |
-| A walkout is accepted just when its vowel is on a sign and the game isn't won. The vowels are A, E, I, O and U. | game.stet, street.stet |
+| Strikers join the back of the line. The front of the line fills the vacancies in reading order, and the rest keep their order. | street.stet |
+| Every game comes from its street's start by legal walkouts alone, whatever is played or undone, and whatever a kept game or a link holds. | game.stet, attempt.stet, link.stet |
 | Undo takes back exactly the last walkout, and does nothing if there's none. Neither a walkout nor Undo changes the puzzle. | game.stet |
-| Every game that isn't won has a hint. A way forward has a first walkout, restores the street, and is as short as any. | game.stet |
-| A hint to undo leads back to the latest street from which par can be made. It isn't given if five more walkouts could win. | game.stet |
-| A scramble has the wording that was asked for, one to eight pickets, and no higher a par than was asked. | scrambler.stet |
-| No market from 2027-02-01 on opens with DICKS or SUCKS on a sign. Each is checked as it's drawn, and that a replacement is found is only tested. | round.stet |
-| Every code that the form can put in a link reads back with the same wording, signs, pickets, par and secrecy. | challenge.stet |
-| The search that opens a link solves every street of par 7 or less, which was once the limit. | challenge.stet, solver.stet |
-| A game that's passed on gives a friend's link, which opens with exactly that game's signs, pickets and wording, and the secrecy that was asked for. | passing.stet |
-| A game is passed on only if it's in progress and nothing is being watched, and then always if seven walkouts can restore it. It's called wrecked only if no walkouts can. | passing.stet, solver.stet |
-| Pass it on writes nothing to the browser's storage, and saves no move or star. | sharing.stet, app.stet |
-| Two friend's streets have the same code just when their wording, starting signs, pickets and secrecy agree. | challenge.stet |
-| A game that's resumed or watched comes from its street's start by legal walkouts alone, whatever the stored text or the link holds. | game.stet, attempt.stet, link.stet |
-| The text that's written for a game reads back as exactly that game, with its history and its hint's cost. | attempt.stet |
-| A game can be made into a result just when it's won in up to 99 walkouts, and any result that opens is such a win. A result's link opens as exactly the game that was sent, if the address in it leads to the same street. | win.stet, link.stet |
-| A replay starts with no walkouts, goes on by one of the friend's at a time, and is won just when it's the whole game that was sent. | win.stet |
-| No street's own address is mistaken for a result. | link.stet |
-| No move is saved and no star is awarded while a friend's game is being watched. Starting to watch saves only by the function that keeps a hint's cost, and Next and stopping save nothing. | play.stet, app.stet |
-| The layout puts the nth sign on the nth shop, and each shop to the right of the one before or below it. The middle of each letter is on its shop, and the letters run left to right and top to bottom. This covers both screen shapes, and any wording that's accepted. | layout.stet, lettering.stet |
+| Every game that isn't won has a hint. A hint to call a vowel starts a shortest way to win. | game.stet |
+| A hint to undo leads back to the latest point from which par can be made. It isn't given if five more walkouts could win. | game.stet |
+| A game that's written down for keeping reads back exactly, with its history and its hint's cost. | attempt.stet |
 
-A walkout, Undo, finding and wording a hint, writing or reading a street's code, and reading a result's walkouts are also proved never to panic, even on a forged code. That leaves out running out of memory, or of stack in the solver, which goes one call deep for each walkout.
+| Streets | Where, in site/src |
+|-|-|
+| Every street that can be played starts with something wrong, and legal walkouts can restore it. That holds for forged links too. | puzzle.stet |
+| Par is the fewest walkouts possible. | puzzle.stet, solver.stet |
+| If a scramble is found, it has the wording that was asked for, one to eight pickets, and no higher a par than was asked. | scrambler.stet, challenge.stet |
+| No market from 2027-02-01 on opens with DICKS or SUCKS on a sign. Each is checked as it's drawn, and that a replacement is found is only tested. | round.stet |
+| The signs go on the shops in order, and each shop is to the right of the one before or below it. The middle of each letter is on its shop, and the letters run left to right and top to bottom. This covers both screen shapes, and any wording that's accepted. | layout.stet, lettering.stet |
+
+| Links | Where, in site/src |
+|-|-|
+| A scramble that's written into a link reads back with the same wording, signs, pickets, par and secrecy. | challenge.stet |
+| Two friend's streets are written the same way just when their wording, starting signs, pickets and secrecy agree. | challenge.stet |
+| No link is refused as too hard if seven walkouts can restore its street. | challenge.stet, solver.stet |
+| A passed link opens with exactly the signs, pickets, wording and secrecy that it was made from. That these are your own, as they stand, is only tested. | passing.stet |
+| Only a game in progress is passed on, and it always can be if seven walkouts can restore it. That the button refuses while you're watching is only tested. | passing.stet, solver.stet |
+| A street is called wrecked only if no walkouts can restore it. One that's called too tangled may or may not be wrecked. | passing.stet, solver.stet |
+| The Pass it on button saves nothing in the browser, so it can't change a kept game or your stars. | sharing.stet, app.stet |
+| A game can be shared as a result just when it's won in up to 99 walkouts, and any result that opens is such a win. | win.stet, link.stet |
+| A result's link opens as exactly the game that was sent, provided that it names the right street. No street's own address is mistaken for a result. | win.stet, link.stet |
+| Watching starts with no walkouts, goes on by one of the friend's at a time, and shows a win only after the last. | win.stet |
+| While you're watching, the page saves no move and awards no star. Watch saves only as a hint does, and Next and Stop watching save nothing. | play.stet, app.stet |
+
+Some steps are also proved never to crash, even on a forged link: working out a walkout, an Undo or a hint, writing or reading a friend's street, and reading a result's walkouts. That leaves out drawing and saving them, and running out of memory or stack.
 
 ## What's checked as it runs
 
 - Each puzzle is solved before it's offered, whether it comes from the town, the scrambler or a link. The proofs show that this check is right, and that nothing gets round it.
+- Pass it on checks each time that the street's wording and pickets are within a link's limits. That every street in town and every market is within them isn't proved.
 - A kept game's walkouts, and a result's, are played again each time that they're opened. A kept game also has a checksum, so damage that leaves its walkouts legal is noticed too. Streets goes by that checksum alone for markets and friend's streets, which are slow to draw or solve, so one that's forged with a right checksum may be listed as in progress, though it opens afresh. It lists a friend's street with the par that was kept when it was last opened.
 - The form's wording and a link's are refused if they don't fit the signs. Both use one check, so they can't disagree. How it counts characters is only tested. So is which letters and marks it refuses, though on every one in Unicode.
 
@@ -114,7 +121,7 @@ A walkout, Undo, finding and wording a hint, writing or reading a street's code,
 - That each move reaches the browser's storage under its own street, and comes back from there. Page tests cover reloads, the bare address, two tabs' random moves, damage and full storage. They also cover what Streets lists, the limit of 30, removal and the form.
 - That watching leaves the game in the tab alone, that keeping a hint's cost leaves the kept walkouts alone, and when the warning is given.
 - That Share my result puts the right street's address in the link, and that links which opened before still open the same streets.
-- That Pass it on hands the rules the game in this tab and its street's secrecy, leaves that game alone, copies or shows the link, and gives the right reason when there's none. Page tests cover that, the keyboard, and the controls' fit on screens from 320 by 568 up.
+- That Pass it on hands the rules the game in this tab, its street's secrecy and whether you're watching, leaves that game alone, copies or shows the link, and gives the right reason when there's none. Page tests cover that, the keyboard, and the controls' fit on screens from 320 by 568 up.
 - How far the search goes beyond seven walkouts. A separate program went through every mess in town once, and the tests keep the one that took the most work. They also compare the search with a plain one on small streets.
 - That a date's market never changes. round.tests holds 18 dates to their signs and pickets, which are also read in a browser, and every day of 2027 to par 5 and a checksum, which shows that only the nine rude days were replaced. The market is made from the town's signs by the scrambler, so a change to either has to keep the old way for past days.
 - That a secret street shows nothing of its wording but which vowels are wrong.
