@@ -7,7 +7,7 @@ with test_tabs
 
 const street_2_key = "vowels-walk-out/game/street-2"
 
-fn trail(tab: BrowserTab) -> Text { tab.texts(css(".trail li")).join("") }
+pub fn trail(tab: BrowserTab) -> Text { tab.texts(css(".trail li")).join("") }
 
 test "each street keeps its game, and Undo works back to the start" {
   tab = open_tab("/#street-4")
