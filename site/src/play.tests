@@ -1,6 +1,10 @@
+import random
 import test_tabs { BrowserTab, css, open_tab, wait }
+import unicode
 import ./kept { trail }
+import ./link { hand_made }
 import ./reading { pickets, signs }
+import ./wording { spell }
 
 with test_tabs
 
@@ -80,4 +84,66 @@ test "a warning that's declined in a second tab costs the first nothing" {
   for button in ["Watch", "Not now"] { second.click(button) }
   type_keys(first, "ae")
   expect stars_shown(first) == "3 of 3 stars"
+}
+
+// One street's game as the ticket tells it, with nothing to say which tab did what.
+data Model { game: Game, had_hint: Bool = false, has_stars: Bool = false }
+
+fn Model.press(edit self, key: Char) {
+  match key {
+    'z' => _ = @game.undo()
+    'r' => (@game, @had_hint) = (Game(@game.puzzle), false)
+    'h' => if not @game.is_won() { @had_hint = true }
+    else => _ = @game.call(Vowel.of(unicode.upper_char(key)) else panic("it's a vowel's key"))
+  }
+
+  if @game.is_won() { @has_stars = true }
+}
+
+fn Model.expect_in(self, tab: BrowserTab) {
+  (taken, par) = (@game.calls.size, @game.puzzle.par())
+  expect trail(tab) == spell(@game.calls[max(taken - 10, 0)..])
+  if taken == 0 { expect tab.is_enabled("Start over") == @had_hint }
+  if @game.is_won() {
+    expect (tab.count(css(".result .earned")) == 3) == (taken == par and not @had_hint)
+  }
+}
+
+test "whatever three tabs do, each shows its street's one game, with the cost of any hint" {
+  set_time_limit(240s)
+  var rng = random.new(each(1, 2, 3))
+  tabs = [open_tab("/#street-1"), open_tab("/#street-1"), open_tab("/#street-1")]
+  for tab in tabs { tab.set_reduced_motion(true) }
+
+  var models = [1, 2].map(number => Model { game: Game(town_round(number).puzzle) })
+  var on_street = [1, 1, 1]
+  for _ in 0..60 {
+    which = rng.below(3)
+    (tab, number) = (tabs[which], on_street[which])
+    edit model = models[number - 1]
+    match rng.below(20) {
+      0 => tab.reload()
+      1 => {
+        on_street[which] = 3 - number
+        tab.visit("/#street-{3 - number}")
+      }
+      2 => {
+        tab.visit("/#{hand_made("street-{number}", spell(model.game.puzzle.solution))}")
+        tab.click("Watch")
+        if not model.has_stars {
+          tab.click("Watch anyway")
+          model.press('h')
+        }
+
+        tab.click("Stop watching")
+      }
+      else => {
+        key = "aeoouuzzrrh".chars.list()[rng.below(11)]
+        tab.press("{key}")
+        model.press(key)
+      }
+    }
+
+    for index, shown in tabs { models[on_street[index] - 1].expect_in(shown) }
+  }
 }
