@@ -25,9 +25,10 @@ All of this is in the browser, and there's no server.
 
 - Every street keeps its own game: in town, each date's market, and each friend's street. It reopens as you left it, won or not, with no marches, and Undo works back to the start.
 - A hint's words aren't kept, but its cost is. Start over forgets the game and the hint, and never your best stars. It can be pressed after a hint, even with no walkouts.
-- A *move* is a walkout, an Undo or a Start over. A hint isn't one, so it doesn't change which street the bare address opens. Taken in a tab that's behind another, it adds its cost to the kept game and leaves that game's walkouts alone.
+- A *move* is a walkout, an Undo or a Start over. A hint isn't one, so it doesn't change which street the bare address opens.
 - A game is *in progress* if it has a walkout and isn't won. The bare address opens the street that you last moved in if that's in progress, and otherwise the first street in town that has no stars. A link that can't be opened always leads to the latter.
-- Tabs don't follow each other's moves. On one street, the whole game of the tab that moved last is kept.
+- A street has one game, whichever tab it's played in. Every tab that's open on it shows that game, with no reload and no march, and a move goes on from there. A tab that's watching isn't disturbed, and stopping brings back the game as it then stands.
+- A hint's cost belongs to that game, in every tab, until Start over. A hint's words show only in the tab that asked, and go when another tab changes the game.
 - A kept game that's damaged or illegal starts afresh, and costs no other game or stars.
 - If the browser won't store a game, the page says so once, and remembers it until the tab is reloaded. An older game on that street is dropped, since it isn't the one that you left.
 - The form keeps its phrases, its options and its offered link, and is the same in every tab. Clear empties it.

@@ -25,6 +25,10 @@ const config = site.Config { base: "./" }
 claim never uses kept.keep_move except [play.keep_move]
 claim never uses progress.record except [play.keep_move]
 
+// Nothing is saved over a street's game without first looking at what other tabs have made of it.
+claim before kept.keep_move(_, _) { kept.changed_from called }
+claim before kept.keep_hint(_, _) { kept.changed_from called }
+
 view Page() {
   <div class="page" on.keydown={keys.press(event)}>
     <FollowAddress/>

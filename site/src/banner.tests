@@ -141,15 +141,15 @@ test "watching doesn't mark down a game that's won, even if its stars have been 
   expect tab.name_of(css(".result .stars")) == "3 of 3 stars"
 }
 
-test "watching in a tab that's behind leaves another tab's walkouts alone" {
-  behind = visitor()
-  ahead = open_tab("/#street-2")
-  ahead.press("a")
-  watch_anyway(behind)
-  press_next(behind, 5)
-  behind.click("Stop watching")
-  ahead.reload()
-  expect ahead.texts(css(".trail li")) == ["O", "A"]
+test "watching leaves another tab's walkouts alone" {
+  watching = visitor()
+  playing = open_tab("/#street-2")
+  playing.press("a")
+  watch_anyway(watching)
+  press_next(watching, 5)
+  watching.click("Stop watching")
+  playing.reload()
+  expect playing.texts(css(".trail li")) == ["O", "A"]
 }
 
 test "a warning doesn't follow me to another street" {

@@ -1,4 +1,4 @@
-// Each street's game, from one visit to the next.
+// Each street's one game, which every tab shares, from one visit to the next.
 import time { Date }
 import ./attempt { Attempt, walkouts_at_a_glance }
 import ./cupboard
@@ -13,18 +13,20 @@ pub fn attempt_at(round: Round) -> Attempt {
   Attempt.resumed(round.puzzle, cupboard.get(key_of(round.venue)) else "")
 }
 
-// Keeps the whole game, in place of whatever any tab kept for that street.
+// The street's game, unless it's still the one that's `known`. Finding none is no news, since that
+// only means that the street was removed, or that the browser wouldn't store its game.
+pub fn changed_from(venue: Venue, known: Attempt) -> Attempt? {
+  text = try cupboard.get(key_of(venue))
+  if text == known.written() { none } else { Attempt.resumed(known.game.puzzle, text) }
+}
+
 pub fn keep_move(venue: Venue, attempt: Attempt) {
   cupboard.supersede(key_of(venue), attempt.written())
   cupboard.supersede(last_moved_key, venue.fragment())
 }
 
-// A hint isn't a move, so the kept walkouts stay, and so does a win that another tab has made.
-pub fn keep_hint(round: Round) {
-  attempt = attempt_at(round)
-  if attempt.game.is_won() { return }
-  cupboard.put(key_of(round.venue), Attempt { ..attempt, had_hint: true }.written())
-}
+// A hint isn't a move, so the street that was last moved in stays as it is.
+pub fn keep_hint(venue: Venue, attempt: Attempt) { cupboard.put(key_of(venue), attempt.written()) }
 
 pub fn forget(venue: Venue) { cupboard.remove(key_of(venue)) }
 

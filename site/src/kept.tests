@@ -106,26 +106,27 @@ test "two tabs keep each other's games, and one that's damaged costs nothing els
   expect open_tab("/").address() == "/#street-2"
 }
 
-test "on one street, the whole game of the tab that moved last is kept" {
-  (first, second) = (open_tab("/#street-2"), open_tab("/#street-2"))
-  second.press("o")
-  first.click("Hint")
-  for key in ["a", "e"] { first.press(key) }
-  second.press("a")
-  expect (trail(first), trail(second)) == ("AE", "OA")
-
-  first.reload()
-  call_out(first, "E")
-  expect (trail(first), first.name_of(css(".result .stars"))) == ("OAE", "3 of 3 stars")
+test "a tab that hasn't heard of a move yet still goes on from it" {
+  set_time_limit(120s)
+  tab = open_tab("/#street-2")
+  for (key, walkouts) in [("a", "OA"), ("z", ""), ("r", ""), ("h", "O")] {
+    tab.store(:local, street_2_key, forged("AE"))
+    tab.store(:local, street_2_key, forged("O"), is_heard: false)
+    expect trail(tab) == "AE"
+    tab.press(key)
+    expect trail(tab) == walkouts
+    tab.reload()
+    expect trail(tab) == walkouts
+  }
 }
 
 test "a hint, or a key that does nothing, leaves another tab's walkouts alone" {
-  (behind, ahead) = (open_tab("/#street-2"), open_tab("/#street-2"))
-  ahead.press("o")
-  for key in ["r", "z", "u", "h"] { behind.press(key) }
-  ahead.reload()
-  call_out(ahead, "AE")
-  expect (trail(ahead), ahead.name_of(css(".result .stars"))) == ("OAE", "2 of 3 stars")
+  (other, playing) = (open_tab("/#street-2"), open_tab("/#street-2"))
+  playing.press("o")
+  for key in ["u", "h"] { other.press(key) }
+  playing.reload()
+  call_out(playing, "AE")
+  expect (trail(playing), playing.name_of(css(".result .stars"))) == ("OAE", "2 of 3 stars")
 }
 
 test "stars that were won before games were kept stay" {

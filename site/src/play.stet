@@ -1,5 +1,7 @@
 // The game that's being played. A move changes the game at once, and its march only shows it.
+import storage
 import ./attempt { Attempt }
+import ./cupboard
 import ./friends
 import ./game { Advice, Game, stars }
 import ./kept
@@ -14,16 +16,20 @@ import ./win { Replay, Win }
 const rewind_speed = -2.5
 
 pub var round = town_round(1)
-pub var game = Game(@round.puzzle)
+var attempt = Attempt { game: Game(@round.puzzle) }
 pub var march: March? = none
 pub var march_time = 0.0
 pub var previewed: Vowel? = none
 pub var advice: Advice? = none
-pub var had_hint = false
 pub var friends_win: Win? = none
 
 // While this is being watched, the player's own game waits in `game`.
 pub var replay: Replay? = none
+
+pub live game = @attempt.game
+pub live had_hint = @attempt.had_hint
+
+live other_tabs = storage.watch(cupboard.prefix, on.outside_change: catch_up())
 
 // The game is the round's own.
 tested claim @game.puzzle == @round.puzzle
@@ -49,9 +55,7 @@ pub fn start(link: Link) {
   @friends_win = link.friends_win
   @replay = none
   friends.note_opened(link.round)
-  attempt = kept.attempt_at(link.round)
-  @game = attempt.game
-  @had_hint = attempt.had_hint
+  @attempt = kept.attempt_at(link.round)
   @advice = none
   stand_still()
 }
@@ -62,8 +66,9 @@ pub fn preview(vowel: Vowel?) {
 
 pub fn call_out(vowel: Vowel) {
   if @is_watching { return }
+  catch_up()
   before = @game.street()
-  if not @game.call(vowel) { return }
+  if not @attempt.game.call(vowel) { return }
   @advice = none
   keep_move()
   set_off(March { before, vowel })
@@ -71,7 +76,8 @@ pub fn call_out(vowel: Vowel) {
 
 pub fn undo() {
   if @is_watching { return }
-  vowel = @game.undo() else return
+  catch_up()
+  vowel = @attempt.game.undo() else return
   keep_move()
 
   // A hint to undo stays until it's been carried out, but a quick way may open before then.
@@ -82,11 +88,11 @@ pub fn undo() {
 
 pub fn start_over() {
   if @is_watching { return }
+  catch_up()
 
-  // With nothing to forget, it isn't a move, and mustn't replace another tab's game.
+  // With nothing to forget, it isn't a move.
   is_move = not @game.calls.is_empty() or @had_hint
-  @game = Game(@round.puzzle)
-  @had_hint = false
+  @attempt = Attempt { game: Game(@round.puzzle) }
   @advice = none
   if is_move { keep_move() }
   stand_still()
@@ -94,6 +100,7 @@ pub fn start_over() {
 
 pub fn ask_for_hint() {
   if @is_watching { return }
+  catch_up()
   @advice = @game.advice()
   if @advice is not none { charge_for_hint() }
 }
@@ -103,6 +110,7 @@ pub fn watch(counts_as_hint: Bool) {
   claim never uses Storage.set except [kept.keep_hint]
 
   win = @friends_win else return
+  catch_up()
   if counts_as_hint and not @game.is_won() { charge_for_hint() }
   stand_still()
   @replay = Replay(win)
@@ -124,18 +132,28 @@ pub fn stop_watching() {
   @replay = none
 }
 
+// Takes up whatever another tab has done to this street's game. A tab that was asleep may not have
+// heard of that yet, so every move and hint starts here too.
+fn catch_up() {
+  latest = kept.changed_from(@round.venue, @attempt) else return
+  has_moved = latest.game != @game
+  if has_moved or not latest.had_hint { @advice = none }
+  if has_moved and not @is_watching { stand_still() }
+  @attempt = latest
+}
+
 // Walkouts and stars are saved here alone, and never while a friend's game is being watched.
 fn keep_move() {
   proved require @replay is none
 
   if friends.was_removed(@round.venue) { friends.note_opened(@round) }
-  kept.keep_move(@round.venue, Attempt { game: @game, had_hint: @had_hint })
+  kept.keep_move(@round.venue, @attempt)
   if @game.is_won() { progress.record(@round.venue, @earned) }
 }
 
 fn charge_for_hint() {
-  @had_hint = true
-  if not friends.was_removed(@round.venue) { kept.keep_hint(@round) }
+  @attempt.had_hint = true
+  if not friends.was_removed(@round.venue) { kept.keep_hint(@round.venue, @attempt) }
 }
 
 fn set_off(walkout: March) {

@@ -168,15 +168,15 @@ test "passing a street on isn't a move or a hint, and doesn't list it" {
   expect tab.name_of(css(".result .stars")) == "3 of 3 stars"
 }
 
-test "a tab that's behind passes on its own street, and leaves the other tab's game alone" {
-  behind = open_tab("/#street-2")
-  behind.press("o")
-  ahead = open_tab("/#street-2")
-  ahead.press("a")
-  behind.press("h")
-  before = (everything_stored(behind), behind.texts(css(".notice")))
-  expect passed_link(behind).ends_with(street_2_after_o)
-  expect (everything_stored(behind), behind.texts(css(".notice"))) == before
+test "any tab passes on the street's one game, and leaves it and a hint's words alone" {
+  tab = open_tab("/#street-2")
+  tab.press("a")
+  other = open_tab("/#street-2")
+  for key in ["z", "o"] { other.press(key) }
+  tab.press("h")
+  before = (everything_stored(tab), tab.texts(css(".notice")))
+  expect passed_link(tab).ends_with(street_2_after_o)
+  expect (everything_stored(tab), tab.texts(css(".notice"))) == before
 }
 
 test "what's passed on follows the latest walkout, even while it's still marching" {
