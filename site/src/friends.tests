@@ -113,6 +113,16 @@ test "a move lists a street again that another tab has removed" {
   expect tidying.count(css("#friends .earned")) == 2
 }
 
+test "a street that's removed and opened again starts afresh in every tab" {
+  (playing, tidying) = (open_tab(secret_street), open_tab(numbered_street(1)))
+  playing.press("i")
+  tidying.click("Streets")
+  tidying.click("Remove CIKE · TEO")
+  expect playing.texts(css(".trail li")) == ["I"]
+  tidying.visit(secret_street)
+  expect (playing.count(css(".trail li")), tidying.count(css(".trail li"))) == (0, 0)
+}
+
 test "damage to the list costs no street its game or its stars" {
   tab = open_tab(numbered_street(1))
   tab.visit(secret_street)

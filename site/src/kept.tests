@@ -161,6 +161,26 @@ test "a game that couldn't be stored doesn't come back as an older one" {
   expect trail(tab) == ""
 }
 
+test "a move that the browser won't store wipes no other tab's game" {
+  (first, second) = (open_tab("/#street-2"), open_tab("/#street-2"))
+  first.press("o")
+  for tab in [first, second] { tab.set_storage_full(true) }
+  first.press("a")
+  second.press("h")
+  expect (trail(first), trail(second)) == ("OA", "O")
+}
+
+test "a tab whose move wasn't stored follows the others again once there's room" {
+  (first, second) = (open_tab("/#street-12"), open_tab("/#street-12"))
+  first.set_storage_full(true)
+  first.press("o")
+  first.set_storage_full(false)
+  for key in ["e", "a", "i"] { second.press(key) }
+  expect trail(first) == "EAI"
+  first.press("z")
+  expect (trail(first), trail(second)) == ("EA", "EA")
+}
+
 test "whatever two tabs do, a street opens with the walkouts of the tab that last moved there" {
   set_time_limit(180s)
   var rng = random.new(each(1, 2))
