@@ -30,12 +30,12 @@ All of this is in the browser, and there's no server.
 - A street has one game, whichever tab it's played in. Every tab that's open on it shows that game, with no reload and no march, and a move goes on from there. A tab that's watching isn't disturbed, and stopping brings back the game as it then stands.
 - A hint's cost belongs to that game, in every tab, until Start over. A hint's words show only in the tab that asked, and go when another tab changes the game.
 - A kept game that's damaged or illegal starts afresh, and costs no other game or stars.
-- If the browser won't store a game, the page says so once, and remembers it until the tab is reloaded. An older game on that street is dropped, since it isn't the one that you left.
+- If the browser won't store a game, the page says so once, and remembers it until the tab is reloaded or another tab stores that street's game. Other tabs don't see it. An older game on that street is dropped, since it isn't the one that you left.
 - The form keeps its phrases, its options and its offered link, and is the same in every tab. Clear empties it.
 
 Streets gives the number of walkouts for each game in progress, and lists other days' markets that are in progress, latest date first.
 
-"From friends" lists the 30 friend's streets that were opened most recently, latest first, by their garbled starting signs. They earn stars, outside the town's 36. Two links are the same street if their wording, starting signs, pickets and secrecy agree. You can remove any but the one that you're on. One that's removed or pushed off the list loses its game and stars. If another tab is still on it, the next move there lists it again.
+"From friends" lists the 30 friend's streets that were opened most recently, latest first, by their garbled starting signs. They earn stars, outside the town's 36. Two links are the same street if their wording, starting signs, pickets and secrecy agree. You can remove any but the one that you're on. One that's removed or pushed off the list loses its game and stars. If another tab is still on it, the next move there lists it again, with that tab's game. If it's opened again first, it starts afresh in every tab.
 
 ## Sending a result
 

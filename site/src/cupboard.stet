@@ -4,12 +4,19 @@ import widgets/toasts
 
 pub const prefix = "vowels-walk-out/"
 
-// What the browser wouldn't store lasts until the page is reloaded.
-var unsaved = Map<Text, Text>()
+// `over` is the older text that the browser still held.
+data Unsaved { text: Text, over: Text? }
+
+// What the browser wouldn't store lasts until the page is reloaded, or another tab stores that key.
+var unsaved = Map<Text, Unsaved>()
 var has_warned = false
 
 pub fn get(key: Str) -> Text? {
-  if @unsaved.get(key) is some(text) { text } else { Storage.get(:local, prefix + key) }
+  stored = Storage.get(:local, prefix + key)
+  held = @unsaved.get(key) else return stored
+  if stored is none or stored == held.over { return held.text }
+  _ = @unsaved.swap_remove(key)
+  stored
 }
 
 // What follows `start` in each key that begins with it.
@@ -25,7 +32,7 @@ pub fn put(key: Str, text: Str) {
     return
   }
 
-  @unsaved[key] = text
+  @unsaved[key] = Unsaved { text, over: Storage.get(:local, prefix + key) }
   if not @has_warned {
     @has_warned = true
     toasts.show("This browser isn’t keeping your games, so a reload may lose them.", kind: :warning)
@@ -35,7 +42,7 @@ pub fn put(key: Str, text: Str) {
 // The same, but if the browser refuses, a reload finds nothing rather than something out of date.
 pub fn supersede(key: Str, text: Str) {
   put(key, text)
-  if @unsaved.has(key) { _ = Storage.set(:local, prefix + key, none) }
+  if @unsaved.has(key) and Storage.set(:local, prefix + key, none) { @unsaved[key].over = none }
 }
 
 pub fn remove(key: Str) {

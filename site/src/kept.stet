@@ -28,6 +28,11 @@ pub fn keep_move(venue: Venue, attempt: Attempt) {
 // A hint isn't a move, so the street that was last moved in stays as it is.
 pub fn keep_hint(venue: Venue, attempt: Attempt) { cupboard.put(key_of(venue), attempt.written()) }
 
+// Stores the game that the street opens with, for any tab that still has one that was forgotten.
+pub fn begin(round: Round) {
+  cupboard.put(key_of(round.venue), attempt_at(round).written())
+}
+
 pub fn forget(venue: Venue) { cupboard.remove(key_of(venue)) }
 
 // The street that was last moved in, if its game is in progress.

@@ -54,6 +54,7 @@ pub fn start(link: Link) {
   @round = link.round
   @friends_win = link.friends_win
   @replay = none
+  if friends.was_removed(link.round.venue) { kept.begin(link.round) }
   friends.note_opened(link.round)
   @attempt = kept.attempt_at(link.round)
   @advice = none
