@@ -24,7 +24,8 @@ It's written in Stet, whose pages are experimental. It has been tried only in Ch
 All of this is in the browser, and there's no server.
 
 - Every street keeps its own game: in town, each date's market, and each friend's street. It reopens as you left it, won or not, with no marches, and Undo works back to the start.
-- A hint's words aren't kept, but its cost is. Start over forgets the game and the hint, and never your best stars. It can be pressed after a hint, even with no walkouts.
+- A hint's words aren't kept, but its cost is. Start over clears the game and the hint without asking, and never your best stars. It can be pressed after a hint, even with no walkouts.
+- When Start over clears any walkouts, the page says that Undo brings them back. In that tab, Undo then restores the whole game, with the cost of any hint taken before or since, in any tab. That's a move like any other. A second Start over doesn't lose the chance. It ends with the next walkout on that street in any tab, a reload, or leaving the street. Opening a result on the same street isn't leaving it.
 - A *move* is a walkout, an Undo or a Start over. A hint isn't one, so it doesn't change which street the bare address opens.
 - A game is *in progress* if it has a walkout and isn't won. The bare address opens the street that you last moved in if that's in progress, and otherwise the first street in town that has no stars. A link that can't be opened always leads to the latter.
 - A street has one game, whichever tab it's played in. Every tab that's open on it shows that game, with no reload and no march, and a move goes on from there. A tab that's watching isn't disturbed, and stopping brings back the game as it then stands.
@@ -139,7 +140,7 @@ Some steps are also proved never to crash, even on a forged link: working out a 
 - Strikers join the line before the vacancies are filled, so if they outnumber the pickets, the extra ones come straight back.
 - Reading order goes a shop at a time, so both lines of one sign come before the next sign.
 - A hint to undo counts down as you undo. If you reach a street that five walkouts can restore, it shows that way instead, even if it's over par.
-- Start over forgets that a hint was taken, since the stars are the player's own record.
+- Start over forgets that a hint was taken, unless it's undone, since the stars are the player's own record.
 - Customers say what each sign should read, unless a friend has chosen to make you guess. Then a shop's window doesn't show what a word means until the word is right.
 - A customer's remark is always the same size. A word that's too long for the bubble is cut short, and ends in "…".
 

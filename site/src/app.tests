@@ -53,6 +53,8 @@ test "reading the rules leaves the game as it was" {
   expect tab.is_visible("How to play")
   for topic in [
     "Your games are kept",
+    "whichever tab you play it in",
+    "Undo brings the game back",
     "the last 30 streets",
     "up to 99 walkouts",
     "Watch",

@@ -3,13 +3,41 @@ import crc
 import json { Json }
 import ./game { Game }
 import ./puzzle { Puzzle }
+import ./street { Vowel }
 import ./wording { only_vowels, spell }
 
-pub data Attempt { game: Game, had_hint: Bool = false }
+pub data Attempt { game: Game, had_hint: Bool = false, tally: Tally = Tally {} }
+
+// How many there have ever been on the street. Neither Undo nor Start over takes one away, so a tab
+// can tell what happened while it was asleep.
+pub data Tally { walkouts: u32 = 0, hints: u32 = 0 }
+Tally is Json
+
+// Returns false, and changes nothing, if the walkout isn't allowed.
+pub fn Attempt.call(edit self, vowel: Vowel) -> Bool {
+  if not @game.call(vowel) { return false }
+  @tally.walkouts +%= 1
+  true
+}
+
+pub fn Attempt.hinted(self) -> Attempt {
+  Attempt { ..self, had_hint: true, tally: Tally { ..@tally, hints: @tally.hints +% 1 } }
+}
+
+pub fn Attempt.started_over(self) -> Attempt { Attempt { game: Game(@game.puzzle), tally: @tally } }
+
+// The game that Start over `cleared`, with the cost of any hint taken before or since. Returns none
+// if there has been a walkout since.
+pub fn Attempt.bringing_back(self, cleared: Attempt) -> Attempt? {
+  if not @game.calls.is_empty() or @tally.walkouts != cleared.tally.walkouts { return none }
+  had_hint = cleared.had_hint or @had_hint or @tally.hints != cleared.tally.hints
+  Attempt { game: cleared.game, had_hint, tally: @tally }
+}
 
 // The walkouts are all that's kept of the street, and they're played again when it's opened.
 // `check` shows damage without that, for a list of streets that would be slow to draw up.
-data Record { calls: Text, had_hint: Bool, is_won: Bool, check: u32 }
+// It leaves out the tally, which older records don't have.
+data Record { calls: Text, had_hint: Bool, is_won: Bool, check: u32, tally: Tally = Tally {} }
 Record is Json { is_saved = true }
 
 fn checksum(calls: Str, had_hint: Bool, is_won: Bool) -> u32 {
@@ -24,7 +52,7 @@ fn Record.read(text: Str) -> Record? {
 pub fn Attempt.written(self) -> Text {
   (calls, is_won) = (spell(@game.calls), @game.is_won())
   check = checksum(calls, @had_hint, is_won)
-  json.encode(Record { calls, had_hint: @had_hint, is_won, check })
+  json.encode(Record { calls, had_hint: @had_hint, is_won, check, tally: @tally })
 }
 
 // Starts afresh if the text is damaged, or if its walkouts aren't legal on this street.
@@ -34,7 +62,7 @@ pub fn Attempt.resumed(puzzle: Puzzle, text: Str) -> Attempt {
   if Record.read(text) is some(record)
       and only_vowels(record.calls) is some(calls)
       and Game.replayed(puzzle, calls) is some(game) {
-    Attempt { game, had_hint: record.had_hint }
+    Attempt { game, had_hint: record.had_hint, tally: record.tally }
   } else {
     Attempt { game: Game(puzzle) }
   }

@@ -9,8 +9,8 @@ pub fn forged(walkouts: Str, had_hint: Bool = false) -> Text {
 
 fn fresh() -> Attempt { Attempt { game: Game(sample_puzzle()) } }
 
-test "any game resumes as it was left" (picks: List<u8>, had_hint: Bool) {
-  var left = Attempt { ..fresh(), had_hint }
+test "any game resumes as it was left" (picks: List<u8>, had_hint: Bool, tally: Tally) {
+  var left = Attempt { ..fresh(), had_hint, tally }
   for pick in picks { _ = left.game.call(calls("AEIOU")[pick % 5]) }
   expect Attempt.resumed(sample_puzzle(), left.written()) == left
   expect walkouts_at_a_glance(left.written())

@@ -1,6 +1,6 @@
 // The controls under the street.
 import icons { Icon }
-import ./notices { commentary, hint, verdict }
+import ./notices { commentary, hint, started_over, verdict }
 import ./panels
 import ./play
 import ./sharing { PassButton, ShareButton }
@@ -14,8 +14,12 @@ live notice = if play.replay is some(replay) {
   commentary(replay)
 } else if play.is_celebrating {
   verdict(play.game, play.had_hint)
+} else if play.advice is some(advice) {
+  hint(advice)
+} else if play.can_bring_back {
+  started_over
 } else {
-  play.advice.map(hint) else play.round.tip
+  play.round.tip
 }
 
 pub view Dock() {
@@ -110,7 +114,11 @@ view Tools() {
   is_fresh = play.game.calls.is_empty()
 
   <div class="tools">
-    <button class="ghost" disabled={play.is_watching or is_fresh} on.click={play.undo()}>
+    <button
+      class="ghost"
+      disabled={play.is_watching or (is_fresh and not play.can_bring_back)}
+      on.click={play.undo()}
+    >
       <Icon name={icons.undo_2}/>"Undo"
     </button>
     <button

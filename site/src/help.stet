@@ -28,7 +28,11 @@ pub view Help() {
     </p>
     <p>
       <strong>"Your games are kept"</strong>
-      " in this browser, one for each street, and so is the form. A hint still costs its star after a reload. Start over forgets the game and the hint, but never your best stars."
+      " in this browser, and so is the form. Each street has one game, whichever tab you play it in. A hint costs its star in every tab, and after a reload."
+    </p>
+    <p>
+      <strong>"Start over"</strong>
+      " clears the game and the hint, but never your best stars. In that tab, Undo brings the game back, with the cost of any hint taken before or since. The chance ends with the next walkout on that street, a reload, or leaving the street."
     </p>
     <p>
       <strong>"Streets"</strong>

@@ -1,7 +1,8 @@
 import random
 import test_tabs { BrowserTab, css, open_blank_tab, open_tab, wait }
-import ./attempt { forged }
+import ./attempt { Attempt, forged }
 import ./reading { call_out, pickets, signs }
+import ./round { town_round }
 
 with test_tabs
 
@@ -118,6 +119,21 @@ test "a tab that hasn't heard of a move yet still goes on from it" {
     tab.reload()
     expect trail(tab) == walkouts
   }
+}
+
+test "a tab that slept through a hint or a walkout knows what Undo may bring back" {
+  set_time_limit(120s)
+  tab = open_tab("/#street-2")
+  for key in ["o", "r"] { tab.press(key) }
+  var meanwhile = Attempt.resumed(town_round(2).puzzle, tab.stored(:local, street_2_key) else "")
+  was_hint = each(true, false)
+  if was_hint { meanwhile = meanwhile.hinted() } else { _ = meanwhile.call('A') }
+  tab.store(:local, street_2_key, meanwhile.started_over().written(), is_heard: false)
+
+  tab.press("z")
+  expect trail(tab) == if was_hint { "O" } else { "" }
+  call_out(tab, if was_hint { "AE" } else { "OAE" })
+  expect tab.count(css(".result .earned")) == if was_hint { 2 } else { 3 }
 }
 
 test "a hint, or a key that does nothing, leaves another tab's walkouts alone" {

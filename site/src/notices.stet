@@ -3,6 +3,8 @@ import ./game { Advice, Game }
 import ./passing { Refusal }
 import ./win { Replay, Win, max_shared_walkouts }
 
+pub const started_over = "Your walkouts are cleared. Undo brings them back."
+
 pub fn verdict(game: Game, had_hint: Bool) -> Text {
   (taken, par) = (game.calls.size, game.puzzle.par())
   measure = if taken == par { "Nobody could do it in fewer." } else { "It can be done in {par}." }

@@ -23,11 +23,16 @@ pub var previewed: Vowel? = none
 pub var advice: Advice? = none
 pub var friends_win: Win? = none
 
+// The game as it was when this tab last cleared its walkouts.
+var cleared: Attempt? = none
+
 // While this is being watched, the player's own game waits in `game`.
 pub var replay: Replay? = none
 
 pub live game = @attempt.game
 pub live had_hint = @attempt.had_hint
+live brought_back = if @cleared is some(cleared) { @attempt.bringing_back(cleared) } else { none }
+pub live can_bring_back = @brought_back is not none
 
 live other_tabs = storage.watch(cupboard.prefix, on.outside_change: catch_up())
 
@@ -51,6 +56,7 @@ pub live suggested = if @advice is some(:go_on(way)) { way.first() } else { none
 pub live earned = stars(@game.calls.size, @game.puzzle.par(), @had_hint)
 
 pub fn start(link: Link) {
+  if link.round.venue != @round.venue { @cleared = none }
   @round = link.round
   @friends_win = link.friends_win
   @replay = none
@@ -69,7 +75,7 @@ pub fn call_out(vowel: Vowel) {
   if @is_watching { return }
   catch_up()
   before = @game.street()
-  if not @attempt.game.call(vowel) { return }
+  if not @attempt.call(vowel) { return }
   @advice = none
   keep_move()
   set_off(March { before, vowel })
@@ -78,6 +84,15 @@ pub fn call_out(vowel: Vowel) {
 pub fn undo() {
   if @is_watching { return }
   catch_up()
+  if @brought_back is some(whole) {
+    @attempt = whole
+    @cleared = none
+    @advice = none
+    keep_move()
+    stand_still()
+    return
+  }
+
   vowel = @attempt.game.undo() else return
   keep_move()
 
@@ -93,7 +108,8 @@ pub fn start_over() {
 
   // With nothing to forget, it isn't a move.
   is_move = not @game.calls.is_empty() or @had_hint
-  @attempt = Attempt { game: Game(@round.puzzle) }
+  if not @game.calls.is_empty() { @cleared = @attempt }
+  @attempt = @attempt.started_over()
   @advice = none
   if is_move { keep_move() }
   stand_still()
@@ -153,7 +169,7 @@ fn keep_move() {
 }
 
 fn charge_for_hint() {
-  @attempt.had_hint = true
+  @attempt = @attempt.hinted()
   if not friends.was_removed(@round.venue) { kept.keep_hint(@round.venue, @attempt) }
 }
 
