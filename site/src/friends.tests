@@ -113,6 +113,17 @@ test "a move lists a street again that another tab has removed" {
   expect tidying.count(css("#friends .earned")) == 2
 }
 
+test "a hint on a removed street still costs its star once another tab lists it again" {
+  set_time_limit(120s)
+  (hinted, moving) = (open_tab(secret_street), open_tab(secret_street))
+  tidying = open_tab(numbered_street(1))
+  tidying.click("Streets")
+  tidying.click("Remove CIKE · TEO")
+  hinted.press("h")
+  for key in ["i", "o"] { moving.press(key) }
+  expect tidying.count(css("#friends .earned")) == 2
+}
+
 test "a street that's removed and opened again starts afresh in every tab" {
   (playing, tidying) = (open_tab(secret_street), open_tab(numbered_street(1)))
   playing.press("i")
