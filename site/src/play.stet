@@ -156,7 +156,11 @@ fn catch_up() {
   has_moved = latest.game != @game
   if has_moved or not latest.had_hint { @advice = none }
   if has_moved and not @is_watching { stand_still() }
+
+  // A hint couldn't be kept if its street had been removed, or if the browser had no room.
+  owes_hint = @had_hint and latest.tally.hints < @attempt.tally.hints
   @attempt = latest
+  if owes_hint and @game.is_in_progress() { charge_for_hint() }
 }
 
 // Walkouts and stars are saved here alone, and never while a friend's game is being watched.
