@@ -1,5 +1,5 @@
 import test_tabs { BrowserTab, css, open_tab }
-import ./reading { boards, is_inside, painted, runs_into, signs, street_of }
+import ./reading { boards, call_out, is_inside, painted, runs_into, signs, street_of }
 import ./wording { single_characters, tidy, unruly_characters, vowels_of }
 
 with test_tabs
@@ -34,6 +34,23 @@ test "wide letters stay apart, and on their boards" {
   tab.resize(width, height)
   expect signs(tab) == "WWWMMMŒIVRI/ЖЮЖЮ@HIMI"
   expect blemishes(tab) == []
+}
+
+test "a soft hyphen in a link that's been sent takes no room on the board" {
+  tab = open_tab("/#friend-QklSVEhEQVl8T0F8SXxvcGVu")
+  plain = painted(tab)
+  tab.visit("/#friend-QklSVEjCrURBWXxPQXxJfG9wZW4")
+  expect signs(tab) == "BORTHDAY"
+  expect tab.bounding_boxes(css(".consonant")) == plain[2..].map(letter => letter.box)
+  call_out(tab, "O")
+  expect tab.has_text(css(".notice"), "Back to work")
+}
+
+test "a link that's been sent with an invisible sign keeps its blank shop" {
+  tab = open_tab("/#friend-SEFQUFkgQklSVEhEQVkK4oCLfFVBSXxBVUlVfG9wZW4")
+  expect (signs(tab), tab.texts(css("#score"))) == ("HUPPYBARTHDIY/", ["0 walkouts · par 5"])
+  call_out(tab, "AIAIU")
+  expect signs(tab) == "HAPPYBIRTHDAY/" and tab.has_text(css(".notice"), "Back to work")
 }
 
 // Each character is painted beside itself and beside a crooked vowel, on each line of a sign.

@@ -186,6 +186,45 @@ test "nineteen families fit on a sign beside a vowel" {
   expect signs(friend) == "A" + family.repeat(19)
 }
 
+fn wording_in_link(tab: BrowserTab) -> Text {
+  code = tab.value("Link").cut_text("#friend-").1 else panic("it has no code")
+  (codec.from_base64(code) else panic("it isn't base64")).utf8_lossy().cut('|').0
+}
+
+test "an invisible character that's pasted in is dropped, and isn't counted" {
+  set_time_limit(120s)
+  tab = order_signs("tea", "")
+  for phrase in [
+    "Happy birth\u{ad}day Susan",
+    "Happy birthday \u{200b}Susan",
+    "\u{200e}Happy birthday Susan",
+    "Happy birthday Susan\u{2060}",
+    "Happy birthday \u{202a}Susan\u{202c}",
+  ] {
+    tab.type("Sign 1", phrase)
+    tab.click("Scramble")
+    expect wording_in_link(tab) == "HAPPY BIRTHDAY SUSAN"
+    tab.type("Sign 1", phrase + "!")
+    tab.click("Scramble")
+    expect tab.texts(css("#outcome"))
+      == ["“HAPPY BIRTHDAY SUSAN!” has 21 characters, and a sign has room for 20."]
+  }
+}
+
+test "a phrase of nothing but an invisible character gets no shop" {
+  expect wording_in_link(order_signs("Happy birthday", "\u{200b}")) == "HAPPY BIRTHDAY"
+}
+
+test "an emoji keeps its invisible parts in the link" {
+  set_time_limit(120s)
+  phrase = each(
+    "I \u{2764}\u{fe0f} YOU SO VERY MUCH",
+    "A" + "👨\u{200d}👩\u{200d}👧\u{200d}👦".repeat(19),
+    "WALES 🏴\u{e0067}\u{e0062}\u{e0077}\u{e006c}\u{e0073}\u{e007f}",
+  )
+  expect wording_in_link(order_signs(phrase, "")) == phrase
+}
+
 test "a character of more than 20 code points is refused" {
   tab = order_signs("AX" + "\u{331}".repeat(20), "")
   expect tab.texts(css("#outcome"))
