@@ -1,6 +1,6 @@
 import ./lettering { board_width }
 import ./street { is_vowel }
-import ./wording { letters_of, single_characters, tidy }
+import ./wording { invisibles, letters_of, single_characters, tidy, with_one_more }
 
 fn spots(signs: [Text], is_narrow: Bool) -> List<Spot> {
   Layout(letters_of(signs), 3, is_narrow).glyphs().map(glyph => glyph.spot)
@@ -8,6 +8,18 @@ fn spots(signs: [Text], is_narrow: Bool) -> List<Spot> {
 
 test "a letter's spot doesn't depend on which vowels are around it" {
   expect spots(["BIRD SEED", "WINE"], false) == spots(["BARD SAID", "WANU"], false)
+}
+
+test "no invisible character in a link moves a letter, wherever it stands" {
+  set_time_limit(120s)
+  sign = "WÉ'A TO BE!"
+  plain = spots([sign], false)
+  for point in invisibles() {
+    expect (point, spots(["{point}"], false)) == (point, [])
+    for linked in with_one_more(sign, point) {
+      expect (linked, spots([linked], false)) == (linked, plain)
+    }
+  }
 }
 
 test "a long sign breaks at the space that leaves it largest" {

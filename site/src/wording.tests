@@ -26,6 +26,53 @@ fn chars_with(property: Str) -> List<Char> {
   found
 }
 
+// All that Unicode says has no look of its own, and the marks that word processors leave in text.
+pub fn invisibles() -> List<Char> {
+  chars_with("Default_Ignorable_Code_Point")
+    + chars_with("Control").filter(control => not control.is_space())
+    + ['\u{fff9}', '\u{fffa}', '\u{fffb}', '\u{fffc}']
+}
+
+// The sign with `point` put in at each place in turn.
+pub fn with_one_more(sign: Str, point: Char) -> List<Text> {
+  letters = sign.chars.list()
+  List.filled_by(letters.size + 1, at => text_of(letters[..at] + [point] + letters[at..]))
+}
+
+test "any invisible character is dropped, wherever it's put in plain writing" {
+  set_time_limit(120s)
+  for point in invisibles() {
+    expect (point, tidy(" {point}{point} ")) == (point, "")
+    for phrase in with_one_more("e\u{301}'a Жw!", point) {
+      expect (phrase, tidy(phrase)) == (phrase, "É'A ЖW!")
+    }
+  }
+}
+
+test "what shapes a visible character stays, and nothing that's pasted round it does" {
+  shaped: List<Text> = [
+    "7\u{fe0f}\u{20e3}",
+    "☺\u{fe0e}",
+    "🏳\u{fe0f}\u{200d}⚧\u{fe0f}",
+    "👩🏽\u{200d}❤\u{fe0f}\u{200d}💋\u{200d}👨🏿",
+    "🏴\u{e0067}\u{e0062}\u{e0073}\u{e0063}\u{e0074}\u{e007f}",
+    "葛\u{e0100}",
+    "∩\u{fe00}",
+    "ᠠ\u{180b}",
+    "क्\u{200d}ष",
+    "क्\u{200c}ष",
+    "ශ්\u{200d}රී",
+    "ന്\u{200d}",
+    "\u{115f}\u{1161}",
+    "\u{1100}\u{1160}",
+  ]
+  for text in shaped + chars_with("Emoji").map(emoji => "{emoji}\u{fe0f}") {
+    expect tidy("\u{200d}{text}\u{ad} \u{fe0f}A") == "{text} A"
+  }
+
+  expect tidy("\u{e0067}🎂\u{e0067}\u{200c}\u{200d} 🎂\u{200d}A") == "🎂 🎂A"
+}
+
 test "any mark is refused on a letter that can walk out, and accepted on one that stays put" {
   letter = each("a", "e", "i", "o", "u", "o\u{200d}", "x", "é", "ẹ")
   for mark in chars_with("Mark").filter(mark => not unicode.is_default_ignorable(mark)) {
