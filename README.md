@@ -57,7 +57,13 @@ Streets gives the number of walkouts for each game in progress, and lists other 
 
 ## What a sign may say
 
-The form tidies a phrase first: it's put in capitals, with one space between words, and each accent is joined to its letter where Unicode can do that. A link's wording is taken as it stands. Both then follow these rules, and a link that breaks one gets the notice for a link that can't be opened.
+The form tidies a phrase first: its invisible characters are dropped, it's put in capitals, with one space between words, and each accent is joined to its letter where Unicode can do that. A phrase with nothing left is empty, and gets no shop.
+
+- The *invisible* characters are those that Unicode calls default ignorable, such as a soft hyphen, a zero-width space or a direction mark. So are control characters other than white space, and U+FFF9 to U+FFFC. Any white space, and a blank braille cell, is a space.
+- One that shapes a visible character stays: a joiner between emoji, an emoji's variation selector, a flag's tags, a joiner or non-joiner in a script such as Devanagari, a variation selector after an ideograph or a symbol, and a filler in an unfinished Hangul syllable. None of them stays after a Latin, Greek or Cyrillic letter.
+- A link's wording is taken as it stands, so links that were sent with invisible characters open the same streets. Those take no room on the board, and a sign with nothing else is a shop with a blank board. In a link, one that's joined to nothing still counts toward its sign's 20.
+
+The form's wording and a link's then follow these rules, and a link that breaks one gets the notice for a link that can't be opened.
 
 - A street has one to four signs, and at least one A, E, I, O or U.
 - A sign has up to 20 characters, counted as a reader sees them. An emoji with its skin tone or joined parts is one, and so is a flag, or a letter with its marks. A refusal counts in the same way. A skin tone that follows a vowel is a character of its own.

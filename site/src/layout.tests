@@ -44,7 +44,8 @@ test "every vowel has a glyph of its own, on its sign's board" (
 test "each character that a reader counts is painted whole, as one glyph" (picks: [u8; 19]) {
   characters = ["E"] + picks.map(n => single_characters[n % single_characters.size])
   layout = Layout(letters_of([characters.join("")]), 3, false)
-  expect layout.glyphs().map(glyph => glyph.text) == characters
+  expect layout.glyphs().map(glyph => glyph.text)
+    == characters.map(text => text.replace("O\u{200d}", "O"))
 }
 
 test "the line stays in order and in the picture, however many join it" {

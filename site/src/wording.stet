@@ -1,5 +1,6 @@
 // What a sign may say, and how signs become the street's one row of letters.
 import unicode
+import ./ink { inked }
 import ./street { Street, Vowel, is_vowel }
 
 // These are as much as the drawing has room for.
@@ -9,16 +10,10 @@ pub const max_sign_length = 20
 // The most code points that one character may be made of.
 const max_character_size = 20
 
-// Signs are painted in capitals, with one space between words.
+// Signs are painted in capitals, with one space between words, and with nothing that doesn't show.
 pub fn tidy(phrase: Str) -> Text {
-  capitals = unicode.nfc(unicode.upper(phrase)).chars.list()
-  text_of(capitals.map(letter => if is_gap(letter) { ' ' } else { letter }))
-    .words()
-    .list()
-    .join(" ")
+  unicode.nfc(unicode.upper(inked(phrase))).words().list().join(" ")
 }
-
-fn is_gap(letter: Char) -> Bool { letter < ' ' or unicode.trim("{letter}").is_empty() }
 
 // Says why these tidied signs can't make a street, or none if they can.
 pub fn problem_with(signs: [Text]) -> Text? {
@@ -49,7 +44,7 @@ pub fn problem_with(signs: [Text]) -> Text? {
 
 // The characters that a reader sees, each of which may be several code points. Unicode joins a few
 // things to a vowel that are plainly separate from it, such as a skin tone, so a vowel keeps only
-// its marks and whatever is invisible.
+// its marks and whatever is invisible. Wording that wasn't tidied may have some that don't show.
 pub fn characters_of(sign: Str) -> List<Text> {
   claim every text in result { text.char_count() > 0 }
 

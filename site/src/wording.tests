@@ -71,6 +71,8 @@ test "what shapes a visible character stays, and nothing that's pasted round it 
   }
 
   expect tidy("\u{e0067}🎂\u{e0067}\u{200c}\u{200d} 🎂\u{200d}A") == "🎂 🎂A"
+  expect tidy("\u{600}A\u{200d} \u{d4e}A\u{200d}") == "\u{600}A \u{d4e}A"
+  expect tidy("ന്" + "\u{200d}\u{200c}".repeat(20)) == "ന്\u{200d}"
 }
 
 test "any mark is refused on a letter that can walk out, and accepted on one that stays put" {
@@ -151,8 +153,10 @@ test "a sign holds 20 of what a reader counts, and a refusal gives the reader's 
 ) {
   for count in 1..=24 {
     sign = "E" + picks[1..count].map(n => single_characters[n % single_characters.size]).join("")
-    refusal = "“{sign}” has {count} characters, and a sign has room for 20."
+    shown = sign.replace("O\u{200d}", "O")
+    refusal = "“{shown}” has {count} characters, and a sign has room for 20."
     expect problem_with([tidy(sign)]) == if count <= 20 { none } else { some(refusal) }
+    expect (problem_with([sign]) is none) == (count <= 20)
   }
 }
 
