@@ -12,7 +12,7 @@ It's written in Stet, whose pages are experimental. It has been tried only in Ch
 
     stet run --watch    # serves the page
     stet prove          # proves the claims
-    stet test           # runs the tests, which need Chromium
+    stet test --scripts # runs the tests, which need Chromium and node
     stet release        # writes the site to site/dist
 
 ## Questions for the owner
@@ -69,6 +69,7 @@ The form's wording and a link's then follow these rules, and a link that breaks 
 - A sign has up to 20 characters, counted as a reader sees them. An emoji with its skin tone or joined parts is one, and so is a flag, or a letter with its marks. A refusal counts in the same way. A skin tone that follows a vowel is a character of its own.
 - One character may be made of up to 20 code points.
 - Signs are painted left to right, so a letter of any script that runs right to left, such as Hebrew or Arabic, is refused. Such a script's digits and punctuation aren't letters, and are accepted.
+- Wherever the page quotes a sign, it reads in the order that it's painted, and leaves the words around it alone. That goes for a customer's bubble, Streets, and the form's offer and refusals, but not for the fields that you type in.
 - A plain A, E, I, O or U can't carry a mark, as in A̱, since it would walk out without it. The refusal names the letter. Something invisible, such as a joiner or a variation selector, doesn't count as a mark.
 
 ## The rules, and what's proved

@@ -67,11 +67,10 @@ function chunks(items, size) {
 const steered = everyCharacter(/[\p{Bidi_Control}\t\v\r\x1c-\x1f\x85\u2028\u2029]/u).flatMap((mark) =>
   [`${mark}HAT 12 34!`, `H${mark}A${mark}(1) ${mark}2 ٣ ٤`, `١ ٢ 5-6,A${mark}`]);
 
-// The digits, punctuation and symbols of the scripts that run right to left, in pairs.
-const backward = chunks(
-  everyCharacter(/[[\u0590-\u08ff\ufb1d-\ufdff\ufe70-\ufeff\u{10800}-\u{10fff}\u{1e800}-\u{1efff}]&&[\p{N}\p{P}\p{S}]]/v),
-  14,
-).map((row) => chunks(row, 7).map((word) => word.join("")).join(" ").replace(" ", "A 1 "));
+// The digits, punctuation and symbols of the scripts that run right to left.
+const blocks = /[\u0590-\u08ff\ufb1d-\ufdff\ufe70-\ufeff\u{10800}-\u{10fff}\u{1e800}-\u{1efff}]/u;
+const backward = chunks(everyCharacter(blocks).filter((text) => /[\p{N}\p{P}\p{S}]/u.test(text)), 14)
+  .map((row) => `A${row.slice(0, 7).join("")} 1 ${row.slice(7).join("")}`);
 
 async function scramble(tab, phrases) {
   for (const [index, phrase] of phrases.entries()) {

@@ -1,6 +1,6 @@
 // What a customer says about a sign.
 import ./street { Street }
-import ./wording { characters_of, signs_of }
+import ./wording { characters_of, quotes_of }
 
 const doubts: List<Text> = ["I came for", "I wanted", "Surely it’s", "They mean"]
 const cheers: List<Text> = ["That’s more like it!", "Just what I wanted!", "I knew it!", "At last!"]
@@ -46,9 +46,9 @@ pub fn disclosed(sign: Str, goal: Str, is_secret: Bool) -> Text {
 
 // All that the picture tells a player, for one who can't see it.
 pub fn describe(street: Street, goal: [Char], is_secret: Bool) -> Text {
-  goals = signs_of(goal)
+  goals = quotes_of(goal)
   var text = ""
-  for at, sign in signs_of(street.letters) {
+  for at, sign in quotes_of(street.letters) {
     wanted = disclosed(sign, goals[at], is_secret)
     text.add(if sign == goals[at] { "{sign} is right. " } else { "{sign} should be {wanted}. " })
   }

@@ -10,7 +10,7 @@ import ./play
 import ./preview { Preview }
 import ./shop { Shop }
 import ./street { Street }
-import ./wording { signs_of }
+import ./wording { quotes_of }
 
 const paints = 5
 
@@ -29,8 +29,8 @@ task follow_window {
 pub view Scene(street: Street, goal: [Char], is_secret: Bool) {
   live layout = Layout(goal, street.pickets.size, @window_size.0 < @window_size.1)
   live top = if @window_size.1 <= low_window { @layout.above_signs() } else { 0.0 }
-  live signs = signs_of(street.letters)
-  live goals = signs_of(goal)
+  live signs = quotes_of(street.letters)
+  live goals = quotes_of(goal)
   live actors = match play.march {
     some(march) => march.actors(play.march_time, goal, @layout)
     none => at_rest(street, goal, @layout)

@@ -12,7 +12,7 @@ import ./progress
 import ./round { Venue }
 import ./stars { StarRow }
 import ./town
-import ./wording { signs_of }
+import ./wording { quotes_of }
 
 var in_progress = Map<Venue, Int>()
 var from_friends: List<Listing> = []
@@ -81,7 +81,7 @@ view FromFriends() {
 
 view FriendsStreet(listing: Listing) {
   venue = Venue.friend(listing.code)
-  name = signs_of(listing.glimpse.letters).join(" · ")
+  name = quotes_of(listing.glimpse.letters).join(" · ")
   secrecy = if listing.glimpse.is_secret { ", and the wording is a secret" } else { "" }
 
   <li>
@@ -107,7 +107,7 @@ view StreetLink(venue: Venue, name: Str, detail: Str) {
     aria-current={if play.round.venue == venue { "page" }}
     on.click={panels.close()}
   >
-    <strong>{name}</strong>
+    <strong class="as-painted">{name}</strong>
     <small>{detail}</small>
     <span class="standing">
       <StarRow count={progress.stars_at(venue)}/>

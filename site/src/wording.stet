@@ -87,6 +87,10 @@ pub fn signs_of(letters: [Char]) -> List<Text> {
   text_of(letters).split('\n').list().map(sign => "{sign}")
 }
 
+// The signs as the page quotes them, with just what's painted. Give their element the class
+// `as-painted` too, or a browser would still turn some digits and punctuation round.
+pub fn quotes_of(letters: [Char]) -> List<Text> { signs_of(letters).map(sign => inked(sign)) }
+
 pub fn text_of(letters: [Char]) -> Text {
   claim result.chars.list() == letters
 

@@ -9,7 +9,7 @@ import ./challenge { Challenge }
 import ./panel_frame { PanelFrame }
 import ./panels
 import ./scrambler { Difficulty }
-import ./wording { letters_of, max_sign_length, max_signs, problem_with, signs_of, tidy }
+import ./wording { letters_of, max_sign_length, max_signs, problem_with, quotes_of, tidy }
 
 const examples: List<Text> = ["Happy birthday", "Dear Susan", "Cake at five", "Bring a fork"]
 
@@ -130,7 +130,7 @@ view Outcome() {
       and challenge.puzzle.goal == letters_of(@order.signs) {
     <Offer challenge={challenge.with_secrecy(@form.is_secret)}/>
   } else {
-    <p id="outcome" class="alert danger" role="alert">
+    <p id="outcome" class="alert danger as-painted" role="alert">
       {problem_with(job.order.signs) else "The sign shop found no scramble this time. Try again."}
     </p>
   }
@@ -145,7 +145,9 @@ view Offer(challenge: Challenge) {
 
   <div id="outcome" class="offer">
     <ul>
-      for index, sign in signs_of(puzzle.start.letters) key index { <li>{sign}</li> }
+      for index, sign in quotes_of(puzzle.start.letters) key index {
+        <li class="as-painted">{sign}</li>
+      }
     </ul>
     <p role="status">
       <Icon name={icons.badge_check}/>
