@@ -15,10 +15,6 @@ It's written in Stet, whose pages are experimental. It has been tried only in Ch
     stet test --scripts # runs the tests, which need Chromium and node
     stet release        # writes the site to site/dist
 
-## Questions for the owner
-
-- **May a street be passed on that nobody has found a way to restore?** The ticket says any game in progress, but the brief offers a scramble only once it's been checked, and there'd be no par. So a street that's wrecked for good gets no link, and nor does one that's too tangled for the page to solve in a moment. The page says which. No mess in town is too tangled, but in a sample about 1 in 100 at a market was, and about 6 in 10 on a friend's street of four long signs.
-
 ## What's kept
 
 All of this is in the browser, and there's no server.
@@ -53,7 +49,9 @@ Streets gives the number of walkouts for each game in progress, and lists other 
 - It's a friend's street like any other, with its own game, stars and results. It's listed under "From friends" once it's opened, and not before. Someone who already has that very street gets their own game on it.
 - Passing it on isn't a move or a hint, and never changes your game or your stars.
 - The button can always be pressed, and says why whenever it gives no link: before your first walkout, after a win, while you're watching, if the street is wrecked for good, or if it's too tangled to check.
-- A link's street is solved before the link is made, and again when it's opened. The search always tries every way of up to seven walkouts, and goes further for a fixed amount of work. A street that it hasn't settled by then is *too tangled*. So a link's par may be above the form's 7, and a mess in town can reach 14. That amount of work must never be lowered, or links that have been sent would stop opening.
+- A street that's wrecked for good, or too tangled to check, gets no link, and the page says which. A link's street is solved before the link is made, and again when it's opened.
+- The search always tries every way of up to seven walkouts. It goes further until it has looked at streets of 1,500,000 letters in all, and a street that it hasn't settled by then is *too tangled*, though it may still be winnable. That limit must never be lowered, or links that have been sent would stop opening.
+- So a link's par may be above the form's 7, and a mess in town can reach 14. No mess in town is too tangled, but in a sample about 1 in 100 at a market was, and about 6 in 10 on a friend's street of four long signs.
 
 ## What a sign may say
 

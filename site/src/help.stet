@@ -44,7 +44,7 @@ pub view Help() {
     </p>
     <p>
       <strong>"Pass it on"</strong>
-      " copies a link to your street as it stands, for a friend to finish. They start from your signs and pickets, with a new par and none of your walkouts, and a secret stays secret. It isn’t a move or a hint. It works once you’ve called a walkout, but not after a win or while you’re watching, or if the street is wrecked or too tangled to check."
+      " copies a link to your street as it stands, for a friend to finish. They start from your signs and pickets, with a new par and none of your walkouts, and a secret stays secret. It isn’t a move or a hint. It works once you’ve called a walkout, but not after a win or while you’re watching, or if the street is wrecked or too tangled to check, and the page says which. A street that seven walkouts can restore is never too tangled."
     </p>
     <details>
       <summary>"Keys"</summary>
