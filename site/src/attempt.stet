@@ -15,12 +15,24 @@ Tally is Json
 
 // Returns false, and changes nothing, if the walkout isn't allowed.
 pub fn Attempt.call(edit self, vowel: Vowel) -> Bool {
+  claim result == (old @game).can_call(vowel) and @had_hint == old @had_hint
+  claim if result { @game.calls == old @game.calls + [vowel] } else { identical(self, old self) }
+
+  // A walkout ends the chance to undo a Start over, and clearing that walkout doesn't revive it.
+  claim every cleared: Attempt {
+    if result and (old self).bringing_back(cleared) is not none {
+      @bringing_back(cleared) is none and @started_over().bringing_back(cleared) is none
+    }
+  }
+
   if not @game.call(vowel) { return false }
   @tally.walkouts +%= 1
   true
 }
 
 pub fn Attempt.hinted(self) -> Attempt {
+  claim result.had_hint and result.game == @game
+
   Attempt { ..self, had_hint: true, tally: Tally { ..@tally, hints: @tally.hints +% 1 } }
 }
 
@@ -29,6 +41,13 @@ pub fn Attempt.started_over(self) -> Attempt { Attempt { game: Game(@game.puzzle
 // The game that Start over `cleared`, with the cost of any hint taken before or since. Returns none
 // if there has been a walkout since.
 pub fn Attempt.bringing_back(self, cleared: Attempt) -> Attempt? {
+  // It never replaces a walkout, and never lets off a hint.
+  claim if result is some(back) {
+    @game.calls.is_empty()
+      and back.game == cleared.game
+      and (if @had_hint or cleared.had_hint { back.had_hint })
+  }
+
   if not @game.calls.is_empty() or @tally.walkouts != cleared.tally.walkouts { return none }
   had_hint = cleared.had_hint or @had_hint or @tally.hints != cleared.tally.hints
   Attempt { game: cleared.game, had_hint, tally: @tally }
@@ -76,4 +95,17 @@ pub fn walkouts_at_a_glance(text: Str) -> Int {
 // A resumed game is exactly the one that was left, with its history and its hint.
 pub proof fn resumes_as_it_was_left(left: Attempt) {
   claim Attempt.resumed(left.game.puzzle, left.written()) == left
+}
+
+// Undo brings back exactly the game that was cleared, after one Start over or a second.
+pub proof fn start_over_is_undone(had: Attempt) {
+  claim had.started_over().bringing_back(had) == had
+  claim had.started_over().started_over() == had.started_over()
+}
+
+// A hint that's taken meanwhile is charged, even if a second Start over has forgotten it.
+pub proof fn hint_since_is_charged(had: Attempt) {
+  claim had.started_over().hinted().started_over().bringing_back(had) is some(back)
+    and back.game == had.game
+    and back.had_hint
 }

@@ -178,5 +178,7 @@ pub fn Game.advice(self) -> Advice? {
 }
 
 pub fn stars(walkouts: Size, par: Size, had_hint: Bool) -> Stars {
+  claim (result == 3) == (walkouts <= par and not had_hint)
+
   if walkouts <= par and not had_hint { 3 } else if walkouts <= par + 2 { 2 } else { 1 }
 }

@@ -18,12 +18,14 @@ fn ranges_of(properties: [Str]) -> List<Int> {
 
 fn is_among(point: Char?, ranges: [Int]) -> Bool {
   code = Int(point else return false)
-  ranges.chunks(2).any(range => range[0] <= code <= range[1])
+  ranges.chunks(2).any(range => range is [first, last] and first <= code <= last)
 }
 
 // The text with a plain space for each blank, and with nothing invisible but what shapes a visible
 // character. So nothing that's left can change the order that it reads in.
 pub fn inked(text: Str) -> Text {
+  claim never panics
+
   // These go first, since they may have come between the parts of one character.
   var rest = ""
   for point in text.chars {

@@ -72,8 +72,8 @@ pub fn preview(vowel: Vowel?) {
 }
 
 pub fn call_out(vowel: Vowel) {
-  if @is_watching { return }
   catch_up()
+  if @is_watching { return }
   before = @game.street()
   if not @attempt.call(vowel) { return }
   @advice = none
@@ -82,8 +82,8 @@ pub fn call_out(vowel: Vowel) {
 }
 
 pub fn undo() {
-  if @is_watching { return }
   catch_up()
+  if @is_watching { return }
   if @brought_back is some(whole) {
     @attempt = whole
     @cleared = none
@@ -103,8 +103,8 @@ pub fn undo() {
 }
 
 pub fn start_over() {
-  if @is_watching { return }
   catch_up()
+  if @is_watching { return }
 
   // With nothing to forget, it isn't a move.
   is_move = not @game.calls.is_empty() or @had_hint
@@ -116,8 +116,8 @@ pub fn start_over() {
 }
 
 pub fn ask_for_hint() {
-  if @is_watching { return }
   catch_up()
+  if @is_watching { return }
   @advice = @game.advice()
   if @advice is not none { charge_for_hint() }
 }
