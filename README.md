@@ -2,7 +2,7 @@
 
 The sign shop has hung its vowels in the wrong places, and the street is offering BUTS and HOTS. Call a vowel out on strike: every copy leaves the signs for the back of the picket line, and the front of the line fills the vacancies in reading order. Restore the street in as few walkouts as you can.
 
-- **Play** by clicking a vowel on a sign or its button, or by typing it. Pointing at one shows who would take its places. Z is Undo, R starts over, and H gives a hint.
+- **Play** by clicking a vowel on a sign or its button, or by typing it. Pointing at one shows who would take its places. Z is Undo, R starts over, and H gives a hint. Undo takes back a Start over too.
 - **Streets** has twelve puzzles, from par 2 to par 9, and a market that changes daily. It also lists your games in progress, and the streets that friends have sent you.
 - **Scramble for a friend** turns up to four phrases, of up to 20 characters each, into a link. The whole puzzle is in the link, so there's no server. It's encoded, but not encrypted.
 - **Share my result** copies a link to a street that you've won, in which a friend can watch how you did it.
@@ -81,10 +81,14 @@ The proofs cover every street, but stop at the rules. That the page hands a rule
 | The count of each vowel, across the signs and the line, never changes. | street.stet |
 | Strikers join the back of the line. The front of the line fills the vacancies in reading order, and the rest keep their order. | street.stet |
 | Every game comes from its street's start by legal walkouts alone, whatever is played or undone, and whatever a kept game or a link holds. | game.stet, attempt.stet, link.stet |
-| Undo takes back exactly the last walkout, and does nothing if there's none. Neither a walkout nor Undo changes the puzzle. | game.stet |
+| Undo takes back exactly the last walkout. With none, it does nothing, unless it's bringing back what Start over cleared. Neither a walkout nor Undo changes the puzzle. | game.stet |
 | Every game that isn't won has a hint. A hint to call a vowel starts a shortest way to win. | game.stet |
 | A hint to undo leads back to the latest point from which par can be made. It isn't given if five more walkouts could win. | game.stet |
 | A game that's written down for keeping reads back exactly, with its history and its hint's cost. | attempt.stet |
+| Three stars are for a win at par with no hint, and for nothing else. That a hint is charged to the street's game, in every tab, is only tested. | game.stet |
+| Bringing a game back straight after Start over, or after a second one, gives exactly the game that was cleared. It has the cost of a hint taken before, or of one taken since, even if a second Start over forgot that. | attempt.stet |
+| A walkout ends the chance to bring a game back, and bringing one back never replaces a walkout. That a reload or leaving ends it is only tested. | attempt.stet |
+| The page never saves a move or a hint without having looked for another tab's changes first. That it goes on from what it finds is only tested. | app.stet |
 
 | Streets | Where, in site/src |
 |-|-|
@@ -108,24 +112,27 @@ The proofs cover every street, but stop at the rules. That the page hands a rule
 | Watching starts with no walkouts, goes on by one of the friend's at a time, and shows a win only after the last. | win.stet |
 | While you're watching, the page saves no move and awards no star. Watch saves only as a hint does, and Next and Stop watching save nothing. | play.stet, app.stet |
 
-Some steps are also proved never to crash, even on a forged link: working out a walkout, an Undo or a hint, writing or reading a friend's street, and reading a result's walkouts. That leaves out drawing and saving them, and running out of memory or stack.
+Some steps are also proved never to crash, even on a forged link: working out a walkout, an Undo or a hint, dropping invisible characters, writing or reading a friend's street, and reading a result's walkouts. That leaves out drawing and saving them, and running out of memory or stack.
 
 ## What's checked as it runs
 
 - Each puzzle is solved before it's offered, whether it comes from the town, the scrambler or a link. The proofs show that this check is right, and that nothing gets round it.
 - Pass it on checks each time that the street's wording and pickets are within a link's limits. That every street in town and every market is within them isn't proved.
-- A kept game's walkouts, and a result's, are played again each time that they're opened. A kept game also has a checksum, so damage that leaves its walkouts legal is noticed too. Streets goes by that checksum alone for markets and friend's streets, which are slow to draw or solve, so one that's forged with a right checksum may be listed as in progress, though it opens afresh. It lists a friend's street with the par that was kept when it was last opened.
+- A kept game's walkouts, and a result's, are played again each time that they're opened, and a game's whenever another tab changes it. A kept game also has a checksum, so damage that leaves its walkouts legal is noticed too. Streets goes by that checksum alone for markets and friend's streets, which are slow to draw or solve, so one that's forged with a right checksum may be listed as in progress, though it opens afresh. It lists a friend's street with the par that was kept when it was last opened.
 - The form's wording and a link's are refused if they don't fit the signs. Both use one check, so they can't disagree. How it counts characters is only tested. So is which letters and marks it refuses, though on every one in Unicode.
 
 ## What's only tested
 
 - That the scrambler finds a scramble, so that the form offers a link at all. It searches backward from the wording and the proved solver checks what it proposes, so a fault there could give an easier puzzle or none, but not an impossible one. In long wording, it may leave some signs right.
+- Which characters are invisible, that the form drops them, and that they take no room on a board. Tests put each one at every place in a sign, and check that emoji and other shaped characters keep theirs.
+- That a sign is quoted in the order that it's painted. test/quoted_signs.mjs measures each character on the page in Chromium, for every direction mark and for the digits and symbols of scripts that run right to left.
 - Tidying typed phrases, and getting a code into an address and out again. Page tests follow the form's link for four full signs, and open and win a street that's at every limit.
 - That the picture and its animation show the game's street. The layout's proof stops at the spots that it gives. It doesn't say that every letter gets one, that the right vowel is drawn there, or that the picket line is drawn in order. Tests read generated streets and marches back by position alone, and page tests do that on the screen, for one to four shops on a desktop and a phone.
 - That letters stay apart and on their boards. The layout goes by estimated widths, so the page measures each consonant in the player's own font, and squeezes one that's too large for its room. Page tests measure the result for Latin, Greek and Cyrillic capitals, emoji and stacked marks, in the fonts of the machine that runs them. They measure the customers' bubbles too, and the size of a shortened remark.
 - That a preview's tags are in view, beside their own vowels, and hide no other letter or tag. Page tests measure every tag at the start of each street in town, and on crowded signs, on a desktop and a phone.
 - That the page passes the right game to those rules, and shows the hint that they gave. Tested claims in play.stet check after each event that the game is the round's own, that a hint that's showing is the one that asking now would give, and that what's watched is the link's win on that street.
 - That each move reaches the browser's storage under its own street, and comes back from there. Page tests cover reloads, the bare address, two tabs' random moves, damage and full storage. They also cover what Streets lists, the limit of 30, removal and the form.
+- That every tab shows its street's one game. Page tests hold three tabs' random moves, hints, watches and reloads to a model, and cover a tab that missed a change, a removed street and a refused save. A browser has no lock on its storage, so of two moves made in different tabs within a few milliseconds, only one may be kept.
 - That watching leaves the game in the tab alone, that keeping a hint's cost leaves the kept walkouts alone, and when the warning is given.
 - That Share my result puts the right street's address in the link, and that links which opened before still open the same streets.
 - That Pass it on hands the rules the game in this tab, its street's secrecy and whether you're watching, leaves that game alone, copies or shows the link, and gives the right reason when there's none. Page tests cover that, the keyboard, and the controls' fit on screens from 320 by 568 up.
@@ -151,12 +158,13 @@ Some steps are also proved never to crash, even on a forged link: working out a 
 
 ## The code
 
-The rules are in the files named above, and scrambler.stet, challenge.stet and passing.stet make and carry a friend's street. layout.stet, lettering.stet, cast.stet, march.stet and tags.stet work out where things are drawn. None of those has vars or views. play.stet holds the game, kept.stet, friends.stet and progress.stet keep things from one visit to the next, and the views start at app.stet.
+The rules are in the files named above, and scrambler.stet, challenge.stet and passing.stet make and carry a friend's street. wording.stet and ink.stet say what a sign may hold, and what of that shows. layout.stet, lettering.stet, cast.stet, march.stet and tags.stet work out where things are drawn. None of those has vars or views. play.stet holds the game and follows other tabs, kept.stet, friends.stet and progress.stet keep things from one visit to the next, and the views start at app.stet.
 
 The page uses Stet's look, icons, dialog, toasts and shortcuts. It leaves out:
 
 - extra/undo, since the history is part of `Game`, where the claims cover it;
 - storage.records, since it loads and saves a moment later, and a game has to be there at once after a reload. Each game has its own key in local storage instead;
 - extra/data_table, since Streets is a set of links with nothing to sort or filter;
+- toasts for Start over's notice, which is in the line above the controls so that it goes when the chance does;
 - tooltips, since a preview marks several places in the drawing at once;
 - icons for the goods in shop windows, which are emoji so that they're in color.
