@@ -1,11 +1,12 @@
 // Serves the built site, and drives one tab of Chromium over its debugging pipe.
 import { spawn, spawnSync } from "node:child_process";
-import { once } from "node:events";
+import { EventEmitter, once } from "node:events";
 import { mkdtempSync, readFileSync, rmSync, writeFileSync } from "node:fs";
 import { createServer } from "node:http";
 import { tmpdir } from "node:os";
 import { extname, join } from "node:path";
 
+const patience = 60_000;
 const types = { ".html": "text/html", ".js": "text/javascript", ".css": "text/css" };
 
 function serve(request, response) {
@@ -35,22 +36,28 @@ export async function withTab(steps) {
   const exited = once(browser, "exit");
 
   const waiting = [];
+  const events = new EventEmitter();
   let unread = "";
   browser.stdio[4].setEncoding("utf8").on("data", (text) => {
     const messages = (unread + text).split("\0");
     unread = messages.pop();
-    for (const message of messages.map(JSON.parse)) waiting[message.id]?.(message);
+    for (const message of messages.map(JSON.parse)) {
+      if (message.method) events.emit(message.method);
+      else waiting[message.id](message);
+    }
   });
 
   const send = (method, params, sessionId) => new Promise((resolve, reject) => {
     const id = waiting.push(({ result, error }) => error ? reject(error) : resolve(result)) - 1;
     browser.stdio[3].write(JSON.stringify({ id, method, params, sessionId }) + "\0");
+    setTimeout(() => reject(new Error(`Chromium didn't answer ${method}.`)), patience).unref();
   });
 
   try {
     const { targetId } = await send("Target.createTarget", { url: "about:blank" });
     const { sessionId } = await send("Target.attachToTarget", { targetId, flatten: true });
     const command = (method, params) => send(method, params, sessionId);
+    await command("Page.enable");
     const screen = { width: 1280, height: 800, deviceScaleFactor: 1, mobile: false };
     await command("Emulation.setDeviceMetricsOverride", screen);
 
@@ -64,7 +71,7 @@ export async function withTab(steps) {
     async function waitFor(selector, text = "") {
       const isThere = (selector, text) =>
         [...document.querySelectorAll(selector)].some((found) => found.textContent.includes(text));
-      for (let tries = 0; tries < 1200; tries++) {
+      for (let tries = 0; tries < patience / 50; tries++) {
         if (await run(isThere, selector, text).catch(() => false)) return;
         await new Promise((resolve) => setTimeout(resolve, 50));
       }
@@ -72,9 +79,13 @@ export async function withTab(steps) {
       throw new Error(`No ${selector} came that says "${text}".`);
     }
 
+    // A new query makes it a new page. Chromium may lose a visit that starts during another.
+    let visits = 0;
     async function visit(fragment) {
-      await command("Page.navigate", { url: "about:blank" });
-      await command("Page.navigate", { url: `${address}#${fragment}` });
+      await Promise.all([
+        once(events, "Page.loadEventFired", { signal: AbortSignal.timeout(patience) }),
+        command("Page.navigate", { url: `${address}?${++visits}#${fragment}` }),
+      ]);
     }
 
     async function click(label) {
@@ -83,9 +94,10 @@ export async function withTab(steps) {
         .findLast((button) => button.textContent.includes(label)).click(), label);
     }
 
-    await steps({ run, waitFor, visit, click, command });
+    await waitFor("body");
+    await steps({ run, waitFor, visit, click });
   } finally {
-    await Promise.race([send("Browser.close"), exited]);
+    send("Browser.close").catch(() => browser.kill());
     await exited;
     server.close();
     rmSync(profile, { recursive: true, force: true, maxRetries: 10 });
