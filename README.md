@@ -28,6 +28,8 @@ All of this is in the browser, and there's no server.
 - A hint's cost belongs to that game, in every tab, until Start over. A hint's words show only in the tab that asked, and go when another tab changes the game.
 - A kept game that's damaged or illegal starts afresh, and costs no other game or stars.
 - If the browser won't store a game, the page says so once, and remembers it until the tab is reloaded or another tab stores that street's game. Other tabs don't see it. An older game on that street is dropped, since it isn't the one that you left.
+- A browser that's killed may lose its latest moves and stars.
+- A tab that's still running an older version of the page may overwrite a game until it's reloaded.
 - The form keeps its phrases, its options and its offered link, and is the same in every tab. Clear empties it.
 
 Streets gives the number of walkouts for each game in progress, and lists other days' markets that are in progress, latest date first.
