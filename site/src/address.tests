@@ -1,7 +1,9 @@
 import codec
 import test_tabs { css, open_tab, wait }
-import ./challenge { hardest_mess, largest_challenge, largest_scramble, largest_wording }
-import ./reading { call_out, pickets, signs }
+import ./challenge { largest_challenge, largest_scramble, largest_wording }
+import ./reading { pickets, signs }
+import ./samples { hardest_mess }
+import ./steps { call_out, follow_hints }
 
 with test_tabs
 
@@ -98,10 +100,6 @@ test "on a friend's street of par 14, hints lead back from a wrong walkout and o
   for key in ["a", "a", "h"] { tab.press(key) }
   expect tab.has_text(css(".notice"), "There’s no quick way from here. Undo")
   tab.press("r")
-  for _ in 0..14 {
-    tab.press("h")
-    tab.click(css(".suggested"))
-  }
-
+  expect follow_hints(tab) == 14
   expect tab.has_text(css(".notice"), "Back to work after 14 walkouts! Nobody could do it")
 }

@@ -1,5 +1,6 @@
 import test_tabs { css, open_tab, wait }
-import ./reading { call_out, pickets, signs }
+import ./reading { pickets, signs }
+import ./steps { call_out }
 
 with test_tabs
 

@@ -1,7 +1,7 @@
 import test_tabs { BrowserTab, css, open_tab, wait }
-import ./friends { names_from_friends, secret_street }
-import ./link { hand_made }
-import ./reading { call_out, pickets, signs }
+import ./reading { everything_stored, names_from_friends, pickets, signs }
+import ./samples { hand_made, secret_street }
+import ./steps { call_out, press_next, watch_anyway }
 
 with test_tabs
 
@@ -16,20 +16,6 @@ fn visitor() -> BrowserTab {
   call_out(tab, "O")
   tab.visit(result_on_street_2())
   tab
-}
-
-fn watch_anyway(tab: BrowserTab) {
-  tab.click("Watch")
-  tab.click("Watch anyway")
-}
-
-fn press_next(tab: BrowserTab, times: Int) {
-  for _ in 0..times { tab.click("Next") }
-  wait(3s)
-}
-
-pub fn everything_stored(tab: BrowserTab) -> List<(Text, Text?)> {
-  tab.stored_keys(:local).map(key => (key, tab.stored(:local, key)))
 }
 
 test "a result opens with my own game, and watching it costs a hint and earns nothing" {

@@ -1,3 +1,4 @@
+import ./samples { hardest_mess }
 import ./scrambler { scramble }
 import ./solver { search }
 import ./street { street }
@@ -57,9 +58,6 @@ test "a street that's at every limit opens as it was sent" {
   expect sent.puzzle.start.pickets.size == 8 and sent.puzzle.par() == 7
   expect Challenge.from_code(sent.code()) == sent
 }
-
-// A separate program solved every mess in town, and this one took the most work.
-pub const hardest_mess = "PASTA\nCHEESE\nRED WINE\nSOUP|AEIOEEEAEO|OOU|open"
 
 test "a code opens though its street takes more walkouts than any scramble" {
   expect from_text("PASTA\nCHEESE\nRED WINE\nSOUP|EOOOEIAEOA|EUE|open")?.puzzle.par() == 8

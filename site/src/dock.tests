@@ -1,6 +1,6 @@
 import random
 import test_tabs { css, open_tab }
-import ./reading { call_out }
+import ./steps { call_out }
 
 with test_tabs
 

@@ -1,30 +1,11 @@
 import codec
-import test_tabs { BrowserTab, css, open_blank_tab, open_tab }
-import ./challenge { hardest_mess, largest_challenge }
-import ./reading { call_out, signs }
-import ./street_map { listed_in_progress }
+import test_tabs { css, open_blank_tab, open_tab }
+import ./challenge { largest_challenge }
+import ./reading { listed_in_progress, names_from_friends, signs, stars_from_friends }
+import ./samples { hardest_mess, numbered_street, secret_street }
+import ./steps { call_out }
 
 with test_tabs
-
-// CAKE and TEA, which are a secret, start as CIKE and TEO.
-pub const secret_street = "/#friend-Q0FLRQpURUF8SUVFT3xBQXxzZWNyZXQ"
-
-// Its sign reads "HOT 7", or whatever the number is, and O wins.
-fn numbered_street(number: Int) -> Text { "/#friend-{codec.base64_url("HAT {number}|O|A|open")}" }
-
-pub fn names_from_friends(tab: BrowserTab) -> List<Text> {
-  tab.click("Streets")
-  names = tab.texts(css("#friends strong"))
-  tab.click("Close")
-  names
-}
-
-fn stars_from_friends(tab: BrowserTab) -> Int {
-  tab.click("Streets")
-  stars = tab.count(css("#friends .earned"))
-  tab.click("Close")
-  stars
-}
 
 test "a friend's street is listed once, by its garbled signs, and earns stars outside the town's" {
   tab = open_tab("/")

@@ -1,14 +1,13 @@
 import random
-import test_tabs { BrowserTab, css, open_blank_tab, open_tab, wait }
+import test_tabs { css, open_blank_tab, open_tab, wait }
 import ./attempt { Attempt, forged }
-import ./reading { call_out, pickets, signs }
+import ./reading { pickets, signs, trail }
 import ./round { town_round }
+import ./steps { call_out }
 
 with test_tabs
 
 const street_2_key = "vowels-walk-out/game/street-2"
-
-pub fn trail(tab: BrowserTab) -> Text { tab.texts(css(".trail li")).join("") }
 
 test "each street keeps its game, and Undo works back to the start" {
   tab = open_tab("/#street-4")

@@ -1,14 +1,6 @@
-import codec
 import ./game { Game }
+import ./samples { hand_made, long_win }
 import ./street { calls }
-
-// A result's fragment as someone would make it by hand, from README.md.
-pub fn hand_made(street: Str, walkouts: Str) -> Text {
-  "result-{street}.{codec.base64_url(walkouts)}"
-}
-
-// Street 1 is back at its start after each U, A, A, and `ending` then wins.
-pub fn long_win(rounds: Int, ending: Str) -> Text { "UAA".repeat(rounds) + ending }
 
 test "a result that has been sent keeps working, but not if it's cut short" {
   fragment = "result-street-2.T0FF"

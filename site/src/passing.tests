@@ -1,7 +1,8 @@
 import codec
 import random
-import ./challenge { hardest_mess, largest_challenge }
+import ./challenge { largest_challenge }
 import ./round { Round, known_markets, round_at }
+import ./samples { hardest_mess }
 import ./street { calls, vowels }
 
 fn round_of(fragment: Str) -> Round { round_at(fragment) else panic("it's a street") }

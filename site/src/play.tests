@@ -1,45 +1,32 @@
 import random
 import test_tabs { BrowserTab, css, open_tab, wait }
 import unicode
-import ./kept { trail }
-import ./link { hand_made }
-import ./reading { pickets, signs }
+import ./reading { signs, standing, stars_shown, trail }
+import ./samples { hand_made }
+import ./steps { type_keys }
 import ./wording { spell }
 
 with test_tabs
-
-fn type_keys(tab: BrowserTab, keys: Str) {
-  for key in keys.chars { tab.press("{key}") }
-}
-
-fn standing(tab: BrowserTab) -> (Text, Text, Text) {
-  (signs(tab), pickets(tab), tab.texts(css("#score strong"))[0])
-}
 
 test "a tab that was left open shows the street's game, and Undo goes on from there" {
   set_time_limit(120s)
   (first, elsewhere) = (open_tab("/#street-12"), open_tab("/#street-4"))
   untouched = elsewhere.screen()
-  reading.call_out(first, "O")
+  steps.call_out(first, "O")
   second = open_tab("/#street-12")
   second.set_reduced_motion(true)
   type_keys(second, "zeaiou")
 
   // There's no wait, so a march would be caught at its start.
-  expect standing(first) == ("LEST&FEEND/BANK/DANIR/GOLFBELLS", "OOU", "5 walkouts")
+  expect standing(first) == ("LEST&FEEND/BANK/DANIR/GOLFBELLS", "OOU", "5 walkouts · par 9")
 
   first.click("Undo")
-  after_undo = ("LEST&FEEND/BANK/DANIR/GULFBELLS", "OOO", "4 walkouts")
+  after_undo = ("LEST&FEEND/BANK/DANIR/GULFBELLS", "OOO", "4 walkouts · par 9")
   expect standing(second) == after_undo
   wait(3s)
   expect standing(first) == after_undo
   first.reload()
   expect standing(first) == after_undo and elsewhere.screen() == untouched
-}
-
-fn stars_shown(tab: BrowserTab) -> Text {
-  wait(3s)
-  tab.name_of(css(".result .stars"))
 }
 
 // Two tabs on street 2 after O, of which the second has a friend's result.
@@ -63,7 +50,7 @@ test "watching in a second tab costs the first a star, and isn't disturbed by it
   expect signs(second) == "BAATS/SACKS/CEPS"
 
   second.click("Stop watching")
-  expect standing(second) == ("BOOTS/SOCKS/CEPS", "AAA", "2 walkouts")
+  expect standing(second) == ("BOOTS/SOCKS/CEPS", "AAA", "2 walkouts · par 3")
   first.press("e")
   expect (stars_shown(first), stars_shown(second)) == ("2 of 3 stars", "2 of 3 stars")
 }
@@ -94,7 +81,7 @@ test "Undo brings back what Start over cleared, until the next walkout or a relo
   type_keys(tab, "eaior")
   expect trail(tab) == "" and offers_undo(tab)
   type_keys(tab, "rz")
-  restored = ("LEST&FEEND/BANK/DANIR/GULFBELLS", "OOO", "4 walkouts")
+  restored = ("LEST&FEEND/BANK/DANIR/GULFBELLS", "OOO", "4 walkouts · par 9")
   expect standing(tab) == restored and not offers_undo(tab)
   tab.reload()
   expect standing(tab) == restored

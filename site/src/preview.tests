@@ -1,5 +1,6 @@
 import test_tabs { BoundingBox, BrowserTab, css, open_tab }
-import ./reading { is_inside, painted, runs_into, street_of }
+import ./reading { is_inside, painted, runs_into }
+import ./samples { street_of }
 import ./street { vowels }
 import ./town
 

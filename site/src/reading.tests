@@ -1,7 +1,6 @@
-// Helpers that read the drawing as a person would, by where each letter is on the screen.
-import codec
+// Helpers that read the page. They read the drawing as a person would, by where each letter is on
+// the screen.
 import test_tabs { BoundingBox, BrowserTab, css, wait }
-import ./wording { vowels_of }
 
 data Drawn { text: Text, x: F64, y: F64 }
 
@@ -30,22 +29,50 @@ pub fn pickets(tab: BrowserTab) -> Text {
   spell(drawn(tab, ".figure .letter").filter(letter => letter.y > curb))
 }
 
-// Calls each vowel out, and waits for everyone to settle.
-pub fn call_out(tab: BrowserTab, vowels: Str) {
-  tab.set_frame_rate(5)
-  for vowel in vowels.chars { tab.click("Call out {vowel}") }
-  wait(3s)
+// The latest walkouts, as in "OAE".
+pub fn trail(tab: BrowserTab) -> Text { tab.texts(css(".trail li")).join("") }
+
+// The signs, the pickets and the score.
+pub fn standing(tab: BrowserTab) -> (Text, Text, Text) {
+  (signs(tab), pickets(tab), tab.texts(css("#score"))[0])
 }
 
-// The address of a friend's street that has `shown` in every vowel's place.
-pub fn street_of(wording: [Text], shown: Char) -> Text {
-  goal = wording.join("\n")
-  on_signs = "{shown}".repeat(vowels_of(goal).size)
+// The stars for a win, once its march is over.
+pub fn stars_shown(tab: BrowserTab) -> Text {
+  wait(3s)
+  tab.name_of(css(".result .stars"))
+}
 
-  // Strikers come straight back once the line runs out, so it needn't end with their vowel.
-  var line = vowels_of(goal).map(vowel => "{vowel}").join("")
-  while line.ends_with("{shown}") { line.truncate(line.size - 1) }
-  "/#friend-{codec.base64_url("{goal}|{on_signs}|{line}|open")}"
+pub fn names_from_friends(tab: BrowserTab) -> List<Text> {
+  tab.click("Streets")
+  names = tab.texts(css("#friends strong"))
+  tab.click("Close")
+  names
+}
+
+pub fn stars_from_friends(tab: BrowserTab) -> Int {
+  tab.click("Streets")
+  stars = tab.count(css("#friends .earned"))
+  tab.click("Close")
+  stars
+}
+
+// The name of each street that's listed as in progress, with what's said of it.
+pub fn listed_in_progress(tab: BrowserTab) -> List<Text> {
+  (names, notes) = (tab.texts(css("a:has(.progress) strong")), tab.texts(css(".progress")))
+  List.filled_by(names.size, n => "{names[n]}: {notes[n]}")
+}
+
+pub fn contents_of_form(tab: BrowserTab) -> (List<Text>, Text, Bool) {
+  (
+    List.filled_by(4, n => tab.value("Sign {n + 1}")),
+    tab.value("How much trouble"),
+    tab.is_checked("Make my friend guess the wording"),
+  )
+}
+
+pub fn everything_stored(tab: BrowserTab) -> List<(Text, Text?)> {
+  tab.stored_keys(:local).map(key => (key, tab.stored(:local, key)))
 }
 
 pub data Painted { text: Text, box: BoundingBox }

@@ -1,7 +1,9 @@
 import codec
 import test_tabs { css, open_tab, wait }
 import ./challenge { Challenge, largest_wording }
-import ./reading { boards, call_out, is_inside, on_boards, pickets, signs, street_of }
+import ./reading { boards, is_inside, on_boards, pickets, signs }
+import ./samples { street_of }
+import ./steps { call_out }
 import ./street { is_vowel, vowels }
 import ./town
 import ./wording {

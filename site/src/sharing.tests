@@ -1,21 +1,13 @@
 import test_tabs { BoundingBox, BrowserTab, css, open_tab, wait }
 import ./attempt { forged }
-import ./banner { everything_stored }
 import ./challenge { largest_challenge }
-import ./friends { names_from_friends, secret_street }
-import ./link { long_win }
-import ./reading { call_out, is_inside, pickets, signs }
-import ./street_map { listed_in_progress }
+import ./reading {
+  everything_stored, is_inside, listed_in_progress, names_from_friends, pickets, signs, standing,
+}
+import ./samples { long_win, secret_street, street_2_after_o }
+import ./steps { address_in, call_out, follow, follow_hints, passed_link, shared_link }
 
 with test_tabs
-
-// Opens the link in another browser.
-fn follow(link: Str) -> BrowserTab { open_tab("/#{link.cut('#').1 else ""}", browser: "friend") }
-
-fn shared_link(tab: BrowserTab) -> Text {
-  tab.click("Share my result")
-  tab.copied() else panic("nothing was copied")
-}
 
 test "a friend who opens a shared result watches the game that was sent" {
   set_time_limit(120s)
@@ -43,12 +35,7 @@ test "a friend who opens a shared result watches the game that was sent" {
 test "a market's result opens that day's market, on any day" {
   set_time_limit(120s)
   tab = open_tab("/#day-2027-03-24")
-  tab.set_reduced_motion(true)
-  for _ in 0..5 {
-    tab.press("h")
-    tab.click(css(".suggested"))
-  }
-
+  expect follow_hints(tab) == 5
   friend = follow(shared_link(tab))
   expect friend.texts(css("h2")) == ["Market, 2027-03-24"]
   expect (signs(friend), pickets(friend)) == ("BIETS/DOCKS/LAST&FEOND/CLUCKS", "EOUO")
@@ -111,26 +98,12 @@ test "if the browser won't copy the link, it's shown to copy by hand"
   expect tab.value(css("dialog input")).ends_with("/#result-street-2.T0FF")
 }
 
-const street_2_after_o = "/#friend-Qk9PVFMKU09DS1MKQ0FQU3xBQUFFfE9PT3xvcGVu"
-
-// The newest toast comes first.
-fn passed_link(tab: BrowserTab) -> Text {
-  tab.set_clipboard("")
-  tab.click("Pass it on")
-  expect tab.texts(css(".toast")).first()?.contains("Link copied.") == true
-  tab.copied() else panic("nothing was copied")
-}
-
 fn is_refused(tab: BrowserTab, reason: Str) -> Bool {
   tab.set_clipboard("untouched")
   before = everything_stored(tab)
   tab.click("Pass it on")
   tab.texts(css(".toast")).first()?.contains(reason) == true
     and (tab.copied(), tab.count(css("dialog")), everything_stored(tab)) == ("untouched", 0, before)
-}
-
-fn standing(tab: BrowserTab) -> (Text, Text, Text) {
-  (signs(tab), pickets(tab), tab.texts(css("#score"))[0])
 }
 
 test "a friend finishes a street that's passed on, for stars outside the town's" {
@@ -150,7 +123,7 @@ test "a friend finishes a street that's passed on, for stars outside the town's"
   expect friend.count(css("#friends .earned")) == 3
   expect friend.texts(css("#total")) == ["You have 0 of the town’s 36 stars."]
 
-  tab.visit("/#{result.cut('#').1 else ""}")
+  tab.visit(address_in(result))
   expect tab.is_visible("A friend restored this street in 2 walkouts (par 2)")
 }
 
@@ -203,7 +176,7 @@ test "a secret street stays secret, and is listed beside the one that it came fr
   expect standing(friend) == ("CAKE/TEO", "AI", "0 walkouts · par 1")
   expect friend.texts(css(".wish")) == ["CAKE", "TE?"] and not friend.screen().contains("TEA")
 
-  tab.visit("/#{link.cut('#').1 else ""}")
+  tab.visit(address_in(link))
   expect names_from_friends(tab) == ["CAKE · TEO", "CIKE · TEO"]
   tab.click("Streets")
   expect listed_in_progress(tab) == ["CIKE · TEO: In progress, 1 walkout"]

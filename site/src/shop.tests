@@ -1,5 +1,7 @@
 import test_tabs { BrowserTab, css, open_tab }
-import ./reading { boards, call_out, is_inside, painted, runs_into, signs, street_of }
+import ./reading { boards, is_inside, painted, runs_into, signs }
+import ./samples { street_of }
+import ./steps { call_out }
 import ./wording { single_characters, tidy, unruly_characters, vowels_of }
 
 with test_tabs

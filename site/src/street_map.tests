@@ -1,7 +1,8 @@
-import test_tabs { BrowserTab, css, open_blank_tab, open_tab }
+import test_tabs { css, open_blank_tab, open_tab }
 import ./attempt { forged }
-import ./reading { call_out, pickets, signs }
+import ./reading { listed_in_progress, pickets, signs }
 import ./round { known_markets }
+import ./steps { call_out, follow_hints }
 
 with test_tabs
 
@@ -74,12 +75,6 @@ test "a date has the same market in a browser, whatever its time zone and langua
   }
 }
 
-// The name of each street that's listed as in progress, with what's said of it.
-pub fn listed_in_progress(tab: BrowserTab) -> List<Text> {
-  (names, notes) = (tab.texts(css("a:has(.progress) strong")), tab.texts(css(".progress")))
-  List.filled_by(names.size, n => "{names[n]}: {notes[n]}")
-}
-
 test "a street is listed as in progress while it has a walkout and isn't won" {
   tab = open_tab("/#street-4")
   for key in ["a", "i"] { tab.press(key) }
@@ -116,10 +111,7 @@ test "a game that would start afresh isn't listed as in progress" {
 
 test "other days' markets are listed by date while they're in progress, and today's only once" {
   tab = open_tab("/#day-2027-03-24")
-  for _ in 0..5 {
-    tab.press("h")
-    tab.click(css(".suggested"))
-  }
+  expect follow_hints(tab) == 5
 
   // The tests' clock starts on 2027-03-01.
   for date in ["2027-01-08", "2027-03-23", "2027-03-01"] {

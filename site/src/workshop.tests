@@ -1,32 +1,10 @@
 import codec
-import test_tabs { BrowserTab, css, open_blank_tab, open_tab, role }
+import test_tabs { BrowserTab, css, open_blank_tab, open_tab }
 import ./challenge { largest_wording }
-import ./reading { signs }
+import ./reading { contents_of_form, signs }
+import ./steps { follow, follow_hints, order_signs, take_hint }
 
 with test_tabs
-
-fn order_signs(first: Str, third: Str) -> BrowserTab {
-  tab = open_tab("/")
-  tab.click("Scramble for a friend")
-  tab.type("Sign 1", first)
-  tab.type("Sign 3", third)
-  tab.click("Scramble")
-  tab
-}
-
-// Follows the form's link in another browser.
-fn open_link(tab: BrowserTab) -> BrowserTab {
-  friend = open_tab("/#{tab.value("Link").cut('#').1 else ""}", browser: "friend")
-  friend.set_reduced_motion(true)
-  friend
-}
-
-fn follow_hints(tab: BrowserTab) {
-  while not tab.is_disabled("Hint") {
-    tab.click("Hint")
-    tab.click(css(".suggested"))
-  }
-}
 
 test "a friend who opens the copied link gets the scramble shown, and restores the phrases" {
   tab = order_signs("  will you ", "marry me?")
@@ -35,13 +13,9 @@ test "a friend who opens the copied link gets the scramble shown, and restores t
   tab.click("Copy link")
   expect tab.copied() == tab.value("Link")
 
-  friend = open_link(tab)
+  friend = follow(tab.value("Link"))
   expect signs(friend) == shown
-  for _ in 0..5 {
-    friend.click("Hint")
-    friend.click(css(".suggested"))
-  }
-
+  expect follow_hints(friend) == 5
   expect signs(friend) == "WILLYOU/MARRYME?"
 }
 
@@ -52,16 +26,10 @@ test "the form's link for four full signs and a general strike opens as the scra
   tab.type("How much trouble", "general_strike")
   tab.click("Scramble")
 
-  friend = open_link(tab)
+  friend = follow(tab.value("Link"))
   expect signs(friend) == tab.texts(css(".offer li")).join("/").replace(" ", "")
-  var walkouts = 0
-  while walkouts < 7 and not friend.is_disabled("Hint") {
-    friend.click("Hint")
-    friend.click(css(".suggested"))
-    walkouts += 1
-  }
-
-  expect signs(friend) == largest_wording.join("/").replace(" ", "")
+  walkouts = follow_hints(friend)
+  expect walkouts <= 7 and signs(friend) == largest_wording.join("/").replace(" ", "")
   expect tab.has_text(css("#outcome"), "restored in {walkouts} walkouts, and no fewer.")
 }
 
@@ -139,11 +107,10 @@ test "an accented letter is accepted, and never moves" {
     ("Cafe\u{301}", "CFÉ", "CAFÉ"),
     ("\u{1eb8}\u{301} ku ile", "\u{1eb8}\u{301}KL", "\u{1eb8}\u{301}KUILE"),
   )
-  friend = open_link(order_signs(phrase, ""))
+  friend = follow(order_signs(phrase, "").value("Link"))
   places = friend.bounding_boxes(css(".consonant"))
   while not friend.is_disabled("Hint") {
-    friend.click("Hint")
-    friend.click(css(".suggested"))
+    take_hint(friend)
     expect friend.texts(css(".consonant")).join("") == still
     expect friend.bounding_boxes(css(".consonant")) == places
   }
@@ -171,8 +138,8 @@ test "a heart counts as one character, on the sign and in a refusal" {
 
   tab.type("Sign 1", "I {heart} you so very much")
   tab.click("Scramble")
-  friend = open_link(tab)
-  follow_hints(friend)
+  friend = follow(tab.value("Link"))
+  _ = follow_hints(friend)
   expect signs(friend) == "I{heart}YOUSOVERYMUCH"
   expect friend.texts(css(".consonant")).count(text => text == heart) == 1
 }
@@ -180,9 +147,9 @@ test "a heart counts as one character, on the sign and in a refusal" {
 test "nineteen families fit on a sign beside a vowel" {
   set_time_limit(120s)
   family = "👨\u{200d}👩\u{200d}👧\u{200d}👦"
-  friend = open_link(order_signs("A" + family.repeat(19), ""))
+  friend = follow(order_signs("A" + family.repeat(19), "").value("Link"))
   expect friend.texts(css(".consonant")) == List.filled(19, "{family}")
-  follow_hints(friend)
+  _ = follow_hints(friend)
   expect signs(friend) == "A" + family.repeat(19)
 }
 
@@ -229,14 +196,6 @@ test "a character of more than 20 code points is refused" {
   tab = order_signs("AX" + "\u{331}".repeat(20), "")
   expect tab.texts(css("#outcome"))
     == ["The character that starts with “X” has 21 code points, and a character has room for 20."]
-}
-
-fn contents_of_form(tab: BrowserTab) -> (List<Text>, Text, Bool) {
-  (
-    List.filled_by(4, n => tab.value("Sign {n + 1}")),
-    tab.value("How much trouble"),
-    tab.is_checked("Make my friend guess the wording"),
-  )
 }
 
 test "the form keeps its phrases, its options and its link over a reload, until it's cleared" {
