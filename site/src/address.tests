@@ -1,9 +1,8 @@
-import codec
 import test_tabs { css, open_tab, wait }
 import ./challenge { largest_challenge, largest_scramble, largest_wording }
 import ./reading { pickets, signs }
-import ./samples { hardest_mess }
-import ./steps { call_out, follow_hints }
+import ./samples { address_of, friend_address, hardest_mess }
+import ./steps { call_out, follow_hints, type_keys }
 
 with test_tabs
 
@@ -53,7 +52,7 @@ test "an address that names no street says so, and opens the first" {
 }
 
 test "a secret street keeps its wording from everyone until it's restored" {
-  tab = open_tab("/#friend-{codec.base64_url("BATS\nHATS|UO|AOA|secret")}")
+  tab = open_tab(friend_address("BATS\nHATS|UO|AOA|secret"))
   expect (signs(tab), pickets(tab)) == ("BUTS/HOTS", "AOA")
   expect tab.texts(css(".wish")) == ["B?TS", "H?TS"]
   expect tab.name_of(css(".scene")).starts_with("BUTS should be B?TS. HOTS should be H?TS.")
@@ -62,21 +61,21 @@ test "a secret street keeps its wording from everyone until it's restored" {
 }
 
 test "a friend's street that can't be restored isn't offered" {
-  tab = open_tab("/#friend-{codec.base64_url("CATS|U|EO|open")}")
+  tab = open_tab(friend_address("CATS|U|EO|open"))
   expect tab.has_text(css(".toast"), "That link doesn’t lead")
   expect signs(tab) == "BUTS/HOTS"
 }
 
 test "a link that's made by hand gets the usual notice if the form would refuse its wording" {
   street = each("A\u{331}NNA|OA", "CAFE\u{301}|OE", "שלום DAN|O", "مرحبا OMAR|OU")
-  tab = open_tab("/#friend-{codec.base64_url("{street}|A|open")}")
+  tab = open_tab(friend_address("{street}|A|open"))
   expect tab.has_text(css(".toast"), "That link doesn’t lead")
   expect signs(tab) == "BUTS/HOTS"
 }
 
 test "a friend's street that's at every limit can be read and restored, on a phone too" {
   (width, height) = each((1280, 800), (360, 740))
-  tab = open_tab("/#friend-{largest_challenge().code()}")
+  tab = open_tab(address_of(largest_challenge()))
   tab.resize(width, height)
   expect signs(tab) == largest_scramble.join("/").replace(" ", "")
   expect pickets(tab) == "OOEAIAUU"
@@ -87,7 +86,7 @@ test "a friend's street that's at every limit can be read and restored, on a pho
 }
 
 test "a shop's window doesn't give a secret away before its sign is restored" {
-  tab = open_tab("/#friend-{codec.base64_url("MARRY ME|OI|AE|secret")}")
+  tab = open_tab(friend_address("MARRY ME|OI|AE|secret"))
   expect not tab.texts(css(".ware")).has("💍")
   call_out(tab, "OI")
   expect tab.texts(css(".ware")).has("💍")
@@ -95,9 +94,9 @@ test "a shop's window doesn't give a secret away before its sign is restored" {
 
 test "on a friend's street of par 14, hints lead back from a wrong walkout and on to a win at par" {
   set_time_limit(120s)
-  tab = open_tab("/#friend-{codec.base64_url(hardest_mess)}")
+  tab = open_tab(friend_address(hardest_mess))
   tab.set_reduced_motion(true)
-  for key in ["a", "a", "h"] { tab.press(key) }
+  type_keys(tab, "aah")
   expect tab.has_text(css(".notice"), "There’s no quick way from here. Undo")
   tab.press("r")
   expect follow_hints(tab) == 14

@@ -1,6 +1,6 @@
 import test_tabs { css, open_tab, wait }
-import ./reading { pickets, signs }
-import ./steps { call_out }
+import ./reading { pickets, signs, trail }
+import ./steps { call_out, type_keys }
 
 with test_tabs
 
@@ -14,7 +14,7 @@ test "two walkouts turn BUTS and HOTS into BATS and HATS" {
   expect tab.texts(css("#score")) == ["1 walkout · par 2"]
   call_out(tab, "U")
   expect (signs(tab), pickets(tab)) == ("BATS/HATS", "OU")
-  expect tab.texts(css(".trail li")) == ["O", "U"]
+  expect trail(tab) == "OU"
   expect tab.has_text(css(".notice"), "Back to work")
 }
 
@@ -30,8 +30,8 @@ test "a vowel can be called from its sign, but not from the picket line" {
 test "a key for a vowel that's on no sign costs nothing" {
   tab = open_tab("/")
   expect tab.is_disabled("Call out E")
-  for key in ["e", "u", "o", "a"] { tab.press(key) }
-  expect tab.texts(css(".trail li")) == ["U", "O"]
+  type_keys(tab, "euoa")
+  expect trail(tab) == "UO"
 }
 
 test "Undo takes back one walkout, even the winning one, and Start over takes back all" {
@@ -94,5 +94,5 @@ test "holding a vowel's key down is one walkout" {
 test "a vowel can be typed as the capital that's on the sign" {
   tab = open_tab("/")
   tab.press("shift+u")
-  expect tab.texts(css(".trail li")) == ["U"]
+  expect trail(tab) == "U"
 }

@@ -1,36 +1,34 @@
 import test_tabs { BrowserTab, css, open_tab, wait }
-import ./reading { everything_stored, names_from_friends, pickets, signs }
-import ./samples { hand_made, secret_street }
-import ./steps { call_out, press_next, watch_anyway }
+import ./reading { everything_stored, names_from_friends, pickets, signs, trail }
+import ./samples { result_address, secret_code }
+import ./steps { call_out, press_next, type_keys, watch_anyway }
 
 with test_tabs
 
 const boast_of_five = "A friend restored this street in 5 walkouts (par 3)"
 const warning = "Watching counts as a hint"
 
-fn result_on_street_2() -> Text { "/#{hand_made("street-2", "AEOAE")}" }
-
 // A visitor who had called O on street 2, and then opened a friend's result there.
 fn visitor() -> BrowserTab {
   tab = open_tab("/#street-2")
   call_out(tab, "O")
-  tab.visit(result_on_street_2())
+  tab.visit(result_address("street-2", "AEOAE"))
   tab
 }
 
 test "a result opens with my own game, and watching it costs a hint and earns nothing" {
   tab = visitor()
   expect (signs(tab), tab.texts(css("#score"))) == ("BAATS/SACKS/CEPS", ["1 walkout · par 3"])
-  expect tab.is_visible(boast_of_five) and tab.texts(css(".trail li")) == ["O"]
+  expect tab.is_visible(boast_of_five) and trail(tab) == "O"
 
   watch_anyway(tab)
   expect tab.is_visible("You’re watching a friend’s game")
-  expect (signs(tab), pickets(tab), tab.texts(css(".trail li"))) == ("BOATS/SACKS/COPS", "AEO", [])
+  expect (signs(tab), pickets(tab), trail(tab)) == ("BOATS/SACKS/COPS", "AEO", "")
   press_next(tab, 2)
   expect (signs(tab), pickets(tab)) == ("BOATS/SOCKS/COPS", "AAE")
   expect tab.is_visible("Walkout 2 of 5: your friend called out E.")
   press_next(tab, 3)
-  expect (signs(tab), tab.texts(css(".trail li")).join("")) == ("BOOTS/SOCKS/CAPS", "AEOAE")
+  expect (signs(tab), trail(tab)) == ("BOOTS/SOCKS/CAPS", "AEOAE")
   expect tab.is_disabled("Next") and tab.count(css(".result")) == 0
 
   tab.click("Stop watching")
@@ -59,7 +57,7 @@ test "while I watch, my calls, Undo, Start over and Hint do nothing, by key or b
   watch_anyway(tab)
   press_next(tab, 2)
   before = (tab.screen(), everything_stored(tab))
-  for key in "aeiouzrh".chars { tab.press("{key}") }
+  type_keys(tab, "aeiouzrh")
   figure = tab.bounding_boxes(css(".working .letter"))[0]
   stage = tab.bounding_box(css(".stage"))
   tab.point_at(
@@ -73,11 +71,11 @@ test "while I watch, my calls, Undo, Start over and Hint do nothing, by key or b
   expect (tab.screen(), everything_stored(tab)) == before and tab.count(css(".tag, .call")) == 0
   expect ["Undo", "Start over", "Hint"].all(tool => tab.is_disabled(tool))
   tab.click("Stop watching")
-  expect tab.texts(css(".trail li")) == ["O"] and tab.count(css(".suggested")) == 0
+  expect trail(tab) == "O" and tab.count(css(".suggested")) == 0
 }
 
 test "Next sets off the usual march" {
-  tab = open_tab("/#{hand_made("street-1", "UO")}")
+  tab = open_tab(result_address("street-1", "UO"))
   watch_anyway(tab)
   tab.click("Next")
   wait(700ms)
@@ -100,7 +98,7 @@ test "stopping, reloading or leaving at any point brings my own game back, with 
       }
     }
 
-    expect (signs(tab), tab.texts(css(".trail li"))) == ("BAATS/SACKS/CEPS", ["O"])
+    expect (signs(tab), trail(tab)) == ("BAATS/SACKS/CEPS", "O")
   }
 
   call_out(tab, "AE")
@@ -135,14 +133,14 @@ test "watching leaves another tab's walkouts alone" {
   press_next(watching, 5)
   watching.click("Stop watching")
   playing.reload()
-  expect playing.texts(css(".trail li")) == ["O", "A"]
+  expect trail(playing) == "OA"
 }
 
 test "a warning doesn't follow me to another street" {
   tab = visitor()
   tab.click("Watch")
   expect tab.count(css("dialog")) == 1
-  if each(true, false) { tab.back() } else { tab.visit("/#{hand_made("street-1", "UO")}") }
+  if each(true, false) { tab.back() } else { tab.visit(result_address("street-1", "UO")) }
   expect tab.count(css("dialog")) == 0 and not tab.is_visible(boast_of_five)
 }
 
@@ -154,19 +152,19 @@ test "it can all be watched by keyboard" {
   expect tab.is_visible("Walkout 5 of 5: your friend called out E, and the street was restored.")
   tab.press("tab")
   tab.press("enter")
-  expect tab.is_focused("Watch") and tab.texts(css(".trail li")) == ["O"]
+  expect tab.is_focused("Watch") and trail(tab) == "O"
 }
 
 test "a result that isn't a legal win gets the usual notice" {
-  tab = open_tab("/#{hand_made("street-2", each("OA", "UOAE", "OAEO", ""))}")
+  tab = open_tab(result_address("street-2", each("OA", "UOAE", "OAEO", "")))
   expect tab.has_text(css(".toast"), "That link doesn’t lead")
   expect (tab.address(), tab.count(css(".banner"))) == ("/#street-1", 0)
-  tab.visit("/#{hand_made("street-2", "OAE")}")
+  tab.visit(result_address("street-2", "OAE"))
   expect tab.is_visible("A friend restored this street in 3 walkouts (par 3)")
 }
 
 test "a result on a secret street is listed, keeps the secret, and warns that watching won't" {
-  tab = open_tab("/#{hand_made(secret_street.replace("/#", ""), "IO")}")
+  tab = open_tab(result_address("friend-{secret_code}", "IO"))
   expect names_from_friends(tab) == ["CIKE · TEO"]
   tab.click("Watch")
   expect tab.has_text(css("dialog"), "It also gives the secret wording away.")

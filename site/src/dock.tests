@@ -1,5 +1,6 @@
 import random
 import test_tabs { css, open_tab }
+import ./reading { trail }
 import ./steps { call_out }
 
 with test_tabs
@@ -54,7 +55,7 @@ test "Undo withdraws a hint's way forward" {
 test "a long game lists its last ten walkouts, and Z takes back just one" {
   tab = open_tab("/")
   call_out(tab, "UAAUAAUAAOAA")
-  expect tab.texts(css(".trail li")).join("") == "AUAAUAAOAA"
+  expect trail(tab) == "AUAAUAAOAA"
   tab.press("z")
   expect tab.texts(css("#score")) == ["11 walkouts · par 2"]
 }

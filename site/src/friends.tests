@@ -1,9 +1,10 @@
-import codec
 import test_tabs { css, open_blank_tab, open_tab }
 import ./challenge { largest_challenge }
-import ./reading { listed_in_progress, names_from_friends, signs, stars_from_friends }
-import ./samples { hardest_mess, numbered_street, secret_street }
-import ./steps { call_out }
+import ./reading { listed_in_progress, names_from_friends, signs, stars_from_friends, trail }
+import ./samples {
+  address_of, friend_address, hardest_mess, numbered_street, secret_code, secret_street,
+}
+import ./steps { call_out, type_keys }
 
 with test_tabs
 
@@ -27,12 +28,9 @@ test "a friend's street is listed once, by its garbled signs, and earns stars ou
 test "two links are one street just when their wording, signs, pickets and secrecy agree" {
   tab = open_tab(secret_street)
   tab.press("i")
-  for spelling in [
-    secret_street + "=",
-    "/#friend-{codec.base64_url("CAKE\nTEA|I E-EO|AxA|secret")}",
-  ] {
+  for spelling in [secret_street + "=", friend_address("CAKE\nTEA|I E-EO|AxA|secret")] {
     tab.visit(spelling)
-    expect tab.texts(css(".trail li")) == ["I"] and names_from_friends(tab).size == 1
+    expect trail(tab) == "I" and names_from_friends(tab).size == 1
   }
 
   others = [
@@ -40,8 +38,8 @@ test "two links are one street just when their wording, signs, pickets and secre
     "CAKE\nTEO|IEEO|AA|secret",
   ]
   for other in others {
-    tab.visit("/#friend-{codec.base64_url(other)}")
-    expect tab.texts(css(".trail li")) == []
+    tab.visit(friend_address(other))
+    expect trail(tab) == ""
   }
 
   expect names_from_friends(tab).size == 5
@@ -52,7 +50,7 @@ test "the 30 streets opened most recently are listed, and one that's pushed off 
   tab = open_tab(numbered_street(1))
   tab.press("o")
   tab.visit(secret_street)
-  for key in ["i", "o"] { tab.press(key) }
+  type_keys(tab, "io")
   for number in 1..=29 { tab.visit(numbered_street(number)) }
   expect names_from_friends(tab) == List.filled_by(29, n => "HOT {29 - n}") + ["CIKE · TEO"]
   expect stars_from_friends(tab) == 6
@@ -68,7 +66,7 @@ test "any street but the one I'm on can be removed, and loses its game and its s
   tab = open_tab(numbered_street(1))
   tab.press("o")
   tab.visit(secret_street)
-  for key in ["i", "o", "z"] { tab.press(key) }
+  type_keys(tab, "ioz")
   tab.visit(numbered_street(1))
   tab.click("Streets")
   expect tab.count(css("#friends button")) == 1
@@ -101,7 +99,7 @@ test "a hint on a removed street still costs its star once another tab lists it 
   tidying.click("Streets")
   tidying.click("Remove CIKE · TEO")
   hinted.press("h")
-  for key in ["i", "o"] { moving.press(key) }
+  type_keys(moving, "io")
   expect tidying.count(css("#friends .earned")) == 2
 }
 
@@ -110,17 +108,17 @@ test "a street that's removed and opened again starts afresh in every tab" {
   playing.press("i")
   tidying.click("Streets")
   tidying.click("Remove CIKE · TEO")
-  expect playing.texts(css(".trail li")) == ["I"]
+  expect trail(playing) == "I"
   tidying.visit(secret_street)
-  expect (playing.count(css(".trail li")), tidying.count(css(".trail li"))) == (0, 0)
+  expect (trail(playing), trail(tidying)) == ("", "")
 }
 
 test "damage to the list costs no street its game or its stars" {
   tab = open_tab(numbered_street(1))
   tab.visit(secret_street)
-  for key in ["i", "o"] { tab.press(key) }
+  type_keys(tab, "io")
   tab.visit(numbered_street(2))
-  key = secret_street.replace("/#friend-", "vowels-walk-out/friend/")
+  key = "vowels-walk-out/friend/{secret_code}"
   tab.store(:local, key, each("", "9223372036854775807"))
   tab.store(:local, "vowels-walk-out/friend/nonsense", "7")
   tab.visit(numbered_street(3))
@@ -130,9 +128,9 @@ test "damage to the list costs no street its game or its stars" {
 
 test "a street is listed with its par, even if that wasn't kept or is damaged" {
   set_time_limit(120s)
-  tab = open_tab("/#friend-{codec.base64_url(hardest_mess)}")
+  tab = open_tab(friend_address(hardest_mess))
   tab.visit(secret_street)
-  key = secret_street.replace("/#friend-", "vowels-walk-out/par/")
+  key = "vowels-walk-out/par/{secret_code}"
   expect tab.stored(:local, key) == "2"
   tab.store(:local, key, each<Text?>(none, "", "-1"))
   tab.click("Streets")
@@ -148,8 +146,8 @@ test "friends' streets are listed until a reload, if the browser won't store any
 }
 
 test "the longest signs, and their Remove buttons, fit across a small phone" {
-  tab = open_tab("/#friend-{largest_challenge().code()}")
-  tab.visit("/#friend-{codec.base64_url("A{"W".repeat(19)}|O|A|secret")}")
+  tab = open_tab(address_of(largest_challenge()))
+  tab.visit(friend_address("A{"W".repeat(19)}|O|A|secret"))
   tab.visit("/#street-1")
   tab.resize(320, 640)
   tab.click("Streets")

@@ -3,11 +3,10 @@ import test_tabs { css, open_blank_tab, open_tab, wait }
 import ./attempt { Attempt, forged }
 import ./reading { pickets, signs, trail }
 import ./round { town_round }
-import ./steps { call_out }
+import ./samples { game_key }
+import ./steps { call_out, type_keys }
 
 with test_tabs
-
-const street_2_key = "vowels-walk-out/game/street-2"
 
 test "each street keeps its game, and Undo works back to the start" {
   tab = open_tab("/#street-4")
@@ -43,7 +42,7 @@ test "the bare address passes over every game in progress but the last that was 
   tab = open_tab("/#street-4")
   tab.press("a")
   tab.visit("/#street-2")
-  for key in each("oae", "oz", "or").chars { tab.press("{key}") }
+  type_keys(tab, each("oae", "oz", "or"))
   expect open_tab("/").address() == "/#street-1"
 }
 
@@ -95,8 +94,8 @@ test "two tabs keep each other's games, and one that's damaged costs nothing els
   third.visit("/#street-4")
   expect (signs(third), pickets(third)) == ("BENS/CHOPS/NITS/TOE", "UUA")
 
-  text = third.stored(:local, street_2_key) else panic("it wasn't kept")
-  third.store(:local, street_2_key, each(text.replace("OA", "UA"), forged("UA"), "[7"))
+  text = third.stored(:local, game_key("street-2")) else panic("it wasn't kept")
+  third.store(:local, game_key("street-2"), each(text.replace("OA", "UA"), forged("UA"), "[7"))
   third.visit("/#street-2")
   expect (signs(third), pickets(third), trail(third)) == ("BOATS/SACKS/COPS", "AEO", "")
   third.visit("/#street-4")
@@ -110,8 +109,8 @@ test "a tab that hasn't heard of a move yet still goes on from it" {
   set_time_limit(120s)
   tab = open_tab("/#street-2")
   for (key, walkouts) in [("a", "OA"), ("z", ""), ("r", ""), ("h", "O")] {
-    tab.store(:local, street_2_key, forged("AE"))
-    tab.store(:local, street_2_key, forged("O"), is_heard: false)
+    tab.store(:local, game_key("street-2"), forged("AE"))
+    tab.store(:local, game_key("street-2"), forged("O"), is_heard: false)
     expect trail(tab) == "AE"
     tab.press(key)
     expect trail(tab) == walkouts
@@ -123,11 +122,12 @@ test "a tab that hasn't heard of a move yet still goes on from it" {
 test "a tab that slept through a hint or a walkout knows what Undo may bring back" {
   set_time_limit(120s)
   tab = open_tab("/#street-2")
-  for key in ["o", "r"] { tab.press(key) }
-  var meanwhile = Attempt.resumed(town_round(2).puzzle, tab.stored(:local, street_2_key) else "")
+  type_keys(tab, "or")
+  var meanwhile =
+    Attempt.resumed(town_round(2).puzzle, tab.stored(:local, game_key("street-2")) else "")
   was_hint = each(true, false)
   if was_hint { meanwhile = meanwhile.hinted() } else { _ = meanwhile.call('A') }
-  tab.store(:local, street_2_key, meanwhile.started_over().written(), is_heard: false)
+  tab.store(:local, game_key("street-2"), meanwhile.started_over().written(), is_heard: false)
 
   tab.press("z")
   expect trail(tab) == if was_hint { "O" } else { "" }
@@ -138,7 +138,7 @@ test "a tab that slept through a hint or a walkout knows what Undo may bring bac
 test "a hint, or a key that does nothing, leaves another tab's walkouts alone" {
   (other, playing) = (open_tab("/#street-2"), open_tab("/#street-2"))
   playing.press("o")
-  for key in ["u", "h"] { other.press(key) }
+  type_keys(other, "uh")
   playing.reload()
   call_out(playing, "AE")
   expect (trail(playing), playing.name_of(css(".result .stars"))) == ("OAE", "2 of 3 stars")
@@ -158,7 +158,7 @@ test "if the browser won't store anything, the page says so once, and still play
   tab = open_blank_tab()
   tab.set_storage_full(true)
   tab.visit("/#street-2")
-  for key in ["o", "a"] { tab.press(key) }
+  type_keys(tab, "oa")
   expect tab.count(css(".toast"), showing: "isn’t keeping your games") == 1
   tab.visit("/#street-1")
   tab.visit("/#street-2")
@@ -190,7 +190,7 @@ test "a tab whose move wasn't stored follows the others again once there's room"
   first.set_storage_full(true)
   first.press("o")
   first.set_storage_full(false)
-  for key in ["e", "a", "i"] { second.press(key) }
+  type_keys(second, "eai")
   expect trail(first) == "EAI"
   first.press("z")
   expect (trail(first), trail(second)) == ("EA", "EA")

@@ -1,4 +1,6 @@
-import test_tabs { css, open_tab }
+import test_tabs { open_tab }
+import ./reading { trail }
+import ./steps { type_keys }
 
 with test_tabs
 
@@ -11,7 +13,7 @@ test "one press is one walkout, however long it's held, on a vowel's key or on i
       tab.key_down(key)
       for _ in 0..3 { tab.key_repeat(key) }
       tab.key_up(key)
-      expect tab.texts(css(".trail li")) == ["{vowel}"]
+      expect trail(tab) == "{vowel}"
       tab.press("r")
     }
   }
@@ -19,11 +21,11 @@ test "one press is one walkout, however long it's held, on a vowel's key or on i
 
 test "holding Z goes on undoing" {
   tab = open_tab("/#street-10")
-  for _ in 0..3 { tab.press("a") }
+  type_keys(tab, "aaa")
   tab.key_down("z")
   tab.key_repeat("z")
   tab.key_up("z")
-  expect tab.texts(css(".trail li")) == ["A"]
+  expect trail(tab) == "A"
 }
 
 test "every key does the same with Shift, and leaves Ctrl and Alt to the browser" {
@@ -33,7 +35,7 @@ test "every key does the same with Shift, and leaves Ctrl and Alt to the browser
   for command in commands {
     var screens = List<Text>()
     for modifier in ["", "shift+", "ctrl+shift+", "alt+shift+"] {
-      for key in ["r", "a"] { tab.press(key) }
+      type_keys(tab, "ra")
       before = tab.screen()
       tab.press(modifier + command.keys)
       expect (tab.screen() != before) == (modifier is "" | "shift+")

@@ -1,5 +1,5 @@
 import ./game { Game }
-import ./samples { hand_made, long_win }
+import ./samples { long_win, result_by_hand }
 import ./street { calls }
 
 test "a result that has been sent keeps working, but not if it's cut short" {
@@ -10,13 +10,13 @@ test "a result that has been sent keeps working, but not if it's cut short" {
 }
 
 test "a result is refused unless its walkouts are all legal, and end on the win" {
-  expect link_at(hand_made("street-2", "OAE")) is not none
-  expect link_at(hand_made("street-2", each("OA", "UOAE", "OAEO", "", "OXAE", "oae"))) is none
+  expect link_at(result_by_hand("street-2", "OAE")) is not none
+  expect link_at(result_by_hand("street-2", each("OA", "UOAE", "OAEO", "", "OXAE", "oae"))) is none
 }
 
 test "a result is refused unless it names one street" {
   street = each("street-13", "street-3", "", "result-street-2.T0FF", "day-2027-02-30")
-  expect link_at(hand_made(street, "OAE")) is none
+  expect link_at(result_by_hand(street, "OAE")) is none
 }
 
 test "a result may have 99 walkouts, but not 100" {
@@ -27,7 +27,7 @@ test "a result may have 99 walkouts, but not 100" {
     game = Game.replayed(round.puzzle, calls(walkouts)) else panic("they're legal")
     expect game.is_won()
     expect (Win.checked(game) is not none) == (walkouts == longest)
-    expect (link_at(hand_made("street-1", walkouts)) is not none) == (walkouts == longest)
+    expect (link_at(result_by_hand("street-1", walkouts)) is not none) == (walkouts == longest)
   }
 }
 

@@ -1,8 +1,7 @@
-import codec
 import random
 import ./challenge { largest_challenge }
 import ./round { Round, known_markets, round_at }
-import ./samples { hardest_mess }
+import ./samples { friend_fragment, hardest_mess }
 import ./street { calls, vowels }
 
 fn round_of(fragment: Str) -> Round { round_at(fragment) else panic("it's a street") }
@@ -36,7 +35,7 @@ test "a street isn't passed on if it's wrecked, or too tangled to check" {
 test "a mess may be harder than any street in town" {
   pars = ["A", "E", "I", "O", "U"].map(call => round_of(passed("street-12", call)).puzzle.par())
   expect pars == [8, 9, 8, 9, 10]
-  expect passed("street-11", "AOUOEUEAIUEOU") == "friend-{codec.base64_url(hardest_mess)}"
+  expect passed("street-11", "AOUOEUEAIUEOU") == friend_fragment(hardest_mess)
 }
 
 test "a mess in town opens just as it stood, unless it's wrecked" {

@@ -2,8 +2,8 @@ import random
 import test_tabs { BrowserTab, css, open_tab, wait }
 import unicode
 import ./reading { signs, standing, stars_shown, trail }
-import ./samples { hand_made }
-import ./steps { type_keys }
+import ./samples { result_address }
+import ./steps { type_keys, watch_anyway }
 import ./wording { spell }
 
 with test_tabs
@@ -41,7 +41,8 @@ test "watching in a second tab costs the first a star, and isn't disturbed by it
   set_time_limit(120s)
   (first, second) = tabs_with_a_result()
   second.set_frame_rate(5)
-  for button in ["Watch", "Watch anyway", "Next"] { second.click(button) }
+  watch_anyway(second)
+  second.click("Next")
   wait(700ms)
   marching = second.screen()
   first.press("a")
@@ -193,7 +194,7 @@ test "whatever three tabs do, each shows its street's one game, with the cost of
         tab.visit("/#street-{3 - number}")
       }
       2 => {
-        tab.visit("/#{hand_made("street-{number}", spell(model.game.puzzle.solution))}")
+        tab.visit(result_address("street-{number}", spell(model.game.puzzle.solution)))
         tab.click("Watch")
         if not model.has_stars {
           tab.click("Watch anyway")

@@ -1,5 +1,6 @@
 import codec
 import sha256
+import ./samples { friend_fragment }
 import ./wording { signs_of }
 
 // A date, its wording, its signs and its pickets. People have played these markets, kept their
@@ -94,7 +95,7 @@ test "a day whose market was rude opens with another, at the same par" {
 }
 
 test "a friend's street may open with a rude word" {
-  sent = round_at("friend-{codec.base64_url("DUCKS|I|U|open")}") else panic("it was refused")
+  sent = round_at(friend_fragment("DUCKS|I|U|open")) else panic("it was refused")
   expect signs_of(sent.puzzle.start.letters) == ["DICKS"]
 }
 

@@ -1,8 +1,7 @@
-import codec
 import test_tabs { css, open_tab, wait }
 import ./challenge { Challenge, largest_wording }
 import ./reading { boards, is_inside, on_boards, pickets, signs }
-import ./samples { street_of }
+import ./samples { address_of, friend_address, street_of }
 import ./steps { call_out }
 import ./street { is_vowel, vowels }
 import ./town
@@ -73,7 +72,7 @@ test "the picket line is in view above the controls, whichever way a phone is he
 
 test "wide letters stay inside a customer's bubble" {
   wording = each("WOW MOM WOW|AOO", "WOWMOMWOWMOMWOWMOMWW|AOOOOO")
-  tab = open_tab("/#friend-{codec.base64_url("{wording}|O|open")}")
+  tab = open_tab(friend_address("{wording}|O|open"))
   for line in tab.bounding_boxes(css(".remark, .wish")) {
     expect line.width < tab.bounding_box(css(".bubble")).width * 0.95
   }
@@ -97,7 +96,7 @@ test "two-line signs are drawn and refilled in reading order, in one row of shop
   (shops, is_phone) = (each(1..=4), each(false, true))
   sent = Challenge.scrambled(letters_of(largest_wording[..shops]), :grumble, shops)
     else panic("it has vowels")
-  tab = open_tab("/#friend-{sent.code()}")
+  tab = open_tab(address_of(sent))
   tab.set_reduced_motion(true)
   if is_phone { tab.resize(360, 740) }
   (first, last) = (boards(tab)[0], boards(tab)[shops - 1])
@@ -127,7 +126,7 @@ test "a secret street looks the same, whichever wording it hides" {
 
     var pictures = List<(List<Text>, Text)>()
     for goal in [wording, decoy] {
-      tab.visit("/#friend-{codec.base64_url("{goal}|{street}|secret")}")
+      tab.visit(friend_address("{goal}|{street}|secret"))
       expect tab.texts(css("h2")) == ["A friend’s street"]
       pictures.push((tab.texts(css(".scene text")), tab.name_of(css(".scene"))))
     }
@@ -137,7 +136,7 @@ test "a secret street looks the same, whichever wording it hides" {
 }
 
 test "a wide letter from outside English stays inside a customer's bubble" {
-  tab = open_tab("/#friend-{codec.base64_url("ЖДЁМ ШУМНЫЙ ЮЖНЫЙ DJ\nOK|A|O|open")}")
+  tab = open_tab(friend_address("ЖДЁМ ШУМНЫЙ ЮЖНЫЙ DJ\nOK|A|O|open"))
   expect tab.texts(css("h2")) == ["A friend’s street"]
   expect tab.bounding_boxes(css(".wish"))[0].width
     < tab.bounding_boxes(css(".bubble"))[0].width * 0.95
@@ -152,8 +151,7 @@ test "a full sign of any one Latin, Greek or Cyrillic letter or mark stays insid
   tab = open_tab("/")
   for row in letters.chunks(4) {
     wording = row.map(letter => letter.repeat(19) + "A").join("\n")
-    code = codec.base64_url("{wording}|{"O".repeat(row.size)}|AAAA|open")
-    tab.visit("/#friend-{code}")
+    tab.visit(friend_address("{wording}|{"O".repeat(row.size)}|AAAA|open"))
     expect tab.texts(css(".wish")).join("\n") == wording
 
     room = tab.bounding_boxes(css(".bubble"))[0].width * 0.95
@@ -187,8 +185,7 @@ test "a full sign of any awkward character stays inside its bubble, before and a
 }
 
 test "a remark that quotes a long word is shortened, and stays as large as any other" {
-  code = codec.base64_url("CONGRATULATIONS ANNA\nHATS|AOIAIOAAO|AIOUO|open")
-  tab = open_tab("/#friend-{code}")
+  tab = open_tab(friend_address("CONGRATULATIONS ANNA\nHATS|AOIAIOAAO|AIOUO|open"))
   tab.resize(390, 800)
   expect signs(tab) == "CANGROTILATIONSANNA/HOTS"
   (long, short) = (tab.texts(css(".remark"))[0], tab.texts(css(".remark"))[1])

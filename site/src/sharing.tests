@@ -3,9 +3,14 @@ import ./attempt { forged }
 import ./challenge { largest_challenge }
 import ./reading {
   everything_stored, is_inside, listed_in_progress, names_from_friends, pickets, signs, standing,
+  trail,
 }
-import ./samples { long_win, secret_street, street_2_after_o }
-import ./steps { address_in, call_out, follow, follow_hints, passed_link, shared_link }
+import ./samples {
+  address_of, game_key, long_win, result_address, secret_code, secret_street, street_2_after_o,
+}
+import ./steps {
+  address_in, call_out, follow, follow_hints, passed_link, shared_link, type_keys, watch_anyway,
+}
 
 with test_tabs
 
@@ -24,7 +29,7 @@ test "a friend who opens a shared result watches the game that was sent" {
   friend.click("Watch")
   friend.click("Watch anyway")
   for _ in 0..5 { friend.click("Next") }
-  expect friend.texts(css(".trail li")).join("") == "AEOAE"
+  expect trail(friend) == "AEOAE"
 
   // What the friend sends back is their own game.
   friend.click("Stop watching")
@@ -53,13 +58,13 @@ test "a result on a friend's street holds the street" {
 test "a win of 99 walkouts can be shared, and the page says that one of 100 can't" {
   set_time_limit(120s)
   tab = open_tab("/#street-1")
-  tab.store(:local, "vowels-walk-out/game/street-1", forged(long_win(31, "")))
+  tab.store(:local, game_key("street-1"), forged(long_win(31, "")))
   tab.reload()
   call_out(tab, "OAUAOU")
   expect not tab.has_text(css(".notice"), "shared")
   expect follow(shared_link(tab)).is_visible("A friend restored this street in 99 walkouts (par 2)")
 
-  for _ in 0..6 { tab.press("z") }
+  type_keys(tab, "zzzzzz")
   call_out(tab, "UAAOAUO")
   expect tab.texts(css("#score")) == ["100 walkouts · par 2"] and tab.is_disabled("Share my result")
   expect tab.has_text(css(".notice"), "A win of over 99 walkouts can’t be shared.")
@@ -145,7 +150,7 @@ test "any tab passes on the street's one game, and leaves it and a hint's words 
   tab = open_tab("/#street-2")
   tab.press("a")
   other = open_tab("/#street-2")
-  for key in ["z", "o"] { other.press(key) }
+  type_keys(other, "zo")
   tab.press("h")
   before = (everything_stored(tab), tab.texts(css(".notice")))
   expect passed_link(tab).ends_with(street_2_after_o)
@@ -204,9 +209,9 @@ test "nothing is passed on before a walkout or after a win, and the page says wh
   set_time_limit(120s)
   tab = open_tab("/#street-1")
   expect is_refused(tab, "until you’ve called a walkout")
-  for key in ["o", "z"] { tab.press(key) }
+  type_keys(tab, "oz")
   expect is_refused(tab, "until you’ve called a walkout")
-  for key in ["o", "u"] { tab.press(key) }
+  type_keys(tab, "ou")
   expect is_refused(tab, "This street is restored")
   wait(3s)
   expect is_refused(tab, "This street is restored")
@@ -217,7 +222,8 @@ test "nothing is passed on until I stop watching, and then it's my own street" {
   tab = open_tab("/#street-2")
   call_out(tab, "O")
   tab.visit("/#result-street-2.T0FF")
-  for button in ["Watch", "Watch anyway", "Next"] { tab.click(button) }
+  watch_anyway(tab)
+  tab.click("Next")
   expect is_refused(tab, "Stop watching first")
   tab.click("Stop watching")
   expect passed_link(tab).ends_with(street_2_after_o)
@@ -227,7 +233,7 @@ test "the page says if a street is wrecked or too tangled, and passes it on afte
   set_time_limit(120s)
   (address, walkouts, reason) = each(
     ("/#street-3", "OO", "can’t be restored from here"),
-    ("/#friend-{largest_challenge().code()}", "OI", "too tangled to check"),
+    (address_of(largest_challenge()), "OI", "too tangled to check"),
   )
   tab = open_tab(address)
   call_out(tab, walkouts)
@@ -240,9 +246,9 @@ test "the page says if a street is wrecked or too tangled, and passes it on afte
 
 test "Pass it on fits with the other controls, and what it says covers none of them" {
   set_time_limit(120s)
-  address = each("/#street-1", "/#result-{secret_street.replace("/#", "")}.SU8")
+  address = each("/#street-1", result_address("friend-{secret_code}", "IO"))
   tab = open_tab(address)
-  tab.store(:local, "vowels-walk-out/game/street-1", forged(long_win(34, "")))
+  tab.store(:local, game_key("street-1"), forged(long_win(34, "")))
   tab.reload()
   tab.click("Pass it on")
   for (width, height) in [

@@ -1,8 +1,9 @@
 import test_tabs { css, open_blank_tab, open_tab }
 import ./attempt { forged }
-import ./reading { listed_in_progress, pickets, signs }
+import ./reading { listed_in_progress, pickets, signs, trail }
 import ./round { known_markets }
-import ./steps { call_out, follow_hints }
+import ./samples { game_key }
+import ./steps { call_out, follow_hints, type_keys }
 
 with test_tabs
 
@@ -45,7 +46,7 @@ test "keys don't reach the street while the map is open" {
   tab.press("u")
   tab.press("escape")
   tab.press("o")
-  expect tab.texts(css(".trail li")) == ["O"]
+  expect trail(tab) == "O"
 }
 
 test "today's market goes by the player's own date" {
@@ -77,9 +78,9 @@ test "a date has the same market in a browser, whatever its time zone and langua
 
 test "a street is listed as in progress while it has a walkout and isn't won" {
   tab = open_tab("/#street-4")
-  for key in ["a", "i"] { tab.press(key) }
+  type_keys(tab, "ai")
   tab.visit("/#street-2")
-  for key in ["o", "a", "e"] { tab.press(key) }
+  type_keys(tab, "oae")
   tab.visit("/#street-3")
   tab.press("h")
   tab.visit("/#street-1")
@@ -90,7 +91,7 @@ test "a street is listed as in progress while it has a walkout and isn't won" {
 
   // The open list follows another tab.
   other = open_tab("/#street-4")
-  for _ in 0..2 { other.press("z") }
+  type_keys(other, "zz")
   expect listed_in_progress(tab) == ["1. Serif Lane: In progress, 1 walkout"]
 }
 
@@ -103,7 +104,7 @@ test "a game that would start afresh isn't listed as in progress" {
     ("day-2027-03-23", forged("A").replace(`"A"`, `"I"`)),
     ("day-2027-02-30", forged("A")),
   ]
-  for (fragment, text) in games { tab.store(:local, "vowels-walk-out/game/{fragment}", text) }
+  for (fragment, text) in games { tab.store(:local, game_key(fragment), text) }
   tab.visit("/")
   tab.click("Streets")
   expect listed_in_progress(tab) == ["1. Serif Lane: In progress, 1 walkout"]
