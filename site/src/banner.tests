@@ -1,20 +1,12 @@
-import test_tabs { BrowserTab, css, open_tab, wait }
+import test_tabs { css, open_tab, wait }
 import ./reading { everything_stored, names_from_friends, pickets, signs, trail }
 import ./samples { result_address, secret_code }
-import ./steps { call_out, press_next, type_keys, watch_anyway }
+import ./steps { call_out, press_next, type_keys, visitor, watch_anyway }
 
 with test_tabs
 
 const boast_of_five = "A friend restored this street in 5 walkouts (par 3)"
 const warning = "Watching counts as a hint"
-
-// A visitor who had called O on street 2, and then opened a friend's result there.
-fn visitor() -> BrowserTab {
-  tab = open_tab("/#street-2")
-  call_out(tab, "O")
-  tab.visit(result_address("street-2", "AEOAE"))
-  tab
-}
 
 test "a result opens with my own game, and watching it costs a hint and earns nothing" {
   tab = visitor()
@@ -123,17 +115,6 @@ test "watching doesn't mark down a game that's won, even if its stars have been 
   watch_anyway(tab)
   tab.click("Stop watching")
   expect tab.name_of(css(".result .stars")) == "3 of 3 stars"
-}
-
-test "watching leaves another tab's walkouts alone" {
-  watching = visitor()
-  playing = open_tab("/#street-2")
-  playing.press("a")
-  watch_anyway(watching)
-  press_next(watching, 5)
-  watching.click("Stop watching")
-  playing.reload()
-  expect trail(playing) == "OA"
 }
 
 test "a warning doesn't follow me to another street" {

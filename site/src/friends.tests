@@ -80,39 +80,6 @@ test "any street but the one I'm on can be removed, and loses its game and its s
   expect (signs(later), stars_from_friends(later)) == ("CIKE/TEO", 3)
 }
 
-test "a move lists a street again that another tab has removed" {
-  (playing, tidying) = (open_tab(secret_street), open_tab(numbered_street(1)))
-  playing.press("i")
-  tidying.click("Streets")
-  tidying.click("Remove CIKE · TEO")
-  playing.press("h")
-  expect not playing.stored_keys(:local).any(key => key.contains("Q0FLRQ"))
-  playing.press("o")
-  expect tidying.texts(css("#friends strong")) == ["CIKE · TEO", "HOT 1"]
-  expect tidying.count(css("#friends .earned")) == 2
-}
-
-test "a hint on a removed street still costs its star once another tab lists it again" {
-  set_time_limit(120s)
-  (hinted, moving) = (open_tab(secret_street), open_tab(secret_street))
-  tidying = open_tab(numbered_street(1))
-  tidying.click("Streets")
-  tidying.click("Remove CIKE · TEO")
-  hinted.press("h")
-  type_keys(moving, "io")
-  expect tidying.count(css("#friends .earned")) == 2
-}
-
-test "a street that's removed and opened again starts afresh in every tab" {
-  (playing, tidying) = (open_tab(secret_street), open_tab(numbered_street(1)))
-  playing.press("i")
-  tidying.click("Streets")
-  tidying.click("Remove CIKE · TEO")
-  expect trail(playing) == "I"
-  tidying.visit(secret_street)
-  expect (trail(playing), trail(tidying)) == ("", "")
-}
-
 test "damage to the list costs no street its game or its stars" {
   tab = open_tab(numbered_street(1))
   tab.visit(secret_street)

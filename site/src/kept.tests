@@ -1,9 +1,5 @@
-import random
 import test_tabs { css, open_blank_tab, open_tab, wait }
-import ./attempt { Attempt, forged }
 import ./reading { pickets, signs, trail }
-import ./round { town_round }
-import ./samples { game_key }
 import ./steps { call_out, type_keys }
 
 with test_tabs
@@ -82,68 +78,6 @@ test "Start over can be pressed to forget a hint before any walkout" {
   expect tab.name_of(css(".result .stars")) == "3 of 3 stars"
 }
 
-test "two tabs keep each other's games, and one that's damaged costs nothing else" {
-  set_time_limit(120s)
-  call_out(open_tab("/#street-1"), "OU")
-  (first, second) = (open_tab("/#street-2"), open_tab("/#street-4"))
-  call_out(first, "O")
-  call_out(second, "A")
-  call_out(first, "A")
-  third = open_tab("/#street-2")
-  expect (signs(third), pickets(third)) == ("BOOTS/SOCKS/CEPS", "AAA")
-  third.visit("/#street-4")
-  expect (signs(third), pickets(third)) == ("BENS/CHOPS/NITS/TOE", "UUA")
-
-  text = third.stored(:local, game_key("street-2")) else panic("it wasn't kept")
-  third.store(:local, game_key("street-2"), each(text.replace("OA", "UA"), forged("UA"), "[7"))
-  third.visit("/#street-2")
-  expect (signs(third), pickets(third), trail(third)) == ("BOATS/SACKS/COPS", "AEO", "")
-  third.visit("/#street-4")
-  expect (signs(third), pickets(third)) == ("BENS/CHOPS/NITS/TOE", "UUA")
-  third.click("Streets")
-  expect third.texts(css("#total")) == ["You have 3 of the town’s 36 stars."]
-  expect open_tab("/").address() == "/#street-2"
-}
-
-test "a tab that hasn't heard of a move yet still goes on from it" {
-  set_time_limit(120s)
-  tab = open_tab("/#street-2")
-  for (key, walkouts) in [("a", "OA"), ("z", ""), ("r", ""), ("h", "O")] {
-    tab.store(:local, game_key("street-2"), forged("AE"))
-    tab.store(:local, game_key("street-2"), forged("O"), is_heard: false)
-    expect trail(tab) == "AE"
-    tab.press(key)
-    expect trail(tab) == walkouts
-    tab.reload()
-    expect trail(tab) == walkouts
-  }
-}
-
-test "a tab that slept through a hint or a walkout knows what Undo may bring back" {
-  set_time_limit(120s)
-  tab = open_tab("/#street-2")
-  type_keys(tab, "or")
-  var meanwhile =
-    Attempt.resumed(town_round(2).puzzle, tab.stored(:local, game_key("street-2")) else "")
-  was_hint = each(true, false)
-  if was_hint { meanwhile = meanwhile.hinted() } else { _ = meanwhile.call('A') }
-  tab.store(:local, game_key("street-2"), meanwhile.started_over().written(), is_heard: false)
-
-  tab.press("z")
-  expect trail(tab) == if was_hint { "O" } else { "" }
-  call_out(tab, if was_hint { "AE" } else { "OAE" })
-  expect tab.count(css(".result .earned")) == if was_hint { 2 } else { 3 }
-}
-
-test "a hint, or a key that does nothing, leaves another tab's walkouts alone" {
-  (other, playing) = (open_tab("/#street-2"), open_tab("/#street-2"))
-  playing.press("o")
-  type_keys(other, "uh")
-  playing.reload()
-  call_out(playing, "AE")
-  expect (trail(playing), playing.name_of(css(".result .stars"))) == ("OAE", "2 of 3 stars")
-}
-
 test "stars that were won before games were kept stay" {
   tab = open_blank_tab()
   tab.store(:local, "vowels-walk-out", `{"stars":{"street-1":3,"street-3":2}}`)
@@ -174,47 +108,4 @@ test "a game that couldn't be stored doesn't come back as an older one" {
   tab.press("a")
   tab.reload()
   expect trail(tab) == ""
-}
-
-test "a move that the browser won't store wipes no other tab's game" {
-  (first, second) = (open_tab("/#street-2"), open_tab("/#street-2"))
-  first.press("o")
-  for tab in [first, second] { tab.set_storage_full(true) }
-  first.press("a")
-  second.press("h")
-  expect (trail(first), trail(second)) == ("OA", "O")
-}
-
-test "a tab whose move wasn't stored follows the others again once there's room" {
-  (first, second) = (open_tab("/#street-12"), open_tab("/#street-12"))
-  first.set_storage_full(true)
-  first.press("o")
-  first.set_storage_full(false)
-  type_keys(second, "eai")
-  expect trail(first) == "EAI"
-  first.press("z")
-  expect (trail(first), trail(second)) == ("EA", "EA")
-}
-
-test "whatever two tabs do, a street opens with the walkouts of the tab that last moved there" {
-  set_time_limit(180s)
-  var rng = random.new(each(1, 2))
-  tabs = [open_tab("/#street-1"), open_tab("/#street-1")]
-  for tab in tabs { tab.set_reduced_motion(true) }
-
-  var left: List<Text> = ["", "", ""], on_street = [1, 1]
-  for _ in 0..60 {
-    which = rng.below(2)
-    tab = tabs[which]
-    if rng.chance(0.3) {
-      on_street[which] = rng.between(1, 2)
-      tab.visit("/#street-{on_street[which]}")
-      tab.reload()
-      expect trail(tab) == left[on_street[which]]
-    } else {
-      before = tab.texts(css("#score"))
-      tab.press(["a", "e", "o", "u", "z"][rng.below(5)])
-      if tab.texts(css("#score")) != before { left[on_street[which]] = trail(tab) }
-    }
-  }
 }

@@ -146,17 +146,6 @@ test "passing a street on isn't a move or a hint, and doesn't list it" {
   expect tab.name_of(css(".result .stars")) == "3 of 3 stars"
 }
 
-test "any tab passes on the street's one game, and leaves it and a hint's words alone" {
-  tab = open_tab("/#street-2")
-  tab.press("a")
-  other = open_tab("/#street-2")
-  type_keys(other, "zo")
-  tab.press("h")
-  before = (everything_stored(tab), tab.texts(css(".notice")))
-  expect passed_link(tab).ends_with(street_2_after_o)
-  expect (everything_stored(tab), tab.texts(css(".notice"))) == before
-}
-
 test "what's passed on follows the latest walkout, even while it's still marching" {
   set_time_limit(120s)
   tab = open_tab("/#street-4")

@@ -1,5 +1,6 @@
 // Helpers that do what a player does. Those in reading.tests only look.
 import test_tabs { BrowserTab, css, open_tab, wait }
+import ./samples { result_address }
 
 // Calls each vowel out, and waits for everyone to settle.
 pub fn call_out(tab: BrowserTab, vowels: Str) {
@@ -28,6 +29,14 @@ pub fn follow_hints(tab: BrowserTab) -> Int {
   }
 
   taken
+}
+
+// A visitor who had called O on street 2, and then opened a friend's result there.
+pub fn visitor() -> BrowserTab {
+  tab = open_tab("/#street-2")
+  call_out(tab, "O")
+  tab.visit(result_address("street-2", "AEOAE"))
+  tab
 }
 
 pub fn watch_anyway(tab: BrowserTab) {

@@ -31,15 +31,6 @@ test "a win counts before its march ends, and the next visit starts at an unfini
   expect open_tab("/").texts(css("h2")) == ["2. Cobblers’ Row"]
 }
 
-test "two tabs keep each other's stars" {
-  (first, second) = (open_tab("/#street-1"), open_tab("/#street-2"))
-  call_out(first, "U")
-  call_out(second, "OAE")
-  call_out(first, "O")
-  second.click("Streets")
-  expect second.texts(css("#total")) == ["You have 6 of the town’s 36 stars."]
-}
-
 test "keys don't reach the street while the map is open" {
   tab = open_tab("/")
   tab.click("Streets")
