@@ -1,6 +1,6 @@
 import test_tabs { css, open_tab, wait }
 import ./reading { pickets, signs, trail }
-import ./steps { call_out, type_keys }
+import ./steps { call_out }
 
 with test_tabs
 
@@ -25,26 +25,6 @@ test "a vowel can be called from its sign, but not from the picket line" {
   tab.click(css(".figure.vowel-A:not(.working) .letter"))
   wait(3s)
   expect (signs(tab), pickets(tab)) == ("BATS/HOTS", "AU")
-}
-
-test "a key for a vowel that's on no sign costs nothing" {
-  tab = open_tab("/")
-  expect tab.is_disabled("Call out E")
-  type_keys(tab, "euoa")
-  expect trail(tab) == "UO"
-}
-
-test "Undo takes back one walkout, even the winning one, and Start over takes back all" {
-  tab = open_tab("/")
-  expect tab.is_disabled("Undo") and tab.is_disabled("Start over")
-  call_out(tab, "UO")
-  tab.click("Undo")
-  wait(3s)
-  expect (signs(tab), pickets(tab)) == ("BATS/HOTS", "AU")
-  call_out(tab, "A")
-  tab.click("Start over")
-  expect (signs(tab), pickets(tab)) == ("BUTS/HOTS", "AA")
-  expect tab.texts(css("#score")) == ["0 walkouts · par 2"]
 }
 
 test "reading the rules leaves the game as it was" {

@@ -45,3 +45,10 @@ test "every key does the same with Shift, and leaves Ctrl and Alt to the browser
     expect screens[0] == screens[1]
   }
 }
+
+test "a key for a vowel that's on no sign costs nothing" {
+  tab = open_tab("/")
+  expect tab.is_disabled("Call out E")
+  type_keys(tab, "euoa")
+  expect trail(tab) == "UO"
+}

@@ -1,8 +1,21 @@
-import test_tabs { BrowserTab, css, open_tab }
-import ./reading { signs, standing, stars_shown, trail }
+import test_tabs { BrowserTab, css, open_tab, wait }
+import ./reading { pickets, signs, standing, stars_shown, trail }
 import ./steps { type_keys }
 
 with test_tabs
+
+test "Undo takes back one walkout, even the winning one, and Start over takes back all" {
+  tab = open_tab("/")
+  expect tab.is_disabled("Undo") and tab.is_disabled("Start over")
+  steps.call_out(tab, "UO")
+  tab.click("Undo")
+  wait(3s)
+  expect (signs(tab), pickets(tab)) == ("BATS/HOTS", "AU")
+  steps.call_out(tab, "A")
+  tab.click("Start over")
+  expect (signs(tab), pickets(tab)) == ("BUTS/HOTS", "AA")
+  expect tab.texts(css("#score")) == ["0 walkouts · par 2"]
+}
 
 fn offers_undo(tab: BrowserTab) -> Bool { tab.has_text(css(".notice"), "Undo brings them back") }
 

@@ -43,6 +43,14 @@ test "a march can be interrupted" {
   expect (signs(tab), pickets(tab)) == ("BUTS/HOTS", "AA")
 }
 
+test "a march doesn't follow the player to another street" {
+  tab = open_tab("/#street-8")
+  tab.click("Call out A")
+  wait(300ms)
+  tab.visit("/#street-1")
+  expect (signs(tab), pickets(tab)) == ("BUTS/HOTS", "AA")
+}
+
 test "with reduced motion, a walkout is shown at once" {
   tab = open_tab("/")
   tab.set_reduced_motion(true)
@@ -109,6 +117,22 @@ test "two-line signs are drawn and refilled in reading order, in one row of shop
     expect signs(tab) == signs_of(street.letters).join("/").replace(" ", "")
     expect pickets(tab) == street.pickets.map(picket => "{picket}").join("")
   }
+}
+
+test "a secret street keeps its wording from everyone until it's restored" {
+  tab = open_tab(friend_address("BATS\nHATS|UO|AOA|secret"))
+  expect (signs(tab), pickets(tab)) == ("BUTS/HOTS", "AOA")
+  expect tab.texts(css(".wish")) == ["B?TS", "H?TS"]
+  expect tab.name_of(css(".scene")).starts_with("BUTS should be B?TS. HOTS should be H?TS.")
+  call_out(tab, "OUO")
+  expect tab.texts(css(".wish")) == ["BATS", "HATS"]
+}
+
+test "a shop's window doesn't give a secret away before its sign is restored" {
+  tab = open_tab(friend_address("MARRY ME|OI|AE|secret"))
+  expect not tab.texts(css(".ware")).has("💍")
+  call_out(tab, "OI")
+  expect tab.texts(css(".ware")).has("💍")
 }
 
 test "a secret street looks the same, whichever wording it hides" {

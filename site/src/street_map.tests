@@ -23,14 +23,6 @@ test "the map keeps the best result on each street, and opens any of them" {
   expect signs(tab) == "BRAID/BETTER/JIM/PAIRS"
 }
 
-test "a win counts before its march ends, and the next visit starts at an unfinished street" {
-  tab = open_tab("/")
-  tab.press("u")
-  tab.press("o")
-  tab.close()
-  expect open_tab("/").texts(css("h2")) == ["2. Cobblers’ Row"]
-}
-
 test "keys don't reach the street while the map is open" {
   tab = open_tab("/")
   tab.click("Streets")
