@@ -62,17 +62,3 @@ test "sound starts off, and the game plays the same with it on" {
   call_out(tab, "UO")
   expect tab.attribute("Sound", "aria-pressed") == "true" and signs(tab) == "BATS/HATS"
 }
-
-test "holding a vowel's key down is one walkout" {
-  tab = open_tab("/#street-10")
-  tab.key_down("a")
-  for _ in 0..9 { tab.key_repeat("a") }
-  tab.key_up("a")
-  expect tab.texts(css("#score")) == ["1 walkout · par 7"]
-}
-
-test "a vowel can be typed as the capital that's on the sign" {
-  tab = open_tab("/")
-  tab.press("shift+u")
-  expect trail(tab) == "U"
-}

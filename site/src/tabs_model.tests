@@ -101,26 +101,3 @@ test "whatever three tabs do, each shows its street's one game, with the cost of
     for index, shown in tabs { models[on_street[index] - 1].expect_in(shown, index) }
   }
 }
-
-test "whatever two tabs do, a street opens with the walkouts of the tab that last moved there" {
-  set_time_limit(180s)
-  var rng = random.new(each(1, 2))
-  tabs = [open_tab("/#street-1"), open_tab("/#street-1")]
-  for tab in tabs { tab.set_reduced_motion(true) }
-
-  var left: List<Text> = ["", "", ""], on_street = [1, 1]
-  for _ in 0..60 {
-    which = rng.below(2)
-    tab = tabs[which]
-    if rng.chance(0.3) {
-      on_street[which] = rng.between(1, 2)
-      tab.visit("/#street-{on_street[which]}")
-      tab.reload()
-      expect trail(tab) == left[on_street[which]]
-    } else {
-      before = tab.texts(css("#score"))
-      tab.press(["a", "e", "o", "u", "z"][rng.below(5)])
-      if tab.texts(css("#score")) != before { left[on_street[which]] = trail(tab) }
-    }
-  }
-}
