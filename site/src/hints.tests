@@ -24,6 +24,20 @@ test "hints lead to a win at par, which earns two stars until it's done without 
   expect tab.count(css(".earned")) == 3
 }
 
+test "each street in town opens with the hint that it always has" {
+  set_time_limit(120s)
+  tab = open_tab("/")
+  for index, (vowel, more) in [
+    ('O', 1), ('O', 2), ('A', 2), ('A', 3), ('A', 4), ('O', 4), ('E', 4), ('I', 5), ('A', 5),
+    ('O', 6), ('A', 7), ('A', 8),
+  ] {
+    tab.visit("/#street-{index + 1}")
+    tab.click("Hint")
+    expect tab.texts(css(".notice"))
+      == ["The shop steward whispers: “Call out {vowel}, and you can finish in {more} more.”"]
+  }
+}
+
 test "when the player is lost, the hint counts down the walkouts to undo" {
   tab = open_tab("/#street-12")
   call_out(tab, "UE")

@@ -1,14 +1,17 @@
 // What several tabs of one browser do to each other. tabs_model.tests tries that at random.
 import test_tabs { BrowserTab, css, open_tab, wait }
 import ./attempt { Attempt, forged }
-import ./reading { everything_stored, pickets, signs, standing, stars_shown, trail }
+import ./reading {
+  contents_of_form, everything_stored, listed_in_progress, pickets, signs, standing, stars_shown,
+  trail,
+}
 import ./round { town_round }
 import ./samples { game_key, numbered_street, secret_street, street_2_after_o }
 import ./steps { call_out, passed_link, press_next, type_keys, visitor, watch_anyway }
 
 with test_tabs
 
-// One game on each street.
+// One game on each street, and one form.
 
 test "a tab that was left open shows the street's game, and Undo goes on from there" {
   set_time_limit(120s)
@@ -104,6 +107,22 @@ test "any tab passes on the street's one game, and leaves it and a hint's words 
   expect (everything_stored(tab), tab.texts(css(".notice"))) == before
 }
 
+test "the form is the same in every tab, and Clear empties it in all of them" {
+  set_time_limit(120s)
+  (first, second) = (open_tab("/"), open_tab("/"))
+  for tab in [first, second] { tab.click("Scramble for a friend") }
+  first.type("Sign 1", "tea")
+  first.type("Sign 2", "cakes")
+  first.click("Make my friend guess the wording")
+  first.click("Scramble")
+  expect contents_of_form(second) == (["tea", "cakes", "", ""], "dispute", true)
+  expect second.value("Link") == first.value("Link")
+
+  second.click("Clear")
+  expect contents_of_form(first) == (["", "", "", ""], "dispute", false)
+  expect first.count(css("#outcome")) == 0
+}
+
 // Hints and watching.
 
 // Two tabs on street 2 after O, of which the second has a friend's result.
@@ -142,6 +161,23 @@ test "a hint in a second tab costs the first a star, and its words go when the g
   expect not second.has_text(css(".notice"), "Call out") and second.count(css(".suggested")) == 0
   first.press("e")
   expect stars_shown(first) == "2 of 3 stars"
+}
+
+fn shows_hint(tab: BrowserTab) -> Bool { tab.has_text(css(".notice"), "Call out O") }
+
+test "a hint's words show in each tab that asked, and Start over in one forgets them in all" {
+  set_time_limit(120s)
+  (first, second) = (open_tab("/#street-2"), open_tab("/#street-2"))
+  first.click("Hint")
+  expect (shows_hint(first), shows_hint(second)) == (true, false)
+  second.click("Hint")
+  expect (shows_hint(first), shows_hint(second)) == (true, true)
+
+  second.click("Start over")
+  expect (shows_hint(first), shows_hint(second)) == (false, false)
+  expect first.is_disabled("Undo") and second.is_disabled("Undo")
+  call_out(first, "OAE")
+  expect stars_shown(first) == "3 of 3 stars"
 }
 
 test "a warning that's declined in a second tab costs the first nothing" {
@@ -226,4 +262,18 @@ test "a street that's removed and opened again starts afresh in every tab" {
   expect trail(playing) == "I"
   tidying.visit(secret_street)
   expect (trail(playing), trail(tidying)) == ("", "")
+}
+
+test "undoing a Start over lists a removed street again, with the game that it brings back" {
+  set_time_limit(120s)
+  (playing, tidying) = (open_tab(secret_street), open_tab("/#street-1"))
+  call_out(playing, "I")
+  playing.click("Start over")
+  tidying.click("Streets")
+  tidying.click("Remove CIKE · TEO")
+  expect tidying.count(css("#friends strong")) == 0
+
+  playing.click("Undo")
+  expect signs(playing) == "CAKE/TEO"
+  expect listed_in_progress(tidying) == ["CIKE · TEO: In progress, 1 walkout"]
 }
