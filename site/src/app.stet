@@ -11,6 +11,7 @@ import ./kept
 import ./keys
 import ./panels
 import ./street_map { StreetMap }
+import ./watching
 import ./workshop { Workshop }
 import ./play
 import ./progress
@@ -33,8 +34,8 @@ view Page() {
   <div class="page" on.keydown={keys.press(event)}>
     <FollowAddress/>
     <Masthead/>
-    <main class.watching={play.is_watching}>
-      if play.friends_win is some(win) { <Banner key={router.fragment()} win={win}/> }
+    <main class.watching={watching.is_on}>
+      if watching.friends_win is some(win) { <Banner key={router.fragment()} win={win}/> }
       <div class="stage">
         <Scene
           street={play.settled_street}

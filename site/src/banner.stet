@@ -4,6 +4,7 @@ import widgets/dialog
 import ./notices { boast }
 import ./play
 import ./progress
+import ./watching
 import ./win { Win }
 
 pub view Banner(win: Win) {
@@ -26,8 +27,8 @@ pub view Banner(win: Win) {
     Window.focus("next")
   }
 
-  <aside class="banner" class.watching={play.is_watching} aria-label="A friend’s result">
-    if play.is_watching {
+  <aside class="banner" class.watching={watching.is_on} aria-label="A friend’s result">
+    if watching.is_on {
       <p><Icon name={icons.eye}/>" You’re watching a friend’s game"</p>
     } else {
       <p>{boast(win)}</p>

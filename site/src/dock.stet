@@ -6,11 +6,12 @@ import ./play
 import ./sharing { PassButton, ShareButton }
 import ./stars { StarRow }
 import ./street { Vowel, vowels }
+import ./watching
 
 // Only the latest walkouts are listed, so that the dock keeps its size.
 const trail_length = 10
 
-live notice = if play.replay is some(replay) {
+live notice = if watching.replay is some(replay) {
   commentary(replay)
 } else if play.is_celebrating {
   verdict(play.game, play.had_hint)
@@ -26,7 +27,7 @@ pub view Dock() {
   <section class="dock" aria-label="Controls" tabindex="-1">
     <p class="notice" role="status">{@notice}</p>
     <Score/>
-    if play.is_watching {
+    if watching.is_on {
       <WatchControls/>
     } else if play.is_celebrating {
       <Result/>
@@ -62,13 +63,13 @@ view WatchControls() {
       id="next"
       class="primary"
       aria-disabled={play.shown_game.is_won()}
-      on.click={play.watch_next()}
+      on.click={watching.next()}
     >
       "Next"<Icon name={icons.step_forward}/>
     </button>
     <button
       on.click={
-        play.stop_watching()
+        watching.stop()
         Window.focus("watch")
       }
     >
@@ -116,21 +117,21 @@ view Tools() {
   <div class="tools">
     <button
       class="ghost"
-      disabled={play.is_watching or (is_fresh and not play.can_bring_back)}
+      disabled={watching.is_on or (is_fresh and not play.can_bring_back)}
       on.click={play.undo()}
     >
       <Icon name={icons.undo_2}/>"Undo"
     </button>
     <button
       class="ghost"
-      disabled={play.is_watching or (is_fresh and not play.had_hint)}
+      disabled={watching.is_on or (is_fresh and not play.had_hint)}
       on.click={play.start_over()}
     >
       <Icon name={icons.rotate_ccw}/>"Start over"
     </button>
     <button
       class="ghost"
-      disabled={play.is_watching or play.game.is_won()}
+      disabled={watching.is_on or play.game.is_won()}
       on.click={play.ask_for_hint()}
     >
       <Icon name={icons.lightbulb}/>"Hint"

@@ -3,6 +3,7 @@ import ./backdrop { Backdrop, PicketPost, Sky }
 import ./bunting { Bunting }
 import ./cast { at_rest }
 import ./customer { Customer }
+import ./marching
 import ./remarks { describe, disclosed }
 import ./figure { Figure }
 import ./layout { Layout }
@@ -31,8 +32,8 @@ pub view Scene(street: Street, goal: [Char], is_secret: Bool) {
   live top = if @window_size.1 <= low_window { @layout.above_signs() } else { 0.0 }
   live signs = quotes_of(street.letters)
   live goals = quotes_of(goal)
-  live actors = match play.march {
-    some(march) => march.actors(play.march_time, goal, @layout)
+  live actors = match marching.march {
+    some(march) => march.actors(marching.march_time, goal, @layout)
     none => at_rest(street, goal, @layout)
   }
 
@@ -67,7 +68,7 @@ pub view Scene(street: Street, goal: [Char], is_secret: Bool) {
         on.click={if actor.is_on_sign() { play.call_out(actor.vowel) }}
       />
     }
-    if play.march is none and play.previewed is some(vowel) and play.game.can_call(vowel) {
+    if marching.march is none and marching.previewed is some(vowel) and play.game.can_call(vowel) {
       <Preview street={street} vowel={vowel} layout={@layout}/>
     }
   </svg>

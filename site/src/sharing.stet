@@ -8,6 +8,7 @@ import ./panel_frame { PanelFrame }
 import ./panels
 import ./passing { passed_fragment }
 import ./play
+import ./watching
 import ./win { Win }
 
 // A test can't make the browser's clipboard refuse, so it provides this instead.
@@ -37,7 +38,7 @@ action pass_on() {
   // Every move and hint is saved, so this rules them all out.
   claim never uses Storage.set
 
-  fragment = passed_fragment(play.game, play.round.is_secret, play.is_watching) catch refusal {
+  fragment = passed_fragment(play.game, play.round.is_secret, watching.is_on) catch refusal {
     toasts.show(why_not_passed(refusal), duration: 8s)
     return
   }
