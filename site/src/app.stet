@@ -10,6 +10,7 @@ import ./help { Help }
 import ./kept
 import ./keys
 import ./panels
+import ./saving
 import ./street_map { StreetMap }
 import ./watching
 import ./workshop { Workshop }
@@ -23,8 +24,8 @@ with Copier = BrowserCopier {}
 // The built site works in any folder of any static host.
 const config = site.Config { base: "./" }
 
-claim never uses kept.keep_move except [play.keep_move]
-claim never uses progress.record except [play.keep_move]
+claim never uses kept.keep_move except [saving.keep_move]
+claim never uses progress.record except [saving.keep_move]
 
 // Nothing is saved over a street's game without first looking at what other tabs have made of it.
 claim before kept.keep_move(_, _) { kept.changed_from called }

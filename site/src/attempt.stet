@@ -1,7 +1,7 @@
 // A player's own game on a street, and the text that it's kept as.
 import crc
 import json { Json }
-import ./game { Game }
+import ./game { Game, Stars, stars }
 import ./puzzle { Puzzle }
 import ./street { Vowel }
 import ./wording { only_vowels, spell }
@@ -9,7 +9,8 @@ import ./wording { only_vowels, spell }
 pub data Attempt { game: Game, had_hint: Bool = false, tally: Tally = Tally {} }
 
 // How many there have ever been on the street. Neither Undo nor Start over takes one away, so a tab
-// can tell what happened while it was asleep.
+// can tell what happened while it was asleep. The counts wrap because the checksum doesn't cover
+// them: a damaged one may be the largest u32, and the next move mustn't panic.
 pub data Tally { walkouts: u32 = 0, hints: u32 = 0 }
 Tally is Json
 
@@ -35,6 +36,9 @@ pub fn Attempt.hinted(self) -> Attempt {
 
   Attempt { ..self, had_hint: true, tally: Tally { ..@tally, hints: @tally.hints +% 1 } }
 }
+
+// What the game earns if it's won.
+pub fn Attempt.stars(self) -> Stars { stars(@game.calls.size, @game.puzzle.par(), @had_hint) }
 
 pub fn Attempt.started_over(self) -> Attempt { Attempt { game: Game(@game.puzzle), tally: @tally } }
 

@@ -49,8 +49,8 @@ pub fn note_opened(round: Round) {
   }
 }
 
-// Another tab may remove the street that's being played.
-pub fn was_removed(venue: Venue) -> Bool {
+// Whether it's a friend's street that has been removed, or that has never been opened.
+pub fn is_unlisted(venue: Venue) -> Bool {
   venue is :friend(code) and cupboard.get(friend_prefix + code) is none
 }
 

@@ -28,9 +28,9 @@ pub fn keep_move(venue: Venue, attempt: Attempt) {
 // A hint isn't a move, so the street that was last moved in stays as it is.
 pub fn keep_hint(venue: Venue, attempt: Attempt) { cupboard.put(key_of(venue), attempt.written()) }
 
-// Stores the game that the street opens with, for any tab that still has one that was forgotten.
-pub fn begin(round: Round) {
-  cupboard.put(key_of(round.venue), attempt_at(round).written())
+// Nor is opening a street. The claims about `keep_hint` don't apply to this.
+pub fn keep_opened(venue: Venue, attempt: Attempt) {
+  cupboard.put(key_of(venue), attempt.written())
 }
 
 pub fn forget(venue: Venue) { cupboard.remove(key_of(venue)) }

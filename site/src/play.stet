@@ -2,14 +2,13 @@
 import storage
 import ./attempt { Attempt }
 import ./cupboard
-import ./friends
-import ./game { Advice, Game, stars }
+import ./game { Advice, Game }
 import ./kept
 import ./link { Link }
 import ./march { March }
 import ./marching
-import ./progress
 import ./round { town_round }
+import ./saving
 import ./street { Vowel }
 import ./watching
 
@@ -42,15 +41,13 @@ pub live shown_game = watching.replay?.game() else @game
 pub live settled_street = marching.march?.before else @shown_game.street()
 pub live is_celebrating = @shown_game.is_won() and marching.march is none
 pub live suggested = if @advice is some(:go_on(way)) { way.first() } else { none }
-pub live earned = stars(@game.calls.size, @game.puzzle.par(), @had_hint)
+pub live earned = @attempt.stars()
 
 pub fn start(link: Link) {
   if link.round.venue != @round.venue { @cleared = none }
   @round = link.round
   watching.offer(link.friends_win)
-  if friends.was_removed(link.round.venue) { kept.begin(link.round) }
-  friends.note_opened(link.round)
-  @attempt = kept.attempt_at(link.round)
+  @attempt = saving.open(link.round)
   @advice = none
   marching.stand_still()
 }
@@ -65,7 +62,7 @@ pub fn call_out(vowel: Vowel) {
   before = @game.street()
   if not @attempt.call(vowel) { return }
   @advice = none
-  keep_move()
+  saving.keep_move(@round, @attempt)
   marching.set_off(March { before, vowel })
 }
 
@@ -76,13 +73,13 @@ pub fn undo() {
     @attempt = whole
     @cleared = none
     @advice = none
-    keep_move()
+    saving.keep_move(@round, @attempt)
     marching.stand_still()
     return
   }
 
   vowel = @attempt.game.undo() else return
-  keep_move()
+  saving.keep_move(@round, @attempt)
 
   // A hint to undo stays until it's been carried out, but a quick way may open before then.
   has_more_to_undo = @advice is some(:take_back(walkouts)) and walkouts > 1
@@ -99,7 +96,7 @@ pub fn start_over() {
   if not @game.calls.is_empty() { @cleared = @attempt }
   @attempt = @attempt.started_over()
   @advice = none
-  if is_move { keep_move() }
+  if is_move { saving.keep_move(@round, @attempt) }
   marching.stand_still()
 }
 
@@ -127,23 +124,7 @@ fn catch_up() {
   has_moved = latest.game != @game
   if has_moved or not latest.had_hint { @advice = none }
   if has_moved and not watching.is_on { marching.stand_still() }
-
-  // A hint couldn't be kept if its street had been removed, or if the browser had no room.
-  owes_hint = @had_hint and latest.tally.hints < @attempt.tally.hints
-  @attempt = latest
-  if owes_hint and @game.is_in_progress() { charge_for_hint() }
+  @attempt = saving.charge_unsaved_hint(@round.venue, @attempt, latest)
 }
 
-// Walkouts and stars are saved here alone, and never while a friend's game is being watched.
-fn keep_move() {
-  proved require watching.replay is none
-
-  if friends.was_removed(@round.venue) { friends.note_opened(@round) }
-  kept.keep_move(@round.venue, @attempt)
-  if @game.is_won() { progress.record(@round.venue, @earned) }
-}
-
-fn charge_for_hint() {
-  @attempt = @attempt.hinted()
-  if not friends.was_removed(@round.venue) { kept.keep_hint(@round.venue, @attempt) }
-}
+fn charge_for_hint() { @attempt = saving.charge_for_hint(@round.venue, @attempt) }
