@@ -100,7 +100,7 @@ view CallButton(vowel: Vowel) {
     class.suggested={play.suggested == vowel}
     aria-label="Call out {vowel}"
     aria-disabled={not play.game.can_call(vowel)}
-    on.click={play.call_out(vowel)}
+    on.click={play.carry_out(:call_out(vowel))}
     on.pointerenter={play.preview(vowel)}
     on.pointerleave={play.preview(none)}
     on.focus={play.preview(vowel)}
@@ -118,21 +118,21 @@ view Tools() {
     <button
       class="ghost"
       disabled={watching.is_on or (is_fresh and not play.can_bring_back)}
-      on.click={play.undo()}
+      on.click={play.carry_out(:undo)}
     >
       <Icon name={icons.undo_2}/>"Undo"
     </button>
     <button
       class="ghost"
       disabled={watching.is_on or (is_fresh and not play.had_hint)}
-      on.click={play.start_over()}
+      on.click={play.carry_out(:start_over)}
     >
       <Icon name={icons.rotate_ccw}/>"Start over"
     </button>
     <button
       class="ghost"
       disabled={watching.is_on or play.game.is_won()}
-      on.click={play.ask_for_hint()}
+      on.click={play.carry_out(:hint)}
     >
       <Icon name={icons.lightbulb}/>"Hint"
     </button>

@@ -1,11 +1,8 @@
 // The keyboard shortcuts.
 import widgets/shortcuts { Command, Listener }
-import ./play
-import ./street { Vowel, vowels }
+import ./play { Request }
 
-pub type Shortcut = call_out(Vowel) | undo | start_over | hint
-
-pub const commands: List<Command<Shortcut>> = [
+pub const commands: List<Command<Request>> = [
   Command { id: :call_out('A'), label: "Call out A", keys: "a" },
   Command { id: :call_out('E'), label: "Call out E", keys: "e" },
   Command { id: :call_out('I'), label: "Call out I", keys: "i" },
@@ -20,11 +17,7 @@ var listener = Listener()
 
 pub fn press(event: KeyEvent) {
   // The page shows these keys as capitals, so people type them that way too.
-  shortcut = @listener.press(KeyEvent { ..event, shift: false }, commands) else return
-  match shortcut {
-    :call_out(vowel) => if not event.repeat { play.call_out(vowel) }
-    :undo => play.undo()
-    :start_over => play.start_over()
-    :hint => play.ask_for_hint()
-  }
+  request = @listener.press(KeyEvent { ..event, shift: false }, commands) else return
+  if request is :call_out(_) and event.repeat { return }
+  play.carry_out(request)
 }

@@ -1,6 +1,7 @@
 import test_tabs { open_tab }
 import ./reading { trail }
 import ./steps { type_keys }
+import ./street { vowels }
 
 with test_tabs
 

@@ -12,6 +12,8 @@ import ./saving
 import ./street { Vowel }
 import ./watching
 
+pub type Request = call_out(Vowel) | undo | start_over | hint
+
 pub var round = town_round(1)
 var attempt = Attempt { game: Game(@round.puzzle) }
 pub var advice: Advice? = none
@@ -56,9 +58,22 @@ pub fn preview(vowel: Vowel?) {
   if not watching.is_on { marching.preview(vowel) }
 }
 
-pub fn call_out(vowel: Vowel) {
+// Whatever the player asks for goes on from the game as other tabs have left it, and does nothing
+// while a friend's game is being watched.
+pub fn carry_out(request: Request) {
   catch_up()
   if watching.is_on { return }
+  match request {
+    :call_out(vowel) => call_out(vowel)
+    :undo => if @brought_back is some(whole) { bring_back(whole) } else { take_back_walkout() }
+    :start_over => start_over()
+    :hint => ask_for_hint()
+  }
+}
+
+fn call_out(vowel: Vowel) {
+  proved require watching.replay is none
+
   before = @game.street()
   if not @attempt.call(vowel) { return }
   @advice = none
@@ -66,17 +81,8 @@ pub fn call_out(vowel: Vowel) {
   marching.set_off(March { before, vowel })
 }
 
-pub fn undo() {
-  catch_up()
-  if watching.is_on { return }
-  if @brought_back is some(whole) {
-    @attempt = whole
-    @cleared = none
-    @advice = none
-    saving.keep_move(@round, @attempt)
-    marching.stand_still()
-    return
-  }
+fn take_back_walkout() {
+  proved require watching.replay is none
 
   vowel = @attempt.game.undo() else return
   saving.keep_move(@round, @attempt)
@@ -87,9 +93,8 @@ pub fn undo() {
   marching.rewind(March { before: @game.street(), vowel })
 }
 
-pub fn start_over() {
-  catch_up()
-  if watching.is_on { return }
+fn start_over() {
+  proved require watching.replay is none
 
   // With nothing to forget, it isn't a move.
   is_move = not @game.calls.is_empty() or @had_hint
@@ -100,9 +105,17 @@ pub fn start_over() {
   marching.stand_still()
 }
 
-pub fn ask_for_hint() {
-  catch_up()
-  if watching.is_on { return }
+fn bring_back(whole: Attempt) {
+  proved require watching.replay is none
+
+  @attempt = whole
+  @cleared = none
+  @advice = none
+  saving.keep_move(@round, @attempt)
+  marching.stand_still()
+}
+
+fn ask_for_hint() {
   @advice = @game.advice()
   if @advice is not none { charge_for_hint() }
 }

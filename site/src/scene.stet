@@ -65,7 +65,7 @@ pub view Scene(street: Street, goal: [Char], is_secret: Bool) {
         actor={actor}
         on.pointerenter={if actor.is_on_sign() { play.preview(actor.vowel) }}
         on.pointerleave={play.preview(none)}
-        on.click={if actor.is_on_sign() { play.call_out(actor.vowel) }}
+        on.click={if actor.is_on_sign() { play.carry_out(:call_out(actor.vowel)) }}
       />
     }
     if marching.march is none and marching.previewed is some(vowel) and play.game.can_call(vowel) {
