@@ -1,6 +1,7 @@
 // The address decides which street is being played, so links, Back and reloading all work.
 import router
 import widgets/toasts
+import ./current
 import ./kept
 import ./link { link_at }
 import ./play
@@ -33,5 +34,5 @@ pub view FollowAddress() {
     router.replace("#street-{progress.first_unfinished else 1}")
   }
 
-  <title>"{play.round.title} · The Vowels Walk Out"</title>
+  <title>"{current.round.title} · The Vowels Walk Out"</title>
 }

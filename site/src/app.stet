@@ -4,6 +4,7 @@ import widgets/dialog
 import widgets/toasts
 import ./address { FollowAddress }
 import ./banner { Banner }
+import ./current
 import ./masthead { Masthead }
 import ./dock { Dock }
 import ./help { Help }
@@ -14,7 +15,6 @@ import ./saving
 import ./street_map { StreetMap }
 import ./watching
 import ./workshop { Workshop }
-import ./play
 import ./progress
 import ./scene { Scene }
 import ./sharing { BrowserCopier, Copier, CopyByHand }
@@ -39,9 +39,9 @@ view Page() {
       if watching.friends_win is some(win) { <Banner key={router.fragment()} win={win}/> }
       <div class="stage">
         <Scene
-          street={play.settled_street}
-          goal={play.game.puzzle.goal}
-          is_secret={play.round.is_secret}
+          street={current.settled_street}
+          goal={current.game.puzzle.goal}
+          is_secret={current.round.is_secret}
         />
       </div>
       <Dock/>

@@ -1,6 +1,7 @@
 // The strip above the street that tells of a friend's result, and offers to show it.
 import icons { Icon }
 import widgets/dialog
+import ./current
 import ./notices { boast }
 import ./play
 import ./progress
@@ -11,9 +12,9 @@ pub view Banner(win: Win) {
   action ask_to_watch() {
     skip if running
 
-    counts_as_hint = progress.stars_at(play.round.venue) == 0
+    counts_as_hint = progress.stars_at(current.round.venue) == 0
     if counts_as_hint {
-      spoiler = if play.round.is_secret { " It also gives the secret wording away." } else { "" }
+      spoiler = if current.round.is_secret { " It also gives the secret wording away." } else { "" }
       is_accepted = await dialog.confirm(
         "Watching counts as a hint",
         detail: "Your own game here could then earn two stars at most, until you start over.{spoiler}",

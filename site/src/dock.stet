@@ -1,5 +1,7 @@
 // The controls under the street.
 import icons { Icon }
+import ./current
+import ./hints
 import ./notices { commentary, hint, started_over, verdict }
 import ./panels
 import ./play
@@ -13,14 +15,14 @@ const trail_length = 10
 
 live notice = if watching.replay is some(replay) {
   commentary(replay)
-} else if play.is_celebrating {
-  verdict(play.game, play.had_hint)
-} else if play.advice is some(advice) {
+} else if current.is_celebrating {
+  verdict(current.game, current.had_hint)
+} else if hints.advice is some(advice) {
   hint(advice)
 } else if play.can_bring_back {
   started_over
 } else {
-  play.round.tip
+  current.round.tip
 }
 
 pub view Dock() {
@@ -29,7 +31,7 @@ pub view Dock() {
     <Score/>
     if watching.is_on {
       <WatchControls/>
-    } else if play.is_celebrating {
+    } else if current.is_celebrating {
       <Result/>
     } else {
       <div class="calls">
@@ -42,12 +44,12 @@ pub view Dock() {
 
 view Result() {
   <div class="result">
-    <StarRow count={play.earned}/>
-    if play.round.next_street() is some(number) {
+    <StarRow count={current.attempt.stars()}/>
+    if current.round.next_street() is some(number) {
       <a class="button primary" href="#street-{number}" autofocus>
         "Next street"<Icon name={icons.arrow_right}/>
       </a>
-    } else if play.round.venue is :friend(_) {
+    } else if current.round.venue is :friend(_) {
       <button class="primary" autofocus on.click={panels.open(:workshop)}>"Send one back"</button>
     } else {
       <button class="primary" autofocus on.click={panels.open(:streets)}>"More streets"</button>
@@ -62,7 +64,7 @@ view WatchControls() {
     <button
       id="next"
       class="primary"
-      aria-disabled={play.shown_game.is_won()}
+      aria-disabled={current.shown_game.is_won()}
       on.click={watching.next()}
     >
       "Next"<Icon name={icons.step_forward}/>
@@ -79,12 +81,12 @@ view WatchControls() {
 }
 
 view Score() {
-  calls = play.shown_game.calls
+  calls = current.shown_game.calls
 
   <div class="score">
     <p id="score">
       <strong>{calls.size.with_noun("walkout", "walkouts")}</strong>
-      " · par {play.game.puzzle.par()}"
+      " · par {current.game.puzzle.par()}"
     </p>
     <ol class="trail" aria-label="Latest walkouts">
       for turn, vowel in calls if turn >= calls.size - trail_length key turn {
@@ -97,9 +99,9 @@ view Score() {
 view CallButton(vowel: Vowel) {
   <button
     class="plain call vowel-{vowel}"
-    class.suggested={play.suggested == vowel}
+    class.suggested={hints.suggested == vowel}
     aria-label="Call out {vowel}"
-    aria-disabled={not play.game.can_call(vowel)}
+    aria-disabled={not current.game.can_call(vowel)}
     on.click={play.carry_out(:call_out(vowel))}
     on.pointerenter={play.preview(vowel)}
     on.pointerleave={play.preview(none)}
@@ -107,12 +109,12 @@ view CallButton(vowel: Vowel) {
     on.blur={play.preview(none)}
   >
     "{vowel}"
-    <small>"×{play.game.street().letters.count(letter => letter == vowel)}"</small>
+    <small>"×{current.game.street().letters.count(letter => letter == vowel)}"</small>
   </button>
 }
 
 view Tools() {
-  is_fresh = play.game.calls.is_empty()
+  is_fresh = current.game.calls.is_empty()
 
   <div class="tools">
     <button
@@ -124,14 +126,14 @@ view Tools() {
     </button>
     <button
       class="ghost"
-      disabled={watching.is_on or (is_fresh and not play.had_hint)}
+      disabled={watching.is_on or (is_fresh and not current.had_hint)}
       on.click={play.carry_out(:start_over)}
     >
       <Icon name={icons.rotate_ccw}/>"Start over"
     </button>
     <button
       class="ghost"
-      disabled={watching.is_on or play.game.is_won()}
+      disabled={watching.is_on or current.game.is_won()}
       on.click={play.carry_out(:hint)}
     >
       <Icon name={icons.lightbulb}/>"Hint"

@@ -1,7 +1,7 @@
 import icons { Icon }
+import ./current
 import ./panels { Panel }
 import ./voices
-import ./play
 import ./street { is_vowel }
 
 const title = "THE VOWELS WALK OUT"
@@ -13,7 +13,7 @@ pub view Masthead() {
         if is_vowel(letter) { <span class="vowel-{letter}">"{letter}"</span> } else { "{letter}" }
       }
     </h1>
-    <h2>{play.round.title}</h2>
+    <h2>{current.round.title}</h2>
     <nav>
       <PanelButton panel={:streets} icon={icons.map} label="Streets"/>
       <PanelButton panel={:workshop} icon={icons.paintbrush} label="Scramble for a friend"/>

@@ -2,6 +2,7 @@
 import ./backdrop { Backdrop, PicketPost, Sky }
 import ./bunting { Bunting }
 import ./cast { at_rest }
+import ./current
 import ./customer { Customer }
 import ./marching
 import ./remarks { describe, disclosed }
@@ -58,7 +59,7 @@ pub view Scene(street: Street, goal: [Char], is_secret: Bool) {
       />
       <Customer lot={lot} sign={sign} goal={wanted} look={paint} is_secret={is_secret}/>
     }
-    if play.is_celebrating { <Bunting layout={@layout}/> }
+    if current.is_celebrating { <Bunting layout={@layout}/> }
     <PicketPost layout={@layout}/>
     for actor in @actors {
       <Figure
@@ -68,7 +69,9 @@ pub view Scene(street: Street, goal: [Char], is_secret: Bool) {
         on.click={if actor.is_on_sign() { play.carry_out(:call_out(actor.vowel)) }}
       />
     }
-    if marching.march is none and marching.previewed is some(vowel) and play.game.can_call(vowel) {
+    if marching.march is none
+        and marching.previewed is some(vowel)
+        and current.game.can_call(vowel) {
       <Preview street={street} vowel={vowel} layout={@layout}/>
     }
   </svg>

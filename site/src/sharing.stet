@@ -2,12 +2,12 @@
 import browser
 import icons { Icon }
 import widgets/toasts
+import ./current
 import ./link { result_fragment }
 import ./notices { why_not_passed }
 import ./panel_frame { PanelFrame }
 import ./panels
 import ./passing { passed_fragment }
-import ./play
 import ./watching
 import ./win { Win }
 
@@ -27,8 +27,8 @@ pub BrowserCopier is Copier {
 action share() {
   skip if running
 
-  win = Win.checked(play.game) else return
-  await hand_over(result_fragment(play.round.venue.fragment(), win), "Your result")
+  win = Win.checked(current.game) else return
+  await hand_over(result_fragment(current.round.venue.fragment(), win), "Your result")
 }
 
 action pass_on() {
@@ -38,7 +38,7 @@ action pass_on() {
   // Every move and hint is saved, so this rules them all out.
   claim never uses Storage.set
 
-  fragment = passed_fragment(play.game, play.round.is_secret, watching.is_on) catch refusal {
+  fragment = passed_fragment(current.game, current.round.is_secret, watching.is_on) catch refusal {
     toasts.show(why_not_passed(refusal), duration: 8s)
     return
   }
@@ -56,7 +56,7 @@ fn hand_over(fragment: Text, title: Text) {
 }
 
 pub view ShareButton(...button) {
-  <button disabled={Win.checked(play.game) is none} on.click={share()} ...>
+  <button disabled={Win.checked(current.game) is none} on.click={share()} ...>
     "Share my result"
   </button>
 }

@@ -3,11 +3,11 @@ import icons { Icon }
 import storage
 import time { Date }
 import ./cupboard
+import ./current
 import ./friends { Listing }
 import ./kept
 import ./panel_frame { PanelFrame }
 import ./panels
-import ./play
 import ./progress
 import ./round { Venue }
 import ./stars { StarRow }
@@ -27,7 +27,7 @@ pub view StreetMap() {
   live other_tabs = storage.watch(cupboard.prefix, on.outside_change: refresh())
 
   task follow_street {
-    restart on play.round.venue
+    restart on current.round.venue
 
     refresh()
   }
@@ -86,7 +86,7 @@ view FriendsStreet(listing: Listing) {
 
   <li>
     <StreetLink venue={venue} name={name} detail="Par {listing.par}{secrecy}"/>
-    if venue != play.round.venue {
+    if venue != current.round.venue {
       <button
         class="ghost icon"
         aria-label="Remove {name}"
@@ -104,7 +104,7 @@ view FriendsStreet(listing: Listing) {
 view StreetLink(venue: Venue, name: Str, detail: Str) {
   <a
     href="#{venue.fragment()}"
-    aria-current={if play.round.venue == venue { "page" }}
+    aria-current={if current.round.venue == venue { "page" }}
     on.click={panels.close()}
   >
     <strong class="as-painted">{name}</strong>
