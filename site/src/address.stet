@@ -6,6 +6,7 @@ import ./kept
 import ./link { link_at }
 import ./play
 import ./progress
+import ./round { Venue }
 
 pub view FollowAddress() {
   live fragment = router.fragment()
@@ -19,7 +20,7 @@ pub view FollowAddress() {
     }
 
     if @fragment.is_empty() and kept.left_in_progress() is some(venue) {
-      router.replace("#{venue.fragment()}")
+      go_to(venue)
       return
     }
 
@@ -31,8 +32,10 @@ pub view FollowAddress() {
       )
     }
 
-    router.replace("#street-{progress.first_unfinished else 1}")
+    go_to(:town(progress.first_unfinished else 1))
   }
 
   <title>"{current.round.title} · The Vowels Walk Out"</title>
 }
+
+fn go_to(venue: Venue) { router.replace("#{venue.fragment()}") }

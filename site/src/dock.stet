@@ -45,8 +45,8 @@ pub view Dock() {
 view Result() {
   <div class="result">
     <StarRow count={current.attempt.stars()}/>
-    if current.round.next_street() is some(number) {
-      <a class="button primary" href="#street-{number}" autofocus>
+    if current.round.next_street() is some(venue) {
+      <a class="button primary" href="#{venue.fragment()}" autofocus>
         "Next street"<Icon name={icons.arrow_right}/>
       </a>
     } else if current.round.venue is :friend(_) {

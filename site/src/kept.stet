@@ -1,8 +1,7 @@
 // Each street's one game, which every tab shares, from one visit to the next.
-import time { Date }
 import ./attempt { Attempt, walkouts_at_a_glance }
 import ./cupboard
-import ./round { Round, Venue, round_at }
+import ./round { Round, Venue, round_at, town_round, venue_at }
 
 const game_prefix = "game/"
 const last_moved_key = "last-moved"
@@ -45,21 +44,18 @@ pub fn left_in_progress() -> Venue? {
 pub fn in_progress() -> Map<Venue, Int> {
   var found = Map<Venue, Int>()
   for fragment in cupboard.keys_after(game_prefix) {
-    if slow_venue_at(fragment) is some(venue) {
-      walkouts = walkouts_at_a_glance(cupboard.get(key_of(venue)) else continue)
-      if walkouts > 0 { found[venue] = walkouts }
-    } else if round_at(fragment) is some(round) {
-      game = attempt_at(round).game
-      if game.is_in_progress() { found[round.venue] = game.calls.size }
-    }
+    venue = venue_at(fragment) else continue
+    walkouts = walkouts_in_progress(venue)
+    if walkouts > 0 { found[venue] = walkouts }
   }
 
   found
 }
 
 // A market takes a moment to draw, and a friend's street to solve. There may be many of them, so
-// their games aren't replayed for the list.
-fn slow_venue_at(fragment: Str) -> Venue? {
-  if fragment.strip_prefix("friend-") is some(code) { return :friend(code) }
-  :daily(try Date.parse(try fragment.strip_prefix("day-")))
+// only the town's games are played again.
+fn walkouts_in_progress(venue: Venue) -> Int {
+  :town(number) = venue else return walkouts_at_a_glance(cupboard.get(key_of(venue)) else "")
+  game = attempt_at(town_round(number)).game
+  if game.is_in_progress() { game.calls.size } else { 0 }
 }

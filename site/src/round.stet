@@ -69,7 +69,7 @@ fn friend_round(challenge: Challenge) -> Round {
   }
 }
 
-// What follows the # in the venue's address.
+// What follows the # in the venue's address. Only this writes one, and only `venue_at` reads one.
 pub fn Venue.fragment(self) -> Text {
   match self {
     :town(number) => "street-{number}"
@@ -78,16 +78,26 @@ pub fn Venue.fragment(self) -> Text {
   }
 }
 
-pub fn round_at(fragment: Str) -> Round? {
-  if fragment.strip_prefix("day-") is some(date) { return daily_round(try Date.parse(date)) }
-  if fragment.strip_prefix("friend-") is some(code) {
-    return friend_round(try Challenge.from_code(code))
-  }
-
-  number = try (try fragment.strip_prefix("street-")).to_int()
-  if 1 <= number <= town.streets.size { town_round(number) } else { none }
+// This neither draws a market nor solves a friend's street, so it's quick, but it leaves a friend's
+// code unchecked and as it was spelled.
+pub fn venue_at(fragment: Str) -> Venue? {
+  if fragment.strip_prefix("day-") is some(date) { return :daily(try Date.parse(date)) }
+  if fragment.strip_prefix("friend-") is some(code) { return :friend(code) }
+  town_venue(try (try fragment.strip_prefix("street-")).to_int())
 }
 
-pub fn Round.next_street(self) -> Int? {
-  if @venue is :town(number) and number < town.streets.size { number + 1 } else { none }
+fn town_venue(number: Int) -> Venue? {
+  if 1 <= number <= town.streets.size { :town(number) } else { none }
+}
+
+pub fn round_at(fragment: Str) -> Round? {
+  match try venue_at(fragment) {
+    :town(number) => town_round(number)
+    :daily(date) => daily_round(date)
+    :friend(code) => friend_round(try Challenge.from_code(code))
+  }
+}
+
+pub fn Round.next_street(self) -> Venue? {
+  if @venue is :town(number) { town_venue(number + 1) } else { none }
 }

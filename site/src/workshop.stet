@@ -8,6 +8,7 @@ import widgets/toasts
 import ./challenge { Challenge }
 import ./panel_frame { PanelFrame }
 import ./panels
+import ./round { Venue }
 import ./scrambler { Difficulty }
 import ./wording { letters_of, max_sign_length, max_signs, problem_with, quotes_of, tidy }
 
@@ -138,8 +139,8 @@ view Outcome() {
 
 view Offer(challenge: Challenge) {
   var page_address = "{window.location.href.cut('#').0}"
-  live code = challenge.code()
-  live link = "{@page_address}#friend-{@code}"
+  live fragment = Venue.friend(challenge.code()).fragment()
+  live link = "{@page_address}#{@fragment}"
 
   puzzle = challenge.puzzle
 
@@ -158,7 +159,7 @@ view Offer(challenge: Challenge) {
       <button class="primary" on.click={copy_link(@link)}>
         <Icon name={icons.link}/>"Copy link"
       </button>
-      <a class="button" href="#friend-{@code}" on.click={panels.close()}>"Try it"</a>
+      <a class="button" href="#{@fragment}" on.click={panels.close()}>"Try it"</a>
     </div>
   </div>
 }
