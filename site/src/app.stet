@@ -4,6 +4,7 @@ import widgets/dialog
 import widgets/toasts
 import ./address { FollowAddress }
 import ./banner { Banner }
+import ./copying { BrowserCopier, Copier }
 import ./current
 import ./masthead { Masthead }
 import ./dock { Dock }
@@ -17,7 +18,7 @@ import ./watching
 import ./workshop { Workshop }
 import ./progress
 import ./scene { Scene }
-import ./sharing { BrowserCopier, Copier, CopyByHand }
+import ./sharing { CopyByHand }
 
 with Copier = BrowserCopier {}
 

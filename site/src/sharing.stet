@@ -2,6 +2,7 @@
 import browser
 import icons { Icon }
 import widgets/toasts
+import ./copying { copy_link, link_start }
 import ./current
 import ./link { result_fragment }
 import ./notices { why_not_passed }
@@ -10,19 +11,6 @@ import ./panels
 import ./passing { passed_fragment }
 import ./watching
 import ./win { Win }
-
-// A test can't make the browser's clipboard refuse, so it provides this instead.
-pub port Copier {
-  write(text: Str) within 1m -> copied | refused
-}
-
-pub data BrowserCopier {}
-
-pub BrowserCopier is Copier {
-  fn write(self, text: Str) -> Copier.write {
-    if await Clipboard.write(text) { :copied } else { :refused }
-  }
-}
 
 action share() {
   skip if running
@@ -47,12 +35,8 @@ action pass_on() {
 }
 
 fn hand_over(fragment: Text, title: Text) {
-  link = "{window.location.href.cut('#').0}#{fragment}"
-  if await Copier.write(link) is :copied {
-    toasts.show("Link copied.", kind: :success)
-  } else {
-    panels.open(:copy_by_hand(title, link))
-  }
+  link = link_start() + fragment
+  if not await copy_link(link) { panels.open(:copy_by_hand(title, link)) }
 }
 
 pub view ShareButton(...button) {

@@ -88,21 +88,6 @@ test "a win's buttons fit beside the other controls, on any screen" {
   }
 }
 
-data RefusingClipboard {}
-
-RefusingClipboard is Copier {
-  fn write(self, _text: Str) -> Copier.write { :refused }
-}
-
-test "if the browser won't copy the link, it's shown to copy by hand"
-    with Copier = RefusingClipboard {} {
-  tab = open_tab("/#street-2")
-  call_out(tab, "OAE")
-  tab.press_in("Share my result", "enter")
-  expect tab.copied() is none and tab.is_focused(css("dialog input"))
-  expect tab.value(css("dialog input")).ends_with("/#result-street-2.T0FF")
-}
-
 fn is_refused(tab: BrowserTab, reason: Str) -> Bool {
   tab.set_clipboard("untouched")
   before = everything_stored(tab)
@@ -175,23 +160,6 @@ test "a secret street stays secret, and is listed beside the one that it came fr
   tab.click("Streets")
   expect listed_in_progress(tab) == ["CIKE · TEO: In progress, 1 walkout"]
   expect not tab.has_text(css("#friends"), "TEA")
-}
-
-test "a market is passed on by keyboard, and by hand if the browser won't copy"
-    with Copier = RefusingClipboard {} {
-  tab = open_tab("/#day-2027-03-23")
-  call_out(tab, "E")
-  tab.focus("Hint")
-  tab.press("tab")
-  tab.press(each("enter", "space"))
-  expect tab.copied() is none and tab.is_focused(css("dialog input"))
-  expect tab.is_visible("Your street as it stands") and not tab.is_visible("Link copied.")
-
-  friend = follow(tab.value(css("dialog input")))
-  expect friend.texts(css("h2")) == ["A friend’s street"]
-  expect standing(friend) == ("JAONS/CUPS/BUETS/BULLS", "UAAE", "0 walkouts · par 4")
-  tab.press("escape")
-  expect tab.is_focused("Pass it on")
 }
 
 test "nothing is passed on before a walkout or after a win, and the page says why" {

@@ -1,11 +1,11 @@
 // The form that scrambles phrases for a friend. It's kept in the browser, so that closing it,
 // trying the street or reloading loses nothing.
-import browser
 import icons { Icon }
 import json { Json }
 import storage
 import widgets/toasts
 import ./challenge { Challenge }
+import ./copying { copy_link, link_start }
 import ./panel_frame { PanelFrame }
 import ./panels
 import ./round { Venue }
@@ -45,12 +45,11 @@ fn run_job() {
   @saved.change(it => it.last_job = copy job)
 }
 
-action copy_link(link: Text) {
+// The link is already showing, so a refusal needs no dialog.
+action copy_offer(link: Text) {
   skip if running
 
-  if await Clipboard.write(link) {
-    toasts.show("Link copied.", kind: :success)
-  } else {
+  if not await copy_link(link) {
     toasts.show(
       "This browser wouldn’t copy it. Select the link, and copy it by hand.",
       kind: :error,
@@ -138,9 +137,9 @@ view Outcome() {
 }
 
 view Offer(challenge: Challenge) {
-  var page_address = "{window.location.href.cut('#').0}"
+  var start = link_start()
   live fragment = Venue.friend(challenge.code()).fragment()
-  live link = "{@page_address}#{@fragment}"
+  live link = @start + @fragment
 
   puzzle = challenge.puzzle
 
@@ -156,7 +155,7 @@ view Offer(challenge: Challenge) {
     </p>
     <div class="sharing">
       <input aria-label="Link" readonly value={@link}/>
-      <button class="primary" on.click={copy_link(@link)}>
+      <button class="primary" on.click={copy_offer(@link)}>
         <Icon name={icons.link}/>"Copy link"
       </button>
       <a class="button" href="#{@fragment}" on.click={panels.close()}>"Try it"</a>
