@@ -1,5 +1,4 @@
 // The street that's open in this tab, and its game, which is kept in step with other tabs.
-import storage
 import ./attempt { Attempt }
 import ./cupboard
 import ./game { Game }
@@ -21,7 +20,7 @@ pub live shown_game = watching.replay?.game() else @game
 pub live settled_street = marching.march?.before else @shown_game.street()
 pub live is_celebrating = @shown_game.is_won() and marching.march is none
 
-live other_tabs = storage.watch(cupboard.prefix, on.outside_change: catch_up())
+live other_tabs = cupboard.watch(on.outside_change: catch_up())
 
 // The game is the round's own, and so is a friend's win.
 tested claim @game.puzzle == @round.puzzle

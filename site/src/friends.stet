@@ -7,20 +7,15 @@ import ./round { Round, Venue }
 
 pub const max_listed = 30
 
-const friend_prefix = "friend/"
-
-// A street that was passed on can take a moment to solve, so its par is kept for the list.
-const par_prefix = "par/"
-
 pub data Listing { key code: Text, glimpse: Glimpse, par: Int }
 
 // Each street that's opened gets a higher number than the rest. A damaged one counts as the oldest.
 fn turn_of(code: Str) -> Int {
-  u32.of((cupboard.get(friend_prefix + code) else "").to_int() else 0) else 0
+  u32.of((cupboard.get(:turn(code)) else "").to_int() else 0) else 0
 }
 
 fn codes_latest_first() -> List<Text> {
-  cupboard.keys_after(friend_prefix)
+  cupboard.codes_with_a_turn()
     .map(code => (turn_of(code), code))
     .sorted()
     .reversed()
@@ -32,8 +27,9 @@ pub fn listed() -> List<Listing> {
     .filter_map(code => Listing { code, glimpse: try glimpse_of(code), par: try par_of(code) })
 }
 
+// A street that was passed on can take a moment to solve, so its par is kept for the list.
 fn par_of(code: Str) -> Int? {
-  if (cupboard.get(par_prefix + code) else "").to_int() is some(par) and par >= 1 { return par }
+  if (cupboard.get(:par(code)) else "").to_int() is some(par) and par >= 1 { return par }
   (try Challenge.from_code(code)).puzzle.par()
 }
 
@@ -42,8 +38,8 @@ pub fn note_opened(round: Round) {
   :friend(code) = round.venue else return
   others = codes_latest_first().filter(other => other != code)
   latest = if others.first() is some(first) { turn_of(first) } else { 0 }
-  cupboard.put(friend_prefix + code, "{latest + 1}")
-  cupboard.put(par_prefix + code, "{round.puzzle.par()}")
+  cupboard.put(:turn(code), "{latest + 1}")
+  cupboard.put(:par(code), "{round.puzzle.par()}")
   for place, other in others {
     if place >= max_listed - 1 { remove(other) }
   }
@@ -51,12 +47,12 @@ pub fn note_opened(round: Round) {
 
 // Whether it's a friend's street that has been removed, or that has never been opened.
 pub fn is_unlisted(venue: Venue) -> Bool {
-  venue is :friend(code) and cupboard.get(friend_prefix + code) is none
+  venue is :friend(code) and cupboard.get(:turn(code)) is none
 }
 
 pub fn remove(code: Str) {
   kept.forget(:friend(code))
   progress.forget(:friend(code))
-  cupboard.remove(par_prefix + code)
-  cupboard.remove(friend_prefix + code)
+  cupboard.remove(:par(code))
+  cupboard.remove(:turn(code))
 }

@@ -3,10 +3,7 @@ import ./attempt { Attempt, walkouts_at_a_glance }
 import ./cupboard
 import ./round { Round, Venue, round_at, town_round, venue_at }
 
-const game_prefix = "game/"
-const last_moved_key = "last-moved"
-
-fn key_of(venue: Venue) -> Text { game_prefix + venue.fragment() }
+fn key_of(venue: Venue) -> cupboard.Key { :game(venue.fragment()) }
 
 pub fn attempt_at(round: Round) -> Attempt {
   Attempt.resumed(round.puzzle, cupboard.get(key_of(round.venue)) else "")
@@ -19,9 +16,10 @@ pub fn changed_from(venue: Venue, known: Attempt) -> Attempt? {
   if text == known.written() { none } else { Attempt.resumed(known.game.puzzle, text) }
 }
 
+// If the browser refuses, a reload finds nothing, rather than something out of date.
 pub fn keep_move(venue: Venue, attempt: Attempt) {
-  cupboard.supersede(key_of(venue), attempt.written())
-  cupboard.supersede(last_moved_key, venue.fragment())
+  cupboard.put(key_of(venue), attempt.written(), older_if_refused: :erase)
+  cupboard.put(:last_moved, venue.fragment(), older_if_refused: :erase)
 }
 
 // A hint isn't a move, so the street that was last moved in stays as it is.
@@ -36,14 +34,14 @@ pub fn forget(venue: Venue) { cupboard.remove(key_of(venue)) }
 
 // The street that was last moved in, if its game is in progress.
 pub fn left_in_progress() -> Venue? {
-  round = try round_at(try cupboard.get(last_moved_key))
+  round = try round_at(try cupboard.get(:last_moved))
   if attempt_at(round).game.is_in_progress() { round.venue } else { none }
 }
 
 // The number of walkouts on each street whose game is in progress.
 pub fn in_progress() -> Map<Venue, Int> {
   var found = Map<Venue, Int>()
-  for fragment in cupboard.keys_after(game_prefix) {
+  for fragment in cupboard.streets_with_a_game() {
     venue = venue_at(fragment) else continue
     walkouts = walkouts_in_progress(venue)
     if walkouts > 0 { found[venue] = walkouts }

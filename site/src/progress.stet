@@ -1,6 +1,7 @@
 // The most stars that the player has won on each street, kept in the browser.
 import json { Json }
 import storage
+import ./cupboard
 import ./game { Stars }
 import ./round { Venue }
 import ./town
@@ -9,7 +10,7 @@ import ./town
 data Progress { stars: Map<Text, Stars> = Map() }
 Progress is Json
 
-live saved = storage.slot("vowels-walk-out", Progress {})
+live saved = storage.slot(cupboard.stars_slot, Progress {})
 
 pub live first_unfinished = town.numbers.first_where(number => stars_at(:town(number)) == 0)
 

@@ -1,6 +1,5 @@
 // The list of streets to choose from.
 import icons { Icon }
-import storage
 import time { Date }
 import ./cupboard
 import ./current
@@ -24,7 +23,7 @@ fn refresh() {
 
 pub view StreetMap() {
   var today = time.date(Clock.now() + 1m * Window.utc_offset_minutes())
-  live other_tabs = storage.watch(cupboard.prefix, on.outside_change: refresh())
+  live other_tabs = cupboard.watch(on.outside_change: refresh())
 
   task follow_street {
     restart on current.round.venue

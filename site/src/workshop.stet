@@ -6,6 +6,7 @@ import storage
 import widgets/toasts
 import ./challenge { Challenge }
 import ./copying { copy_link, link_start }
+import ./cupboard
 import ./panel_frame { PanelFrame }
 import ./panels
 import ./round { Venue }
@@ -30,7 +31,7 @@ data Form {
 
 Form is Json
 
-live saved = storage.slot("vowels-walk-out-form", Form {}, shows_notice: false)
+live saved = storage.slot(cupboard.form_slot, Form {}, shows_notice: false)
 live form = @saved.value
 
 live order = Order {
