@@ -3,30 +3,37 @@ import codec
 import ./game { Game }
 import ./puzzle { Puzzle, par_is_settled }
 import ./scrambler { Difficulty, max_pickets, scramble }
-import ./solver { Impasse, is_restorable, no_way_is_missed, only_vowels_are_restored }
+import ./solver {
+  Impasse, is_restorable, no_way_is_missed, only_vowels_are_restored, promised_reach,
+}
 import ./street { Street, Vowel, differ_only_in_vowels, is_vowel }
 import ./wording { problem_with, signs_of, spell, text_of, vowels_among, vowels_of }
+
+// Links were once limited to this par, and all of those must still open. Only a claim uses it.
+const old_links_par = 7
 
 // Only this file can build one, so the form can't offer a street that's beyond a link's limits.
 pub type Challenge { pub readonly puzzle: Puzzle, pub readonly is_secret: Bool }
   claim fits_the_signs(@puzzle.goal)
   claim @puzzle.start.pickets.size <= max_pickets
-  claim @puzzle.par() <= 7 or solved(@puzzle.start, @puzzle.goal) is not none
+  // Its link will open.
+  claim @puzzle.par() <= promised_reach
+    or puzzle_within_effort(@puzzle.start, @puzzle.goal) is not none
 
 fn fits_the_signs(goal: [Char]) -> Bool { problem_with(signs_of(goal)) is none }
 
-fn solved(start: Street, goal: [Char]) -> Puzzle? {
-  // Links were once limited to par 7, and all of those still open.
+// `Puzzle.within_effort` for any street at all, with none in place of a reason.
+fn puzzle_within_effort(start: Street, goal: [Char]) -> Puzzle? {
   claim if start.letters.size == goal.size
       and start.letters != goal
-      and is_restorable(start, goal, 7) {
+      and is_restorable(start, goal, old_links_par) {
     result is not none
   }
 
   claim if result is some(puzzle) { puzzle.start == start and puzzle.goal == goal }
 
   if start.letters.size != goal.size or start.letters == goal { return none }
-  Puzzle.searched(start, goal) catch _ { none }
+  Puzzle.within_effort(start, goal) catch _ { none }
 }
 
 // Returns none if the wording doesn't fit the signs, or if no scramble was found.
@@ -41,7 +48,7 @@ pub fn Challenge.scrambled(goal: [Char], difficulty: Difficulty, seed: Int) -> C
   outline = goal.filter(letter => is_vowel(letter) or letter == '\n')
   found = (try scramble(outline, difficulty.par, seed)).start
   start = Street { ..found, letters: try with_vowels(goal, vowels_among(found.letters)) }
-  Challenge { puzzle: try Puzzle.checked(start, goal, difficulty.par), is_secret: false }
+  Challenge { puzzle: try Puzzle.within_par(start, goal, difficulty.par), is_secret: false }
 }
 
 // A street that starts where the game stands now.
@@ -51,7 +58,7 @@ pub fn Challenge.continuing(game: Game, is_secret: Bool) -> Challenge fails Impa
   // Every street that the page plays is within these limits.
   require fits_the_signs(game.puzzle.goal) and game.street().pickets.size <= max_pickets
 
-  Challenge { puzzle: Puzzle.searched(game.street(), game.puzzle.goal), is_secret }
+  Challenge { puzzle: Puzzle.within_effort(game.street(), game.puzzle.goal), is_secret }
 }
 
 pub fn Challenge.with_secrecy(self, is_secret: Bool) -> Challenge {
@@ -156,7 +163,7 @@ fn Contents.checked(self) -> Challenge? {
   if not fits_the_signs(@goal) or @pickets.size > max_pickets { return none }
 
   start = Street { letters: try with_vowels(@goal, @on_signs), pickets: @pickets }
-  Challenge { puzzle: try solved(start, @goal), is_secret: @is_secret }
+  Challenge { puzzle: try puzzle_within_effort(start, @goal), is_secret: @is_secret }
 }
 
 // Returns none unless there's exactly one vowel for each place.
@@ -198,8 +205,8 @@ proof fn contents_read_back(contents: Contents) {
 proof fn contents_pass_the_check(sent: Challenge) {
   claim sent.contents().checked() is some(opened) and opened.is_same_street(sent)
 
-  if sent.puzzle.par() <= 7 {
-    no_way_is_missed(sent.puzzle.start, sent.puzzle.solution, sent.puzzle.goal, 7)
+  if sent.puzzle.par() <= promised_reach {
+    no_way_is_missed(sent.puzzle.start, sent.puzzle.solution, sent.puzzle.goal, promised_reach)
   }
 
   only_vowels_are_restored(sent.puzzle.start, sent.puzzle.solution, sent.puzzle.goal)

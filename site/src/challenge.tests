@@ -1,6 +1,6 @@
 import ./samples { hardest_mess }
 import ./scrambler { scramble }
-import ./solver { search }
+import ./solver { shortest_within_effort }
 import ./street { street }
 import ./wording { letters_of, tidy }
 
@@ -21,7 +21,8 @@ pub const largest_scramble: List<Text> = [
 
 pub fn largest_challenge() -> Challenge {
   start = street(largest_scramble.join("\n"), "OOEAIAUU")
-  puzzle = Puzzle.checked(start, letters_of(largest_wording), 7) else panic("OEIAOEU restores it")
+  puzzle =
+    Puzzle.within_par(start, letters_of(largest_wording), 7) else panic("OEIAOEU restores it")
   Challenge { puzzle, is_secret: false }
 }
 
@@ -67,7 +68,7 @@ test "a code opens though its street takes more walkouts than any scramble" {
 test "a code is refused if its street is too tangled to check" {
   largest = largest_challenge()
   mess = largest.puzzle.start.after('A')
-  expect search(mess, largest.puzzle.goal) fails :too_tangled
+  expect shortest_within_effort(mess, largest.puzzle.goal) fails :too_tangled
   contents = Contents {
     ..largest.contents(),
     on_signs: vowels_among(mess.letters),

@@ -1,6 +1,8 @@
 // One attempt at a puzzle: the walkouts so far, the score, and advice on what to do next.
 import ./puzzle { Puzzle }
-import ./solver { is_restorable, more_budget_never_hurts, no_way_is_missed, restores, shortest_way }
+import ./solver {
+  is_restorable, more_budget_never_hurts, no_way_is_missed, restores, shortest_within_par,
+}
 import ./street { Street, Vowel, is_vowel }
 
 // A hint looks at least this many walkouts ahead before it suggests going back.
@@ -155,7 +157,7 @@ pub fn Game.advice(self) -> Advice? {
 
   if @is_won() { return none }
   par = @puzzle.par()
-  if shortest_way(@street(), @puzzle.goal, max(par - @calls.size, hint_reach)) is some(way) {
+  if shortest_within_par(@street(), @puzzle.goal, max(par - @calls.size, hint_reach)) is some(way) {
     return :go_on(way)
   }
 
@@ -169,7 +171,7 @@ pub fn Game.advice(self) -> Advice? {
   for turn in reverse 1..min(@calls.size, par) {
     invariant every later in turn..=@calls.size { not @was_on_par(later) }
 
-    if shortest_way(@streets[turn], @puzzle.goal, par - turn) is not none {
+    if shortest_within_par(@streets[turn], @puzzle.goal, par - turn) is not none {
       return :take_back(@calls.size - turn)
     }
   }

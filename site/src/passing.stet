@@ -3,7 +3,7 @@ import ./challenge { Challenge, every_link_opens }
 import ./game { Game }
 import ./link { link_at }
 import ./round { Venue }
-import ./solver { Impasse, is_restorable, restores }
+import ./solver { Impasse, is_restorable, promised_reach, restores }
 import ./street { Vowel }
 
 pub type Refusal = watching | no_walkouts | won | no_way(Impasse)
@@ -12,7 +12,7 @@ pub type Refusal = watching | no_walkouts | won | no_way(Impasse)
 pub fn passed_fragment(game: Game, is_secret: Bool, is_watching: Bool) -> Text fails Refusal {
   spec may_pass = not is_watching and game.calls.size >= 1 and not game.is_won()
   claim if succeeds { may_pass }
-  claim if may_pass and is_restorable(game.street(), game.puzzle.goal, 7) { succeeds }
+  claim if may_pass and is_restorable(game.street(), game.puzzle.goal, promised_reach) { succeeds }
 
   // Nobody is sent a link that won't open, or that opens as some other street.
   claim if succeeds {

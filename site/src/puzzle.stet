@@ -1,4 +1,6 @@
-import ./solver { Impasse, is_restorable, no_way_is_missed, restores, search, shortest_way }
+import ./solver {
+  Impasse, is_restorable, no_way_is_missed, restores, shortest_within_effort, shortest_within_par,
+}
 import ./street { Street, Vowel }
 
 // A scramble that may be offered. Only this file can build one, and the page can play and share
@@ -13,7 +15,7 @@ pub type Puzzle {
   claim not is_restorable(@start, @goal, @solution.size - 1)
 
 // Returns none if nothing is wrong with the street, or if `max_par` walkouts can't restore it.
-pub fn Puzzle.checked(start: Street, goal: [Char], max_par: Size) -> Puzzle? {
+pub fn Puzzle.within_par(start: Street, goal: [Char], max_par: Size) -> Puzzle? {
   claim if start.letters.size == goal.size
       and start.letters != goal
       and is_restorable(start, goal, max_par) {
@@ -25,15 +27,15 @@ pub fn Puzzle.checked(start: Street, goal: [Char], max_par: Size) -> Puzzle? {
   }
 
   if start.letters.size != goal.size or start.letters == goal { return none }
-  Puzzle { start, goal, solution: try shortest_way(start, goal, max_par) }
+  Puzzle { start, goal, solution: try shortest_within_par(start, goal, max_par) }
 }
 
 // The same with no limit on par, but one on the work of finding it.
-pub fn Puzzle.searched(start: Street, goal: [Char]) -> Puzzle fails Impasse {
+pub fn Puzzle.within_effort(start: Street, goal: [Char]) -> Puzzle fails Impasse {
   proved require start.letters.size == goal.size and start.letters != goal
   claim if succeeds { result.start == start and result.goal == goal }
 
-  Puzzle { start, goal, solution: search(start, goal) }
+  Puzzle { start, goal, solution: shortest_within_effort(start, goal) }
 }
 
 // The fewest walkouts that restore the street.

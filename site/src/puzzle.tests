@@ -6,7 +6,7 @@ pub fn sample_puzzle() -> Puzzle {
 }
 
 fn check(signs: Str, pickets: Str) -> Puzzle? {
-  Puzzle.checked(street(signs, pickets), "BATS\nHATS".chars.list(), 6)
+  Puzzle.within_par(street(signs, pickets), "BATS\nHATS".chars.list(), 6)
 }
 
 expect sample_puzzle().solution == calls("OUO")

@@ -1,13 +1,15 @@
 // Finds a scramble for any wording. A walkout can't be undone by more walkouts, so playing random
 // moves would usually wreck the street for good. This works backward from the restored street
-// instead. It only proposes scrambles, and `Puzzle.checked` decides.
+// instead. It only proposes scrambles, and `Puzzle.within_par` decides.
 import random { Rng }
 import ./puzzle { Puzzle }
 import ./solver { stray_count }
 import ./street { Street, Vowel, is_vowel, vowels }
 
 pub const max_pickets = 8
-pub const max_par = 7
+
+// The hardest scramble that the form offers. A street that's passed on may be harder.
+const max_form_par = 7
 
 // How many streets are kept at each step back, how many pasts are tried for each, and how many of
 // the most garbled are given to the solver.
@@ -21,7 +23,7 @@ const variety = 8
 pub table Difficulty | label: Str         | par: Size {
   grumble            | "A grumble"        | 3
   dispute            | "A dispute"        | 5
-  general_strike     | "A general strike" | max_par
+  general_strike     | "A general strike" | max_form_par
 }
 
 // The same seed gives the same scramble. Its par is lower than `par` if none so hard was found.
@@ -33,7 +35,7 @@ pub fn scramble(goal: [Char], par: Size, seed: Int) -> Puzzle? {
   var best: Puzzle? = none
   for pickets in 1..=max_pickets {
     for start in proposals(goal, pickets, par + 1, edit rng) {
-      puzzle = Puzzle.checked(start, goal, par) else continue
+      puzzle = Puzzle.within_par(start, goal, par) else continue
       if best is some(rival) and merit(rival) >= merit(puzzle) { continue }
       best = puzzle
     }

@@ -42,6 +42,6 @@ test "ordinary phrases are made as hard as was asked" {
 }
 
 test "a street that's all vowels can be scrambled, and one with none can't" {
-  expect scramble("AEIOU".repeat(16).chars.list(), max_par, each(0..5)) is not none
-  expect scramble("RHYTHM".chars.list(), max_par, 1) is none
+  expect scramble("AEIOU".repeat(16).chars.list(), max_form_par, each(0..5)) is not none
+  expect scramble("RHYTHM".chars.list(), max_form_par, 1) is none
 }

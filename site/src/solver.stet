@@ -1,7 +1,11 @@
 // Checks a way of restoring a street, and finds the shortest one.
 import ./street { Street, Vowel, differ_only_in_vowels, vowels }
 
-// `search` always tries every way of this many walkouts.
+// Players are promised that a street that this many walkouts can restore is never too tangled. Only
+// claims and proofs use this, so that they don't follow `sure_reach` if that's lowered.
+pub const promised_reach = 7
+
+// `shortest_within_effort` always tries every way of this many walkouts.
 const sure_reach = 7
 
 // Beyond that, it may look at streets of this many letters in all, which is enough for any mess in
@@ -59,18 +63,19 @@ pub proof fn more_budget_never_hurts(street: Street, goal: [Char], less: Int, mo
   }
 }
 
-// The fewest walkouts that restore the street, or none if that takes more than `budget`.
-pub fn shortest_way(street: Street, goal: [Char], budget: Size) -> List<Vowel>? {
+// The fewest walkouts that restore the street, or none if that takes more than `max_par`. There's
+// no limit on the work.
+pub fn shortest_within_par(street: Street, goal: [Char], max_par: Size) -> List<Vowel>? {
   proved require street.letters.size == goal.size
   claim match result {
-    some(way) => way.size <= budget
+    some(way) => way.size <= max_par
       and restores(street, way, goal)
       and not is_restorable(street, goal, way.size - 1)
-    none => not is_restorable(street, goal, budget)
+    none => not is_restorable(street, goal, max_par)
   }
 
   var tried = DeadEnds()
-  for length in 0..=budget {
+  for length in 0..=max_par {
     invariant are_dead_ends(tried, goal) and not is_restorable(street, goal, length - 1)
 
     if way_within(street, goal, length, edit tried) is some(way) { return way }
@@ -80,7 +85,7 @@ pub fn shortest_way(street: Street, goal: [Char], budget: Size) -> List<Vowel>? 
 }
 
 // The fewest walkouts that restore the street, with a limit on the work and not on their number.
-pub fn search(street: Street, goal: [Char]) -> List<Vowel> fails Impasse {
+pub fn shortest_within_effort(street: Street, goal: [Char]) -> List<Vowel> fails Impasse {
   proved require street.letters.size == goal.size
   claim never panics except ["deep recursion"]
   claim terminates
@@ -88,7 +93,7 @@ pub fn search(street: Street, goal: [Char]) -> List<Vowel> fails Impasse {
     restores(street, result, goal) and not is_restorable(street, goal, result.size - 1)
   }
 
-  claim if is_restorable(street, goal, 7) { succeeds }
+  claim if is_restorable(street, goal, promised_reach) { succeeds }
   claim if fails :wrecked {
     every calls: List<Vowel> { not restores(street, calls, goal) }
   }
@@ -110,7 +115,7 @@ pub fn search(street: Street, goal: [Char]) -> List<Vowel> fails Impasse {
 
     streets_left = max(streets_left - tried.size, 0)
     if length >= sure_reach and streets_left == 0 {
-      proof more_budget_never_hurts(street, goal, 7, length)
+      proof more_budget_never_hurts(street, goal, promised_reach, length)
       fail :too_tangled
     }
   }

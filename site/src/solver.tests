@@ -14,13 +14,13 @@ test "a way that calls a vowel that's on no sign isn't legal" {
 }
 
 test "the shortest way is found, but only within the budget" {
-  expect shortest_way(street("BUTS\nHOTS", "AOA"), bats_and_hats, 3) == calls("OUO")
-  expect shortest_way(street("BUTS\nHOTS", "AOA"), bats_and_hats, 2) is none
-  expect shortest_way(street("BATS\nHATS", "AOA"), bats_and_hats, 0) == calls("")
+  expect shortest_within_par(street("BUTS\nHOTS", "AOA"), bats_and_hats, 3) == calls("OUO")
+  expect shortest_within_par(street("BUTS\nHOTS", "AOA"), bats_and_hats, 2) is none
+  expect shortest_within_par(street("BATS\nHATS", "AOA"), bats_and_hats, 0) == calls("")
 }
 
 test "a street with too few of a vowel can't be restored" {
-  expect shortest_way(street("BUTS\nHOTS", "AO"), bats_and_hats, 8) is none
+  expect shortest_within_par(street("BUTS\nHOTS", "AO"), bats_and_hats, 8) is none
 }
 
 // Every street that walkouts lead to, nearest first, with no shortcuts but visiting each once.
@@ -52,13 +52,13 @@ test "remembering dead ends changes no answer" (picks: [u8; 9], seed: u16) {
   set_time_limit(120s)
   (start, goal) = small_street(picks, seed)
   way = model_shortest_way(start, goal)
-  expect shortest_way(start, goal, way?.size else 12) == way
+  expect shortest_within_par(start, goal, way?.size else 12) == way
 }
 
 test "a way of fourteen walkouts is found, and none of thirteen" {
   (mess, goal) = (street("PASTE\nCHIOSE\nRED WENA\nSEOP", "OOU"), "PASTA\nCHEESE\nRED WINE\nSOUP")
-  expect shortest_way(mess, goal.chars.list(), 14)?.size == 14
-  expect shortest_way(mess, goal.chars.list(), 13) is none
+  expect shortest_within_par(mess, goal.chars.list(), 14)?.size == 14
+  expect shortest_within_par(mess, goal.chars.list(), 13) is none
 }
 
 test "a search finds the shortest way, and calls a street wrecked just when there's none" (
@@ -68,13 +68,13 @@ test "a search finds the shortest way, and calls a street wrecked just when ther
   set_time_limit(120s)
   (start, goal) = small_street(picks, seed)
   match model_shortest_way(start, goal) {
-    some(way) => expect search(start, goal) == way
-    none => expect search(start, goal) fails :wrecked
+    some(way) => expect shortest_within_effort(start, goal) == way
+    none => expect shortest_within_effort(start, goal) fails :wrecked
   }
 }
 
 test "a street is wrecked if it has too few of a vowel, no pickets, or no way back" {
-  expect search(street("BUTS\nHOTS", "AO"), bats_and_hats) fails :wrecked
-  expect search(street("BUTS\nHOTS", ""), bats_and_hats) fails :wrecked
-  expect search(street("AAE", "E"), "EAA".chars.list()) fails :wrecked
+  expect shortest_within_effort(street("BUTS\nHOTS", "AO"), bats_and_hats) fails :wrecked
+  expect shortest_within_effort(street("BUTS\nHOTS", ""), bats_and_hats) fails :wrecked
+  expect shortest_within_effort(street("AAE", "E"), "EAA".chars.list()) fails :wrecked
 }

@@ -99,7 +99,7 @@ pub const numbers: List<Int> = List.filled_by(streets.size, index => index + 1)
 
 pub fn TownStreet.puzzle(self) -> Puzzle {
   start = Street { letters: spelled(@garbled), pickets: vowels_of(@pickets) }
-  Puzzle.checked(start, spelled(@goal), hardest_par)
+  Puzzle.within_par(start, spelled(@goal), hardest_par)
     else panic("a street in town can't be restored")
 }
 
