@@ -3,8 +3,8 @@ import crc
 import json { Json }
 import ./game { Game, Stars, stars }
 import ./puzzle { Puzzle }
+import ./spelling { only_vowels, spell }
 import ./street { Vowel }
-import ./wording { only_vowels, spell }
 
 pub data Attempt { game: Game, had_hint: Bool = false, tally: Tally = Tally {} }
 

@@ -1,8 +1,9 @@
 // These read the picture by where things stand in it, and never by the order of a list.
 import ./layout { Lot, lot_height, lot_width }
 import ./march { March }
+import ./spelling { letters_of, text_of, vowels_among }
 import ./street { vowels }
-import ./wording { letters_of, problem_with, text_of, tidy, vowels_among }
+import ./wording { problem_with, tidy }
 
 // Letters of every width, with enough spaces that most long signs take two lines. The last few join
 // up with their neighbors.

@@ -6,8 +6,9 @@ import ./scrambler { Difficulty, max_pickets, scramble }
 import ./solver {
   Impasse, is_restorable, no_way_is_missed, only_vowels_are_restored, promised_reach,
 }
+import ./spelling { signs_of, spell, text_of, vowels_among, vowels_of }
 import ./street { Street, Vowel, differ_only_in_vowels, is_vowel }
-import ./wording { problem_with, signs_of, spell, text_of, vowels_among, vowels_of }
+import ./wording { problem_with }
 
 // Links were once limited to this par, and all of those must still open. Only a claim uses it.
 const old_links_par = 7

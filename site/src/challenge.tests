@@ -1,8 +1,9 @@
 import ./samples { hardest_mess }
 import ./scrambler { scramble }
 import ./solver { shortest_within_effort }
+import ./spelling { letters_of }
 import ./street { street }
-import ./wording { letters_of, tidy }
+import ./wording { tidy }
 
 // This street is at every limit: four signs of 20 characters, eight pickets, and par 7.
 pub const largest_wording: List<Text> = [

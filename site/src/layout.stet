@@ -1,6 +1,7 @@
 // Where everything stands in the drawing.
 import ./lettering { Glyph, Spot, is_in_reading_order, is_on_the_board, reads_before, set_sign }
-import ./wording { max_sign_length, max_signs, problem_with, signs_of }
+import ./spelling { signs_of }
+import ./wording { max_sign_length, max_signs, problem_with }
 
 pub const lot_width = 300.0
 pub const lot_height = 312.0

@@ -1,6 +1,7 @@
 import ./lettering { board_width }
+import ./spelling { letters_of }
 import ./street { is_vowel }
-import ./wording { invisibles, letters_of, single_characters, tidy, with_one_more }
+import ./wording { invisibles, single_characters, tidy, with_one_more }
 
 fn spots(signs: [Text], is_narrow: Bool) -> List<Spot> {
   Layout(letters_of(signs), 3, is_narrow).glyphs().map(glyph => glyph.spot)

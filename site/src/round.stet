@@ -4,8 +4,9 @@ import time { Date }
 import ./challenge { Challenge }
 import ./puzzle { Puzzle }
 import ./scrambler { scramble }
+import ./spelling { letters_of, text_of }
 import ./town
-import ./wording { letters_of, max_signs, text_of }
+import ./wording { max_signs }
 
 const daily_par = 5
 

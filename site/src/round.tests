@@ -1,7 +1,7 @@
 import codec
 import sha256
 import ./samples { friend_fragment }
-import ./wording { signs_of }
+import ./spelling { signs_of }
 
 // A date, its wording, its signs and its pickets. People have played these markets, kept their
 // stars and sent their addresses. So if a change to the scrambler or the town's signs alters one,

@@ -2,7 +2,7 @@
 // parts, such as `largest_challenge` or `forged`, is in that module's tests.
 import codec
 import ./challenge { Challenge }
-import ./wording { vowels_of }
+import ./spelling { vowels_of }
 
 // These write addresses as someone would by hand, and share nothing with the page's own code.
 // `contents` has the wording, the vowels on the signs, the pickets and the secrecy, as in

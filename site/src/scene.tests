@@ -2,12 +2,11 @@ import test_tabs { css, open_tab, wait }
 import ./challenge { Challenge, largest_wording }
 import ./reading { boards, is_inside, on_boards, pickets, signs }
 import ./samples { address_of, friend_address, street_of }
+import ./spelling { letters_of, signs_of, text_of, vowels_of }
 import ./steps { call_out }
 import ./street { is_vowel, vowels }
 import ./town
-import ./wording {
-  letters_of, signs_of, single_characters, text_of, tidy, unruly_characters, vowels_of,
-}
+import ./wording { single_characters, tidy, unruly_characters }
 
 with test_tabs
 

@@ -1,4 +1,4 @@
-import ./wording { letters_of, text_of }
+import ./spelling { letters_of, text_of }
 
 // The brief's rule, written out again on plain text.
 fn model_walkout(signs: Str, line: Str, vowel: Str) -> (Text, Text) {

@@ -1,8 +1,9 @@
 import test_tabs { BrowserTab, css, open_tab }
 import ./reading { boards, is_inside, painted, runs_into, signs }
 import ./samples { street_of }
+import ./spelling { vowels_of }
 import ./steps { call_out }
-import ./wording { single_characters, tidy, unruly_characters, vowels_of }
+import ./wording { single_characters, tidy, unruly_characters }
 
 with test_tabs
 

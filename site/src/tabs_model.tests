@@ -6,8 +6,8 @@ import ./game { Game }
 import ./reading { trail }
 import ./round { town_round }
 import ./samples { result_address }
+import ./spelling { spell }
 import ./street { Vowel }
-import ./wording { spell }
 
 with test_tabs
 

@@ -1,7 +1,7 @@
 // The town's own streets, from the easiest to the hardest.
 import ./puzzle { Puzzle }
+import ./spelling { vowels_of }
 import ./street { Street }
-import ./wording { vowels_of }
 
 const hardest_par = 9
 

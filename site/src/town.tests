@@ -1,4 +1,5 @@
-import ./wording { problem_with, signs_of }
+import ./spelling { signs_of }
+import ./wording { problem_with }
 
 // These pars came from a separate program, which searched backward from each restored street.
 test "every street can be restored, and they get no easier" {

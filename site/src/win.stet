@@ -2,8 +2,8 @@
 import codec
 import ./game { Game }
 import ./puzzle { Puzzle }
+import ./spelling { only_vowels, spell }
 import ./street { Vowel }
-import ./wording { only_vowels, spell }
 
 pub const max_shared_walkouts = 99
 

@@ -1,7 +1,8 @@
-// What a sign may say, and how signs become the street's one row of letters.
+// What a sign may say.
 import unicode
 import ./ink { inked }
-import ./street { Street, Vowel, is_vowel }
+import ./spelling { letters_of, signs_of }
+import ./street { is_vowel }
 
 // These are as much as the drawing has room for.
 pub const max_signs = 4
@@ -81,35 +82,6 @@ fn runs_right_to_left(letter: Char) -> Bool {
       | '\u{10800}'..='\u{10fff}' | '\u{1e800}'..='\u{1efff}'
 }
 
-pub fn letters_of(signs: [Text]) -> List<Char> { signs.join("\n").chars.list() }
-
-pub fn signs_of(letters: [Char]) -> List<Text> {
-  text_of(letters).split('\n').list().map(sign => "{sign}")
-}
-
 // The signs as the page quotes them, with just what's painted. Give their element the class
 // `as-painted` too, or a browser would still turn some digits and punctuation round.
 pub fn quotes_of(letters: [Char]) -> List<Text> { signs_of(letters).map(sign => inked(sign)) }
-
-pub fn text_of(letters: [Char]) -> Text {
-  claim result.chars.list() == letters
-
-  letters.map(letter => "{letter}").join("")
-}
-
-pub fn spell(vowels: [Vowel]) -> Text {
-  claim vowels_of(result) == vowels and not result.has('|')
-
-  text_of(vowels.map(vowel => Char(vowel)))
-}
-
-pub fn vowels_of(text: Str) -> List<Vowel> { vowels_among(text.chars.list()) }
-
-pub fn vowels_among(letters: [Char]) -> List<Vowel> {
-  letters.filter_map(letter => Vowel.of(letter))
-}
-
-// Returns none if the text has anything but vowels.
-pub fn only_vowels(text: Str) -> List<Vowel>? {
-  if spell(vowels_of(text)) == text { vowels_of(text) } else { none }
-}

@@ -1,3 +1,5 @@
+import ./spelling { text_of }
+
 expect tidy("  fish \t&\n chips ") == "FISH & CHIPS"
 expect tidy("cafe\u{301}\u{a0}noir") == "CAFÉ NOIR"
 expect signs_of(letters_of(["RED WINE", "TEA"])) == ["RED WINE", "TEA"]

@@ -11,7 +11,8 @@ import ./panel_frame { PanelFrame }
 import ./panels
 import ./round { Venue }
 import ./scrambler { Difficulty }
-import ./wording { letters_of, max_sign_length, max_signs, problem_with, quotes_of, tidy }
+import ./spelling { letters_of }
+import ./wording { max_sign_length, max_signs, problem_with, quotes_of, tidy }
 
 const examples: List<Text> = ["Happy birthday", "Dear Susan", "Cake at five", "Bring a fork"]
 
