@@ -1,5 +1,6 @@
 // Which of a text's code points make a difference to what a reader sees.
 import unicode
+import ./spelling { text_of }
 
 // Pictographs include the emoji that are yet to come.
 const emoji = ranges_of(["Emoji", "Extended_Pictographic"])
@@ -26,37 +27,48 @@ fn is_among(point: Char?, ranges: [Int]) -> Bool {
 pub fn inked(text: Str) -> Text {
   claim never panics
 
-  // These go first, since they may have come between the parts of one character.
-  var rest = ""
-  for point in text.chars {
-    if is_blank(point) {
-      rest.push(' ')
-    } else if not is_invisible(point) or role_of(point) is not none {
-      rest.push_char(point)
-    }
-  }
-
   var shown = ""
-  for cluster in unicode.graphemes(rest) {
-    points = cluster.chars.list()
-    if points.all(is_invisible) { continue }
-    var kept = List<Char>()
-    for at, point in points {
-      if role_of(point) is some(role) and not shapes(role, kept, points[at + 1..]) { continue }
-      kept.push(point)
-    }
-
-    for point in kept { shown.push_char(point) }
+  for character in unicode.graphemes(without_shapeless(text)) {
+    shown.add(without_idle_shapers(character.chars.list()))
   }
 
   shown
 }
 
+// Drops what's invisible and can't shape anything, and makes each blank a plain space. This comes
+// before the text is split into characters, since what's dropped may have come between their parts.
+fn without_shapeless(text: Str) -> Text {
+  var kept = ""
+  for point in text.chars {
+    if is_blank(point) {
+      kept.push(' ')
+    } else if not is_invisible(point) or role_of(point) is not none {
+      kept.push_char(point)
+    }
+  }
+
+  kept
+}
+
+// Drops the parts of one character that could shape something, but don't where they stand.
+fn without_idle_shapers(points: [Char]) -> Text {
+  if points.all(is_invisible) { return "" }
+
+  var kept = List<Char>()
+  for at, point in points {
+    if role_of(point) is some(role) and not shapes(role, kept, points[at + 1..]) { continue }
+    kept.push(point)
+  }
+
+  text_of(kept)
+}
+
 // U+2800 is braille's space.
 fn is_blank(point: Char) -> Bool { point.is_space() or point == '\u{2800}' }
 
-// The ranges are the control characters, and those that mark a note or a picture's place.
-fn is_invisible(point: Char) -> Bool {
+// This is what "invisible" means everywhere. The ranges are the control characters, and those that
+// mark a note or a picture's place.
+pub fn is_invisible(point: Char) -> Bool {
   unicode.is_default_ignorable(point)
     or point is '\u{0}'..='\u{1f}' | '\u{7f}'..='\u{9f}' | '\u{fff9}'..='\u{fffc}'
 }

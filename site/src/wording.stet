@@ -1,6 +1,6 @@
 // What a sign may say.
 import unicode
-import ./ink { inked }
+import ./ink { inked, is_invisible }
 import ./spelling { letters_of, signs_of }
 import ./street { is_vowel }
 
@@ -45,7 +45,7 @@ pub fn problem_with(signs: [Text]) -> Text? {
 
 // The characters that a reader sees, each of which may be several code points. Unicode joins a few
 // things to a vowel that are plainly separate from it, such as a skin tone, so a vowel keeps only
-// its marks and whatever is invisible. Wording that wasn't tidied may have some that don't show.
+// what clings to it. Wording that wasn't tidied may have some that don't show.
 pub fn characters_of(sign: Str) -> List<Text> {
   claim every text in result { text.char_count() > 0 }
 
@@ -53,7 +53,7 @@ pub fn characters_of(sign: Str) -> List<Text> {
   for cluster in unicode.graphemes(sign) {
     for at, point in cluster.chars.list() {
       is_joined = if is_after_vowel {
-        is_mark(point) or unicode.is_default_ignorable(point)
+        clings_to_vowel(point)
       } else {
         at > 0 and not is_vowel(point)
       }
@@ -70,9 +70,14 @@ pub fn characters_of(sign: Str) -> List<Text> {
   characters
 }
 
+// Not all that's invisible clings: a control character doesn't, nor do U+FFF9 to U+FFFC. Links
+// depend on that, since a link's characters are counted as they stand. With `is_invisible` here,
+// some that have been sent would stop opening, and some that are refused would open.
+fn clings_to_vowel(point: Char) -> Bool { is_mark(point) or unicode.is_default_ignorable(point) }
+
 // An accent or the like. Unicode's invisible marks don't count, since they can't be left behind.
 fn is_mark(point: Char) -> Bool {
-  unicode.mark_category(point) is not none and not unicode.is_default_ignorable(point)
+  unicode.mark_category(point) is not none and not is_invisible(point)
 }
 
 // Unicode keeps these ranges for such scripts, including any that it has yet to add.

@@ -92,6 +92,11 @@ test "what's joined to a vowel but isn't a visible mark doesn't get it refused" 
   expect problem_with([each("A\u{200d}", "A\u{fe0f}", "A🏽", "A🏽\u{331}", "\u{600}A")]) is none
 }
 
+// It doesn't cling to the vowel, so the mark isn't the vowel's.
+test "a control character between a vowel and a mark doesn't get a link refused" {
+  expect problem_with([each("A\u{1}\u{331}", "A\u{fff9}\u{331}")]) is none
+}
+
 // These are by name, where the code goes by code point.
 const right_to_left_scripts = """
   adlam arabic avestan chorasmian cypriot elymaic garay hanifi_rohingya hatran hebrew
