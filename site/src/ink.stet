@@ -22,9 +22,27 @@ fn is_among(point: Char?, ranges: [Int]) -> Bool {
   ranges.chunks(2).any(range => range is [first, last] and first <= code <= last)
 }
 
+// Whether any of the text takes room, as a space does. This spells out what's invisible on purpose,
+// so that claims don't follow a slip in `is_invisible`.
+pub spec fn shows(text: Str) -> Bool {
+  any point in text.chars.list() {
+    point.is_space()
+      or not (unicode.is_default_ignorable(point)
+        or point <= '\u{1f}'
+        or '\u{7f}' <= point <= '\u{9f}'
+        or '\u{fff9}' <= point <= '\u{fffc}')
+  }
+}
+
+pub fn takes_room(text: Str) -> Bool {
+  text.chars.any(point => is_blank(point) or not is_invisible(point))
+}
+
 // The text with a plain space for each blank, and with nothing invisible but what shapes a visible
 // character. So nothing that's left can change the order that it reads in.
 pub fn inked(text: Str) -> Text {
+  // The prover can't show that `unicode.graphemes` goes through the whole text.
+  tested claim (result != "") == shows(text)
   claim never panics
 
   var shown = ""

@@ -1,6 +1,6 @@
 // Sets a sign's letters on its board. Every vowel is as wide as every other, so a walkout can't
 // nudge a consonant.
-import ./ink { inked }
+import ./ink { inked, shows, takes_room }
 import ./street { is_vowel }
 import ./wording { characters_of, max_sign_length }
 
@@ -130,16 +130,23 @@ fn offsets_of(line: [Glyph]) -> List<Int> {
 // Roughly how wide the text is, as a multiple of its font's size.
 pub fn ems_wide(text: Str) -> F64 { F64(glyphs_of(text).sum(width_of)) / 50.0 }
 
+spec fn painted(characters: [Text]) -> [Text] {
+  characters.filter(character => shows(character)).map(character => inked(character))
+}
+
 // A link's wording may have invisible characters, which get no glyph and no room.
 fn glyphs_of(sign: Str) -> List<Glyph> {
+  // Every character that shows gets a glyph, in order, and nothing else does.
+  claim result.map(glyph => glyph.text) == painted(characters_of(sign))
   claim result.size <= characters_of(sign).size
   claim every n in 1..result.size { result[n - 1].at < result[n].at }
 
   var glyphs = List<Glyph>(), at = 0
-  for character in characters_of(sign) {
-    text = inked(character)
-    if text != "" {
-      glyphs.push(Glyph { at, text, spot: Spot { x: 0.0, y: 0.0, scale: 1.0 } })
+  for n, character in characters_of(sign) {
+    invariant glyphs.map(glyph => glyph.text) == painted(characters_of(sign)[..n])
+
+    if takes_room(character) {
+      glyphs.push(Glyph { at, text: inked(character), spot: Spot { x: 0.0, y: 0.0, scale: 1.0 } })
     }
 
     at += character.char_count()
