@@ -32,8 +32,9 @@
 
 body { background: var(--panel); }
 
-/* Signs are painted left to right, a character at a time, so that's how they're quoted. */
-.as-painted { direction: ltr; unicode-bidi: bidi-override; }
+/* Signs are painted left to right, a character at a time, so that's how they're quoted, by
+   quote.stet and in all that a customer says. */
+.as-painted, .customer text { direction: ltr; unicode-bidi: bidi-override; }
 
 .vowel-A { --vowel: #ff8f7a; }
 .vowel-E { --vowel: #8edb8a; }

@@ -21,7 +21,7 @@ pub view Customer(lot: Lot, sign: Str, goal: Str, look: Int, is_secret: Bool) {
     />
     <Remark key={(sign, goal)} sign={sign} goal={goal} customer={lot.number}/>
     <BubbleLine key={disclosed(sign, goal, is_secret)} y={285.0}>
-      <text class="wish as-painted" font-size={min(26.0, bubble_room / ems_wide(goal))}>
+      <text class="wish" font-size={min(26.0, bubble_room / ems_wide(goal))}>
         for at, piece in wish(sign, goal, is_secret) key at {
           <tspan class.missing={piece.is_missing}>{piece.text}</tspan>
         }
@@ -41,7 +41,7 @@ view Remark(sign: Str, goal: Str, customer: Int) {
     @said = remark(sign, goal, customer, line => pen.measure_text(line).width <= widest_line)
   }
 
-  <text class="remark as-painted" x="115" y="254" font-size={remark_size} on.mount={fit(element)}>
+  <text class="remark" x="115" y="254" font-size={remark_size} on.mount={fit(element)}>
     {@said}
   </text>
 }

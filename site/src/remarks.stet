@@ -1,12 +1,17 @@
 // What a customer says about a sign.
+import ./ink { inked }
+import ./spelling { signs_of }
 import ./street { Street }
-import ./wording { characters_of, quotes_of }
+import ./wording { characters_of }
 
 const doubts: List<Text> = ["I came for", "I wanted", "Surely it’s", "They mean"]
 const cheers: List<Text> = ["That’s more like it!", "Just what I wanted!", "I knew it!", "At last!"]
 
 // A stretch of the sign's true wording, which the sign either has or lacks.
 pub data Piece { text: Text, is_missing: Bool }
+
+// The signs with just what's painted, which is all that the picture goes by.
+pub fn quotes_of(letters: [Char]) -> List<Text> { signs_of(letters).map(sign => inked(sign)) }
 
 // The customer reads out the first word that's wrong, or as much of it as `fits`.
 pub fn remark(sign: Str, goal: Str, customer: Int, fits: fn(Str) -> Bool) -> Text {

@@ -5,14 +5,13 @@ import ./cast { at_rest }
 import ./current
 import ./customer { Customer }
 import ./marching
-import ./remarks { describe, disclosed }
+import ./remarks { describe, disclosed, quotes_of }
 import ./figure { Figure }
 import ./layout { Layout }
 import ./play
 import ./preview { Preview }
 import ./shop { Shop }
 import ./street { Street }
-import ./wording { quotes_of }
 
 const paints = 5
 

@@ -8,10 +8,11 @@ import ./kept
 import ./panel_frame { PanelFrame }
 import ./panels
 import ./progress
+import ./quote { Quote, quoted }
 import ./round { Venue }
+import ./spelling { signs_of }
 import ./stars { StarRow }
 import ./town
-import ./wording { quotes_of }
 
 var in_progress = Map<Venue, Int>()
 var from_friends: List<Listing> = []
@@ -34,16 +35,16 @@ pub view StreetMap() {
   won = town.numbers.sum(number => progress.stars_at(:town(number)))
 
   <PanelFrame title="The streets">
-    <StreetLink venue={:daily(@today)} name="Today’s market" detail="A new dispute every day"/>
+    <StreetLink venue={:daily(@today)} detail="A new dispute every day">
+      "Today’s market"
+    </StreetLink>
     <OtherMarkets today={@today}/>
     <p id="total">"You have {won} of the town’s {town.streets.size * 3} stars."</p>
     <div class="streets">
       for index, street in town.streets key index {
-        <StreetLink
-          venue={:town(index + 1)}
-          name="{index + 1}. {street.name}"
-          detail={street.garbled.replace("/", " · ")}
-        />
+        <StreetLink venue={:town(index + 1)} detail={street.garbled.replace("/", " · ")}>
+          "{index + 1}. {street.name}"
+        </StreetLink>
       }
     </div>
     <FromFriends/>
@@ -57,7 +58,9 @@ view OtherMarkets(today: Date) {
   if not dates.is_empty() {
     <div id="markets" class="streets">
       for date in dates.sorted().reversed() key date {
-        <StreetLink venue={:daily(date)} name="Market, {date}" detail="Another day’s dispute"/>
+        <StreetLink venue={:daily(date)} detail="Another day’s dispute">
+          "Market, {date}"
+        </StreetLink>
       }
     </div>
   }
@@ -80,15 +83,17 @@ view FromFriends() {
 
 view FriendsStreet(listing: Listing) {
   venue = Venue.friend(listing.code)
-  name = quotes_of(listing.glimpse.letters).join(" · ")
+  signs = signs_of(listing.glimpse.letters)
   secrecy = if listing.glimpse.is_secret { ", and the wording is a secret" } else { "" }
 
   <li>
-    <StreetLink venue={venue} name={name} detail="Par {listing.par}{secrecy}"/>
+    <StreetLink venue={venue} detail="Par {listing.par}{secrecy}">
+      <Quote signs={signs}/>
+    </StreetLink>
     if venue != current.round.venue {
       <button
         class="ghost icon"
-        aria-label="Remove {name}"
+        aria-label="Remove {quoted(signs)}"
         on.click={
           friends.remove(listing.code)
           refresh()
@@ -100,13 +105,14 @@ view FriendsStreet(listing: Listing) {
   </li>
 }
 
-view StreetLink(venue: Venue, name: Str, detail: Str) {
+// `children` is the street's name.
+view StreetLink(venue: Venue, detail: Str, children: view()) {
   <a
     href="#{venue.fragment()}"
     aria-current={if current.round.venue == venue { "page" }}
     on.click={panels.close()}
   >
-    <strong class="as-painted">{name}</strong>
+    <strong>children()</strong>
     <small>{detail}</small>
     <span class="standing">
       <StarRow count={progress.stars_at(venue)}/>

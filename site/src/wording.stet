@@ -1,7 +1,7 @@
 // What a sign may say.
 import unicode
 import ./ink { inked, is_invisible }
-import ./spelling { letters_of, signs_of }
+import ./spelling { letters_of }
 import ./street { is_vowel }
 
 // These are as much as the drawing has room for.
@@ -86,7 +86,3 @@ fn runs_right_to_left(letter: Char) -> Bool {
     and letter is '\u{590}'..='\u{8ff}' | '\u{fb1d}'..='\u{fdff}' | '\u{fe70}'..='\u{feff}'
       | '\u{10800}'..='\u{10fff}' | '\u{1e800}'..='\u{1efff}'
 }
-
-// The signs as the page quotes them, with just what's painted. Give their element the class
-// `as-painted` too, or a browser would still turn some digits and punctuation round.
-pub fn quotes_of(letters: [Char]) -> List<Text> { signs_of(letters).map(sign => inked(sign)) }

@@ -1,4 +1,4 @@
-import ./spelling { text_of }
+import ./spelling { signs_of, text_of }
 
 expect tidy("  fish \t&\n chips ") == "FISH & CHIPS"
 expect tidy("cafe\u{301}\u{a0}noir") == "CAFÉ NOIR"

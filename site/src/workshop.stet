@@ -9,10 +9,11 @@ import ./copying { copy_link, link_start }
 import ./cupboard
 import ./panel_frame { PanelFrame }
 import ./panels
+import ./quote { InPaintedOrder, Quote }
 import ./round { Venue }
 import ./scrambler { Difficulty }
-import ./spelling { letters_of }
-import ./wording { max_sign_length, max_signs, problem_with, quotes_of, tidy }
+import ./spelling { letters_of, signs_of }
+import ./wording { max_sign_length, max_signs, problem_with, tidy }
 
 const examples: List<Text> = ["Happy birthday", "Dear Susan", "Cake at five", "Bring a fork"]
 
@@ -132,9 +133,9 @@ view Outcome() {
       and challenge.puzzle.goal == letters_of(@order.signs) {
     <Offer challenge={challenge.with_secrecy(@form.is_secret)}/>
   } else {
-    <p id="outcome" class="alert danger as-painted" role="alert">
-      {problem_with(job.order.signs) else "The sign shop found no scramble this time. Try again."}
-    </p>
+    reason =
+      problem_with(job.order.signs) else "The sign shop found no scramble this time. Try again."
+    <p id="outcome" class="alert danger" role="alert"><InPaintedOrder>{reason}</InPaintedOrder></p>
   }
 }
 
@@ -147,8 +148,8 @@ view Offer(challenge: Challenge) {
 
   <div id="outcome" class="offer">
     <ul>
-      for index, sign in quotes_of(puzzle.start.letters) key index {
-        <li class="as-painted">{sign}</li>
+      for index, sign in signs_of(puzzle.start.letters) key index {
+        <li><Quote signs={[sign]}/></li>
       }
     </ul>
     <p role="status">
