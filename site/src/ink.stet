@@ -1,6 +1,5 @@
 // Which of a text's code points make a difference to what a reader sees.
 import unicode
-import ./spelling { text_of }
 
 // Pictographs include the emoji that are yet to come.
 const emoji = ranges_of(["Emoji", "Extended_Pictographic"])
@@ -47,7 +46,7 @@ pub fn inked(text: Str) -> Text {
 
   var shown = ""
   for character in unicode.graphemes(without_shapeless(text)) {
-    shown.add(without_idle_shapers(character.chars.list()))
+    for point in without_idle_shapers(character.chars.list()) { shown.push_char(point) }
   }
 
   shown
@@ -69,8 +68,8 @@ fn without_shapeless(text: Str) -> Text {
 }
 
 // Drops the parts of one character that could shape something, but don't where they stand.
-fn without_idle_shapers(points: [Char]) -> Text {
-  if points.all(is_invisible) { return "" }
+fn without_idle_shapers(points: [Char]) -> List<Char> {
+  if points.all(is_invisible) { return [] }
 
   var kept = List<Char>()
   for at, point in points {
@@ -78,7 +77,7 @@ fn without_idle_shapers(points: [Char]) -> Text {
     kept.push(point)
   }
 
-  text_of(kept)
+  kept
 }
 
 // U+2800 is braille's space.

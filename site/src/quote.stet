@@ -2,10 +2,14 @@
 // browser would turn some digits and punctuation round.
 import ./ink { inked }
 
-pub view Quote(signs: [Text]) { <InPaintedOrder>{quoted(signs)}</InPaintedOrder> }
+// Draw one with `Quoted`. Its `text` is for a label, which has no order to keep.
+pub type Quote { pub readonly text: Text }
+
+pub fn Quote.new(signs: [Text]) -> Quote {
+  Quote { text: signs.map(sign => inked(sign)).join(" · ") }
+}
+
+pub view Quoted(quote: Quote) { <span class="as-painted">{quote.text}</span> }
 
 // For a sentence that has tidied signs in it already.
 pub view InPaintedOrder(children: view()) { <span class="as-painted">children()</span> }
-
-// For a label, which isn't drawn, and so has no order to keep.
-pub fn quoted(signs: [Text]) -> Text { signs.map(sign => inked(sign)).join(" · ") }

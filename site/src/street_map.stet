@@ -8,7 +8,7 @@ import ./kept
 import ./panel_frame { PanelFrame }
 import ./panels
 import ./progress
-import ./quote { Quote, quoted }
+import ./quote { Quote, Quoted }
 import ./round { Venue }
 import ./spelling { signs_of }
 import ./stars { StarRow }
@@ -83,17 +83,17 @@ view FromFriends() {
 
 view FriendsStreet(listing: Listing) {
   venue = Venue.friend(listing.code)
-  signs = signs_of(listing.glimpse.letters)
+  name = Quote(signs_of(listing.glimpse.letters))
   secrecy = if listing.glimpse.is_secret { ", and the wording is a secret" } else { "" }
 
   <li>
     <StreetLink venue={venue} detail="Par {listing.par}{secrecy}">
-      <Quote signs={signs}/>
+      <Quoted quote={name}/>
     </StreetLink>
     if venue != current.round.venue {
       <button
         class="ghost icon"
-        aria-label="Remove {quoted(signs)}"
+        aria-label="Remove {name.text}"
         on.click={
           friends.remove(listing.code)
           refresh()

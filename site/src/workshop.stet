@@ -9,7 +9,7 @@ import ./copying { copy_link, link_start }
 import ./cupboard
 import ./panel_frame { PanelFrame }
 import ./panels
-import ./quote { InPaintedOrder, Quote }
+import ./quote { InPaintedOrder, Quote, Quoted }
 import ./round { Venue }
 import ./scrambler { Difficulty }
 import ./spelling { letters_of, signs_of }
@@ -149,7 +149,7 @@ view Offer(challenge: Challenge) {
   <div id="outcome" class="offer">
     <ul>
       for index, sign in signs_of(puzzle.start.letters) key index {
-        <li><Quote signs={[sign]}/></li>
+        <li><Quoted quote={Quote([sign])}/></li>
       }
     </ul>
     <p role="status">
