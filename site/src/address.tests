@@ -12,6 +12,11 @@ test "an address that names no street says so, and opens the first" {
   expect tab.texts(css("h2")) == ["1. Serif Lane"]
 }
 
+test "the friend's link in README.md opens as it says" {
+  tab = open_tab("/#friend-VEVBCkNBS0VTfE9FVUF8T1VFQXxvcGVu")
+  expect (signs(tab), tab.texts(css(".wish"))) == ("TOE/CUKAS", ["TEA", "CAKES"])
+}
+
 test "a friend's street that can't be restored isn't offered" {
   tab = open_tab(friend_address("CATS|U|EO|open"))
   expect tab.has_text(css(".toast"), "That link doesn’t lead")
